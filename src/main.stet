@@ -1,0 +1,42 @@
+// A service that turns a journal's access events into usage reports for libraries and editors.
+
+import cores
+import settings
+import system
+import server/auth
+import server/config
+import server/http
+import server/saved_state
+import ./libraries
+import ./state { database }
+
+const admin_role = 1
+
+fn add_routes(edit router: http.Router<Text>) {
+  libraries.add_routes(edit router)
+  router.health("/healthz", () => true)
+}
+
+fn main() {
+  system.private_file_modes()
+  host = settings.host("HOST") else "127.0.0.1"
+  port = settings.port("PORT") else 8080
+  admins = config.tokens_from_env("ADMIN_TOKENS")
+  http_config = http.Config { max_body: 65_536, staff_role: admin_role }
+
+  // Check the settings first, since opening the data may upgrade it, and that can't be undone.
+  http_config.validate(host)
+  with saved_state.Store = database.open() {
+    cores.each(config.core_count(port), _ => {
+      http.serve(
+        host,
+        port,
+        http_config,
+        request => auth.by_proof(auth.verify_token(request.bearer(), admins), admin_role),
+        http.coded_errors,
+        add_routes,
+        store: database.upkeep(),
+      )
+    })
+  }
+}

@@ -1,0 +1,19 @@
+// The ids and names that callers choose.
+
+// An id that's part of a path, and so needs no escaping there.
+pub type Slug = Text
+  where is_slug(it), "must be 1 to 100 letters, digits, '-', '_' or '.', and not start with '.'"
+
+pub type LibraryId = Slug
+
+// Text for people to read, such as a library's name.
+pub type Label = Text where 1 <= it.size <= 1_000
+
+fn is_slug(text: Str) -> Bool {
+  1 <= text.size <= 100
+    and not text.starts_with(".")
+    and text.bytes.all(c => c.is_letter() or c.is_digit() or c is '-' | '_' | '.')
+}
+
+expect is_slug("eth-zurich") and is_slug("2026.14_b")
+expect not is_slug(each("", "..", "a/b", "a b", "é", "a".repeat(101)))
