@@ -3,16 +3,16 @@
 import cores
 import settings
 import system
-import server/auth
 import server/config
 import server/http
 import server/saved_state
+import ./access
+import ./api_keys
 import ./libraries
 import ./state { database }
 
-const admin_role = 1
-
 fn add_routes(edit router: http.Router<Text>) {
+  api_keys.add_routes(edit router)
   libraries.add_routes(edit router)
   router.health("/healthz", () => true)
 }
@@ -22,7 +22,7 @@ fn main() {
   host = settings.host("HOST") else "127.0.0.1"
   port = settings.port("PORT") else 8080
   admins = config.tokens_from_env("ADMIN_TOKENS")
-  http_config = http.Config { max_body: 65_536, staff_role: admin_role }
+  http_config = http.Config { max_body: 65_536, staff_role: access.admin_rank }
 
   // Check the settings first, since opening the data may upgrade it, and that can't be undone.
   http_config.validate(host)
@@ -32,7 +32,7 @@ fn main() {
         host,
         port,
         http_config,
-        request => auth.by_proof(auth.verify_token(request.bearer(), admins), admin_role),
+        request => access.sign_in(admins, request),
         http.coded_errors,
         add_routes,
         store: database.upkeep(),

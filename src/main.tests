@@ -1,5 +1,6 @@
 // These tests run the real server on a simulated network, disk and clock.
-import server/scenarios { TestClient, anonymous, as_user, kill, start }
+import json
+import server/scenarios { Reply, TestClient, anonymous, as_user, kill, start }
 
 with scenarios
 
@@ -15,6 +16,23 @@ fn client(name: Str, token: Str) -> TestClient {
 
 fn admin() -> TestClient { client("root", admin_token) }
 
+fn issue_key(role: Str, library: Str? = none) -> Reply {
+  var form = json.object().put("label", "{library else "journal"} {role}").put("role", role)
+  if library is some(id) { form = form.put("library", id) }
+  admin().post("/keys", form.finish())
+}
+
+fn sign_in_as(role: Str, library: Str? = none) -> TestClient {
+  client("{library else "journal"} {role}", issue_key(role, library).text_at("token"))
+}
+
+// Registers a library, and returns its librarian.
+fn add_library(id: Str) -> TestClient {
+  expect admin().put("/libraries/{id}", json.object().put("name", "{id} library").finish()).status()
+    == 201
+  sign_in_as("librarian", id)
+}
+
 test "only an admin registers a library, and it survives a crash" {
   with_server(() => {
     expect anonymous().put("/libraries/eth", `{"name":"ETH"}`).status() == 401
@@ -24,5 +42,51 @@ test "only an admin registers a library, and it survives a crash" {
     kill()
     start([])
     expect admin().put("/libraries/eth", `{"name":"ETH Zürich"}`).status() == 200
+  })
+}
+
+test "a librarian sees only their own library" {
+  with_server(() => {
+    (eth, _) = (add_library("eth"), add_library("mit"))
+    expect eth.get("/libraries/eth").text_at("name") == "eth library"
+    for path in ["/libraries/mit", "/libraries/nowhere", "/libraries", "/keys"] {
+      expect eth.get(path).status() == 403
+    }
+
+    for role in ["editor", "website"] {
+      expect sign_in_as(role).get("/libraries/eth").status() == 403
+    }
+
+    expect admin().get("/libraries").int_at("libraries.size") == 2
+    expect admin().get("/libraries/nowhere").status() == 404
+  })
+}
+
+test "a key names a registered library if it's a librarian's, and otherwise none" {
+  with_server(() => {
+    _ = add_library("eth")
+    for refused in [
+      issue_key("librarian"),
+      issue_key("librarian", "mit"),
+      issue_key("editor", "eth"),
+    ] {
+      expect refused.status() == 400 and refused.text_at("field") == "library"
+    }
+
+    expect admin().get("/keys").int_at("keys.size") == 1
+  })
+}
+
+test "a token is never stored, and stops working when its key is revoked" {
+  with_server(() => {
+    _ = add_library("eth")
+    key = issue_key("librarian", "eth")
+    leaver = client("leaver", key.text_at("token"))
+    expect leaver.get("/libraries/eth").status() == 200
+    expect scenarios.count_writes_containing(key.text_at("token")) == 0
+
+    expect admin().delete("/keys/{key.text_at("id")}").status() == 204
+    expect leaver.get("/libraries/eth").status() == 401
+    expect admin().delete("/keys/{key.text_at("id")}").status() == 404
   })
 }

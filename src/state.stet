@@ -1,19 +1,40 @@
 // The stored data, and the rules that every change to it has to pass.
+import error
 import server/saved_state { Tx }
 import server/store
 import ./names { Label }
 
 pub data Library { name: Label }
 
-pub type State { pub libraries: store.Table<Text, Library> = store.Table() }
+pub type Role = website | editor | librarian(Text)
+pub data ApiKey { label: Label, role: Role, hash: Text }
+
+pub data KeyIndexes { hash: store.Index<Text> }
+
+pub KeyIndexes is store.Indexes<Text, ApiKey> {
+  fn add_keys(edit self, _id: Text, key: ApiKey) { @hash.add_unique(key.hash) }
+}
+
+pub type State {
+  pub libraries: store.Table<Text, Library> = store.Table(),
+  pub keys: store.Table<Text, ApiKey, store.InMemory, KeyIndexes> = store.Table(),
+}
+
 pub State is store.Tables
 
 pub const database = saved_state.Database<State>.new()
 
 pub State is saved_state.Stored {
+  // A key may be revoked while a request that used it is still running.
+  fn check_caller(self, user: saved_state.AppUser, _now: Moment) {
+    if user.key_hash is not none and not @keys.has(user.id) {
+      fail error.new(401, code: "key_revoked")
+    }
+  }
+
   fn rules(before: State, after: State, edit tx: Tx) {
     // A new table won't compile until it's listed here. Give it a rule, or write `name: _`.
-    State { libraries } = after
+    State { libraries, keys: _ } = after
 
     // Otherwise its id could pass to another library, along with all that refers to it.
     libraries_stay = libraries.all_changes(before.libraries, (id, _, _) => libraries.has(id))
