@@ -9,11 +9,13 @@ import server/saved_state
 import ./access
 import ./api_keys
 import ./libraries
+import ./ranges
 import ./state { database }
 
 fn add_routes(edit router: http.Router<Text>) {
   api_keys.add_routes(edit router)
   libraries.add_routes(edit router)
+  ranges.add_routes(edit router)
   router.health("/healthz", () => true)
 }
 

@@ -2,6 +2,7 @@
 import error
 import server/saved_state { Tx }
 import server/store
+import ./holdings { Holding }
 import ./names { Label }
 
 pub data Library { name: Label }
@@ -15,14 +16,31 @@ pub KeyIndexes is store.Indexes<Text, ApiKey> {
   fn add_keys(edit self, _id: Text, key: ApiKey) { @hash.add_unique(key.hash) }
 }
 
+pub data HoldingIndexes { library: store.Index<Text> }
+
+pub HoldingIndexes is store.Indexes<Text, Holding> {
+  fn add_keys(edit self, _id: Text, holding: Holding) { @library.add(holding.library) }
+}
+
 pub type State {
   pub libraries: store.Table<Text, Library> = store.Table(),
   pub keys: store.Table<Text, ApiKey, store.InMemory, KeyIndexes> = store.Table(),
+  pub holdings: store.Table<Text, Holding, store.InMemory, HoldingIndexes> = store.Table(),
 }
 
 pub State is store.Tables
 
 pub const database = saved_state.Database<State>.new()
+
+// Returns a holding, other than the one with this id, that shares an address and a date with
+// `holding`.
+pub fn State.overlapping(self, id: Str, holding: Holding) -> (Text, Holding)? {
+  for row in @holdings.all() {
+    if row.key() != id and row.value().overlaps(holding) { return (row.key(), row.value()) }
+  }
+
+  none
+}
 
 pub State is saved_state.Stored {
   // A key may be revoked while a request that used it is still running.
@@ -34,10 +52,16 @@ pub State is saved_state.Stored {
 
   fn rules(before: State, after: State, edit tx: Tx) {
     // A new table won't compile until it's listed here. Give it a rule, or write `name: _`.
-    State { libraries, keys: _ } = after
+    State { libraries, keys: _, holdings } = after
 
     // Otherwise its id could pass to another library, along with all that refers to it.
     libraries_stay = libraries.all_changes(before.libraries, (id, _, _) => libraries.has(id))
     tx.guard_rule("a library is never removed", libraries_stay)
+
+    held_once = holdings.all_changes(before.holdings, (id, _, saved) => {
+      after.overlapping(id, saved else return true) is none
+    })
+
+    tx.guard_rule("an address has one holder on each date", held_once)
   }
 }
