@@ -53,3 +53,14 @@ pub Librarian is verbs.Caller<Text> {
     Librarian { library: given.library }
   }
 }
+
+// The journal's website, which publishes the articles and reports their use.
+pub check Website { pub readonly caller: SignedIn<Text> }
+
+pub Website is verbs.Caller<Text> {
+  checks = ["website"]
+  fn admit(take by: SignedIn<Text>, _given: (), edit _tx: NoDatabase) -> Website {
+    if identify(by) is not :admin | :key(:website) { fail error.forbidden() }
+    Website { caller: by }
+  }
+}

@@ -8,12 +8,14 @@ import server/http
 import server/saved_state
 import ./access
 import ./api_keys
+import ./catalog
 import ./libraries
 import ./ranges
 import ./state { database }
 
 fn add_routes(edit router: http.Router<Text>) {
   api_keys.add_routes(edit router)
+  catalog.add_routes(edit router)
   libraries.add_routes(edit router)
   ranges.add_routes(edit router)
   router.health("/healthz", () => true)

@@ -44,6 +44,12 @@ fn add_range(library: Str, addresses: Str, from: Str, through: Str? = none) -> R
   admin().post("/libraries/{library}/ranges", range_form(addresses, from, through))
 }
 
+fn save_article(website: TestClient, id: Str, year: Int, versions: [Text]) -> Reply {
+  form =
+    json.object().put("title", "On {id}").put("publication_year", year).put("versions", versions)
+  website.put("/articles/{id}", form.finish())
+}
+
 test "only an admin registers a library, and it survives a crash" {
   with_server(() => {
     expect anonymous().put("/libraries/eth", `{"name":"ETH"}`).status() == 401
@@ -151,5 +157,41 @@ test "when two libraries are given a range at once, only one gets it" {
       () => tasks.map_index(2, i => add_range(ids[i], "192.0.2.0/24", "2027-01-01")),
     )
     expect replies.map(reply => reply.status()).sorted() == [201, 409]
+  })
+}
+
+test "a version belongs to one article at a time" {
+  with_server(() => {
+    website = sign_in_as("website")
+    expect save_article(website, "knots", 2025, ["10.1/knots"]).status() == 201
+    expect save_article(website, "erratum", 2026, ["10.1/knots.v2"]).status() == 201
+
+    both: List<Text> = ["10.1/knots", "10.1/knots.v2"]
+    expect save_article(website, "knots", 2025, both).text_at("error") == "version_taken"
+    expect website.delete("/articles/erratum").status() == 204
+    expect save_article(website, "knots", 2025, both).status() == 200
+    expect website.get("/articles/knots").int_at("versions.size") == 2
+    expect website.get("/articles/erratum").status() == 404
+
+    expect save_article(website, "primes", 2025, []).status() == 400
+    expect save_article(website, "primes", 2025, ["p", "p"]).status() == 201
+    expect website.delete("/articles/primes").status() == 204
+  })
+}
+
+test "anyone with a key can page through the catalog, but not change it" {
+  with_server(() => {
+    for n in 0..201 {
+      _ = save_article(admin(), "a{n.zero_pad(3)}", 2025, ["v{n}"])
+    }
+
+    for reader in [sign_in_as("editor"), add_library("eth")] {
+      first = reader.get("/articles")
+      expect first.int_at("articles.size") == 200
+      expect reader.get("/articles?cursor={first.text_at("next")}").text_at("articles.0.id")
+        == "a200"
+      expect save_article(reader, "knots", 2025, ["k"]).status() == 403
+      expect reader.delete("/articles/a000").status() == 403
+    }
   })
 }

@@ -5,6 +5,10 @@ pub type Slug = Text
   where is_slug(it), "must be 1 to 100 letters, digits, '-', '_' or '.', and not start with '.'"
 
 pub type LibraryId = Slug
+pub type ArticleId = Slug
+
+// The website's own name for something, such as a DOI for a version. It's compared exactly.
+pub type WebsiteId = Text where 1 <= it.size <= 256
 
 // Text for people to read, such as a library's name.
 pub type Label = Text where 1 <= it.size <= 1_000

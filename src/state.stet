@@ -1,9 +1,10 @@
 // The stored data, and the rules that every change to it has to pass.
 import error
+import time { Year }
 import server/saved_state { Tx }
 import server/store
 import ./holdings { Holding }
-import ./names { Label }
+import ./names { Label, WebsiteId }
 
 pub data Library { name: Label }
 
@@ -22,10 +23,24 @@ pub HoldingIndexes is store.Indexes<Text, Holding> {
   fn add_keys(edit self, _id: Text, holding: Holding) { @library.add(holding.library) }
 }
 
+pub type Versions = List<WebsiteId> where 1 <= it.size <= 100
+
+// The year is that of its first publication, whenever its corrections came out.
+pub data Article { title: Label, publication_year: Year, versions: Versions }
+
+pub data ArticleIndexes { version: store.Index<Text> }
+
+pub ArticleIndexes is store.Indexes<Text, Article> {
+  fn add_keys(edit self, _id: Text, article: Article) {
+    for version in article.versions { @version.add_unique(version) }
+  }
+}
+
 pub type State {
   pub libraries: store.Table<Text, Library> = store.Table(),
   pub keys: store.Table<Text, ApiKey, store.InMemory, KeyIndexes> = store.Table(),
   pub holdings: store.Table<Text, Holding, store.InMemory, HoldingIndexes> = store.Table(),
+  pub articles: store.Table<Text, Article, store.InMemory, ArticleIndexes> = store.Table(),
 }
 
 pub State is store.Tables
@@ -52,7 +67,7 @@ pub State is saved_state.Stored {
 
   fn rules(before: State, after: State, edit tx: Tx) {
     // A new table won't compile until it's listed here. Give it a rule, or write `name: _`.
-    State { libraries, keys: _, holdings } = after
+    State { libraries, keys: _, holdings, articles: _ } = after
 
     // Otherwise its id could pass to another library, along with all that refers to it.
     libraries_stay = libraries.all_changes(before.libraries, (id, _, _) => libraries.has(id))
