@@ -1,7 +1,7 @@
 // These tests run the real server on a simulated network, disk and clock.
 import json
 import tasks
-import server/scenarios { Reply, TestClient, anonymous, as_user, kill, start }
+import server/scenarios { Reply, TestClient, anonymous, as_user, kill, power_loss, start }
 
 with scenarios
 
@@ -48,6 +48,19 @@ fn save_article(website: TestClient, id: Str, year: Int, versions: [Text]) -> Re
   form =
     json.object().put("title", "On {id}").put("publication_year", year).put("versions", versions)
   website.put("/articles/{id}", form.finish())
+}
+
+data Click is json.Json {
+  id: Text,
+  session: Text = "ada",
+  at: Text = "2027-01-10T12:00:00Z",
+  action: Text = "download",
+  version: Text = "knots.v1",
+  address: Text = "192.0.2.7",
+}
+
+fn post_events(website: TestClient, clicks: [Click]) -> Reply {
+  website.post("/events", json.object().put("events", clicks).finish())
 }
 
 test "only an admin registers a library, and it survives a crash" {
@@ -193,5 +206,42 @@ test "anyone with a key can page through the catalog, but not change it" {
       expect save_article(reader, "knots", 2025, ["k"]).status() == 403
       expect reader.delete("/articles/a000").status() == 403
     }
+  })
+}
+
+test "an event is recorded once, however often it's sent" {
+  with_server(() => {
+    website = sign_in_as("website")
+    (a, b) = (Click { id: "a" }, Click { id: "b" })
+    expect post_events(website, [a, a]).body == `{"recorded":1,"already_recorded":1}`
+    power_loss()
+    start([])
+
+    // This is the same time and address, spelled in another way.
+    respelled = Click { ..a, at: "2027-01-10T13:00:00+01:00", address: "::ffff:192.0.2.7" }
+    expect post_events(website, [respelled, b]).body == `{"recorded":1,"already_recorded":1}`
+    expect post_events(sign_in_as("editor"), [a]).status() == 403
+  })
+}
+
+test "a batch with a bad event is refused whole, and the reply says where" {
+  with_server(() => {
+    (website, good) = (sign_in_as("website"), Click { id: "a" })
+    cases: List<(Click, Int, Text)> = [
+      (Click { id: "a", session: "emmy" }, 409, "id"),
+      (Click { id: "b", session: "" }, 400, "session"),
+      (Click { id: "b", action: "print" }, 400, "action"),
+      (Click { id: "b", address: "192.0.2" }, 400, "address"),
+      (Click { id: "b", at: "2027-01-10" }, 400, "at"),
+      (Click { id: "b", at: "2027-03-03T00:00:00Z" }, 400, "at"),
+      (Click { id: "b", at: "0000-01-01T00:00:00+01:00" }, 400, "at"),
+    ]
+
+    for (bad, status, field) in cases {
+      reply = post_events(website, [good, bad])
+      expect reply.status() == status and reply.text_at("field") == "events[1].{field}"
+    }
+
+    expect post_events(website, [good]).int_at("recorded") == 1
   })
 }

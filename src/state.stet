@@ -3,6 +3,7 @@ import error
 import time { Year }
 import server/saved_state { Tx }
 import server/store
+import ./event_log { EventLog }
 import ./holdings { Holding }
 import ./names { Label, WebsiteId }
 
@@ -41,6 +42,7 @@ pub type State {
   pub keys: store.Table<Text, ApiKey, store.InMemory, KeyIndexes> = store.Table(),
   pub holdings: store.Table<Text, Holding, store.InMemory, HoldingIndexes> = store.Table(),
   pub articles: store.Table<Text, Article, store.InMemory, ArticleIndexes> = store.Table(),
+  pub events: EventLog = EventLog(),
 }
 
 pub State is store.Tables
@@ -67,7 +69,7 @@ pub State is saved_state.Stored {
 
   fn rules(before: State, after: State, edit tx: Tx) {
     // A new table won't compile until it's listed here. Give it a rule, or write `name: _`.
-    State { libraries, keys: _, holdings, articles: _ } = after
+    State { libraries, keys: _, holdings, articles: _, events: _ } = after
 
     // Otherwise its id could pass to another library, along with all that refers to it.
     libraries_stay = libraries.all_changes(before.libraries, (id, _, _) => libraries.has(id))

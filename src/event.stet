@@ -1,0 +1,17 @@
+// One thing that a reader did on the website.
+import time { Date }
+import ./addresses { Address }
+
+pub type Action = abstract_view | download | refusal
+
+pub data Event {
+  id: Text,
+  session: Text,
+  at: Moment,
+  action: Action,
+  version: Text,
+  address: Address,
+}
+
+// Dates are in UTC.
+pub fn Event.date(self) -> Date { time.date(@at) }

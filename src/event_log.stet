@@ -1,0 +1,35 @@
+// Every event that the website has posted. The log only grows, so it's kept on disk.
+import server/store
+import ./event { Event }
+
+// An event's session, time and id. So a session's events are together, and in the same order
+// whichever of them arrived first.
+type Key = (Text, Moment, Text)
+
+data EventIndexes { id: store.Index<Text> }
+
+EventIndexes is store.Indexes<Key, Event> {
+  fn add_keys(edit self, _key: Key, event: Event) { @id.add_unique(event.id) }
+}
+
+// The table is private, so no other module can edit or remove an event.
+pub type EventLog { rows: store.Table<Key, Event, store.OnDisk, EventIndexes> = store.Table() }
+pub EventLog is store.Tables
+
+pub fn EventLog.new() -> EventLog { EventLog {} }
+
+pub fn EventLog.find(self, id: Str) -> Event? {
+  (_, event) = try @rows.find(it => it.id, id)
+  event
+}
+
+pub type Outcome = recorded | already_recorded | id_taken
+
+pub fn EventLog.record(edit self, event: Event) -> Outcome {
+  if @find(event.id) is some(known) {
+    return if known == event { :already_recorded } else { :id_taken }
+  }
+
+  @rows.insert((event.session, event.at, event.id), event)
+  :recorded
+}
