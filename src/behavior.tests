@@ -1,0 +1,34 @@
+import ./samples { event_at, steady_downloads }
+
+fn double_clicks(events: [Event]) -> List<Bool> {
+  if not is_in_time_order(events) { panic("the events are out of order") }
+  List.filled_by(events.size, index => is_double_click(events, index))
+}
+
+fn is_caught(events: [Event]) -> Bool {
+  if not is_in_time_order(events) { panic("the events are out of order") }
+  is_crawler(events)
+}
+
+test "a click repeats one that's at most 30 seconds older" {
+  expect double_clicks([event_at(0s), event_at(each(0s, 30s))]) == [false, true]
+  expect double_clicks([event_at(0s), event_at(30_001ms)]) == [false, false]
+  expect double_clicks([event_at(0s), event_at(25s), event_at(50s)]) == [false, true, true]
+}
+
+test "another action or version isn't a repeat, and doesn't hide one" {
+  other = each(event_at(1s, :abstract_view), event_at(1s, version: "knots.v2"))
+  expect double_clicks([event_at(0s), other, event_at(2s)]) == [false, false, true]
+}
+
+test "a crawler makes more than 40 requests in a minute, or 500 in a day" {
+  expect not is_caught([])
+  expect not is_caught(steady_downloads(40, 0s))
+  expect is_caught(steady_downloads(41, 1_500ms))
+  expect not is_caught(steady_downloads(41, 1_501ms))
+  expect not is_caught(steady_downloads(500, 2s))
+  expect is_caught(steady_downloads(501, 172_800ms))
+  expect not is_caught(steady_downloads(2_000, 172_801ms))
+}
+
+expect not is_in_time_order([event_at(1s), event_at(0s)])
