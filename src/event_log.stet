@@ -23,6 +23,9 @@ pub fn EventLog.find(self, id: Str) -> Event? {
   event
 }
 
+// Returns all of a session's events, in time order.
+pub fn EventLog.session(self, session: Str) -> List<Event> { @rows.all().under(session).values() }
+
 pub type Outcome = recorded | already_recorded | id_taken
 
 pub fn EventLog.record(edit self, event: Event) -> Outcome {

@@ -10,6 +10,7 @@ import server/saved_state_disk
 import ./access
 import ./api_keys
 import ./catalog
+import ./explanations
 import ./intake
 import ./libraries
 import ./ranges
@@ -18,6 +19,7 @@ import ./state { database }
 fn add_routes(edit router: http.Router<Text>) {
   api_keys.add_routes(edit router)
   catalog.add_routes(edit router)
+  explanations.add_routes(edit router)
   intake.add_routes(edit router)
   libraries.add_routes(edit router)
   ranges.add_routes(edit router)

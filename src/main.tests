@@ -245,3 +245,26 @@ test "a batch with a bad event is refused whole, and the reply says where" {
     expect post_events(website, [good]).int_at("recorded") == 1
   })
 }
+
+test "the website can ask what became of an event" {
+  with_server(() => {
+    (website, eth) = (sign_in_as("website"), add_library("eth"))
+    _ = add_range("eth", "192.0.2.0/24", "2027-01-01")
+    _ = post_events(website, [
+      Click { id: "web/1" },
+      Click { id: "again", at: "2027-01-10T12:00:02Z" },
+      Click { id: "at-home", at: "2027-01-10T20:00:00Z", address: "203.0.113.1" },
+    ])
+
+    expect website.get("/events/web%2F1").body == `{"status":"excluded","reason":"unknown_version"}`
+    _ = save_article(website, "knots", 2025, ["knots.v1"])
+    expect website.get("/events/web%2F1").body
+      == `{"status":"counted","article":"knots","is_unique_read":true,"library":"eth"}`
+    expect website.get("/events/again").body == `{"status":"excluded","reason":"double_click"}`
+    expect website.get("/events/at-home").body
+      == `{"status":"counted","article":"knots","is_unique_read":false}`
+
+    expect website.get("/events/never-sent").status() == 404
+    expect eth.get("/events/again").status() == 403
+  })
+}

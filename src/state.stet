@@ -6,6 +6,7 @@ import server/store
 import ./event_log { EventLog }
 import ./holdings { Holding }
 import ./names { Label, WebsiteId }
+import ./verdicts { Catalog }
 
 pub data Library { name: Label }
 
@@ -48,6 +49,15 @@ pub type State {
 pub State is store.Tables
 
 pub const database = saved_state.Database<State>.new()
+
+pub fn State.catalog(self) -> Catalog {
+  var catalog = Map<Text, Text>()
+  for row in @articles.all() {
+    for version in row.value().versions { catalog[version] = row.key() }
+  }
+
+  catalog
+}
 
 // Returns a holding, other than the one with this id, that shares an address and a date with
 // `holding`.
