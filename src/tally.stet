@@ -1,0 +1,86 @@
+// Adds up verdicts, in all and for each article.
+import json { Json }
+import ./event { Action, Event }
+import ./verdicts { Verdict }
+
+// A unique read is one of the downloads, and not an event of its own.
+pub data Counts is Json {
+  abstract_views: Size = 0,
+  downloads: Size = 0,
+  unique_reads: Size = 0,
+  refusals: Size = 0,
+}
+
+pub data Exclusions is Json { crawler: Size = 0, double_click: Size = 0, unknown_version: Size = 0 }
+
+fn counts_of(action: Action, is_unique_read: Bool) -> Counts {
+  match action {
+    :abstract_view => Counts { abstract_views: 1 }
+    :download => Counts { downloads: 1, unique_reads: if is_unique_read { 1 } else { 0 } }
+    :refusal => Counts { refusals: 1 }
+  }
+}
+
+pub fn Counts.add(edit self, more: Counts) {
+  @abstract_views += more.abstract_views
+  @downloads += more.downloads
+  @unique_reads += more.unique_reads
+  @refusals += more.refusals
+}
+
+pub type Tally {
+  pub readonly events: Size = 0,
+  pub readonly counted: Counts = Counts {},
+  pub readonly excluded: Exclusions = Exclusions {},
+  pub readonly by_article: Map<Text, Counts> = Map(),
+}
+  // Every event is either counted or excluded for one reason.
+  claim @events
+    == @counted.abstract_views
+      + @counted.downloads
+      + @counted.refusals
+      + @excluded.crawler
+      + @excluded.double_click
+      + @excluded.unknown_version
+  claim @counted.unique_reads <= @counted.downloads
+
+  // The articles add up to the whole.
+  claim @counted.abstract_views == @by_article.values().sum(counts => counts.abstract_views)
+  claim @counted.downloads == @by_article.values().sum(counts => counts.downloads)
+  claim @counted.unique_reads == @by_article.values().sum(counts => counts.unique_reads)
+  claim @counted.refusals == @by_article.values().sum(counts => counts.refusals)
+
+pub fn Tally.new() -> Tally { Tally {} }
+
+spec fn one_if(condition: Bool) -> Int {
+  if condition { 1 } else { 0 }
+}
+
+pub fn Tally.add(edit self, event: Event, verdict: Verdict) {
+  claim @events == old @events + 1
+  claim @counted.abstract_views
+    == old @counted.abstract_views
+      + one_if(verdict is :counted(_) and event.action is :abstract_view)
+  claim @counted.downloads
+    == old @counted.downloads + one_if(verdict is :counted(_) and event.action is :download)
+  claim @counted.refusals
+    == old @counted.refusals + one_if(verdict is :counted(_) and event.action is :refusal)
+  claim @counted.unique_reads
+    == old @counted.unique_reads
+      + one_if(verdict is :counted(use) and use.is_unique_read and event.action is :download)
+  claim @excluded.crawler == old @excluded.crawler + one_if(verdict is :excluded(:crawler))
+  claim @excluded.double_click
+    == old @excluded.double_click + one_if(verdict is :excluded(:double_click))
+
+  @events += 1
+  match verdict {
+    :excluded(:crawler) => @excluded.crawler += 1
+    :excluded(:double_click) => @excluded.double_click += 1
+    :excluded(:unknown_version) => @excluded.unknown_version += 1
+    :counted(use) => {
+      more = counts_of(event.action, use.is_unique_read)
+      @counted.add(more)
+      @by_article.get_or_insert(use.article, Counts {}).add(more)
+    }
+  }
+}

@@ -1,0 +1,20 @@
+import ./samples { event_at }
+import ./verdicts { Use }
+
+test "each verdict goes in one column, and under its own article" {
+  var tally = Tally()
+  tally.add(event_at(0s, :abstract_view), :counted(Use { article: "knots", is_unique_read: false }))
+  tally.add(event_at(0s, :download), :counted(Use { article: "knots", is_unique_read: true }))
+  tally.add(event_at(0s, :download), :counted(Use { article: "knots", is_unique_read: false }))
+  tally.add(event_at(0s, :refusal), :counted(Use { article: "primes", is_unique_read: false }))
+  for _ in 0..2 { tally.add(event_at(0s), :excluded(:crawler)) }
+  tally.add(event_at(0s), :excluded(:unknown_version))
+
+  expect tally.events == 7
+  expect tally.counted == Counts { abstract_views: 1, downloads: 2, unique_reads: 1, refusals: 1 }
+  expect tally.excluded == Exclusions { crawler: 2, unknown_version: 1 }
+  expect tally.by_article == Map.of_pairs([
+    ("knots", Counts { abstract_views: 1, downloads: 2, unique_reads: 1 }),
+    ("primes", Counts { refusals: 1 }),
+  ])
+}
