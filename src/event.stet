@@ -1,5 +1,5 @@
 // One thing that a reader did on the website.
-import time { Date }
+import time { Date, YearMonth }
 import ./addresses { Address }
 
 pub type Action = abstract_view | download | refusal
@@ -15,3 +15,4 @@ pub data Event {
 
 // Dates are in UTC.
 pub fn Event.date(self) -> Date { time.date(@at) }
+pub fn Event.month(self) -> YearMonth { @date().year_month() }

@@ -1,15 +1,20 @@
 // Every event that the website has posted. The log only grows, so it's kept on disk.
+import time { YearMonth }
 import server/store
+import ./addresses { Address, Range }
 import ./event { Event }
 
 // An event's session, time and id. So a session's events are together, and in the same order
 // whichever of them arrived first.
 type Key = (Text, Moment, Text)
 
-data EventIndexes { id: store.Index<Text> }
+data EventIndexes { id: store.Index<Text>, origin: store.Index<(YearMonth, Address)> }
 
 EventIndexes is store.Indexes<Key, Event> {
-  fn add_keys(edit self, _key: Key, event: Event) { @id.add_unique(event.id) }
+  fn add_keys(edit self, _key: Key, event: Event) {
+    @id.add_unique(event.id)
+    @origin.add((event.month(), event.address))
+  }
 }
 
 // The table is private, so no other module can edit or remove an event.
@@ -25,6 +30,21 @@ pub fn EventLog.find(self, id: Str) -> Event? {
 
 // Returns all of a session's events, in time order.
 pub fn EventLog.session(self, session: Str) -> List<Event> { @rows.all().under(session).values() }
+
+// Returns the sessions that have an event from one of these ranges in this month.
+pub fn EventLog.sessions_from(self, ranges: [Range], month: YearMonth) -> Set<Text> {
+  var sessions = Set<Text>()
+  for range in ranges {
+    for row in @rows
+        .all_by(it => it.origin)
+        .from((month, range.first))
+        .through((month, range.last)) {
+      sessions.add(row.key().0)
+    }
+  }
+
+  sessions
+}
 
 pub type Outcome = recorded | already_recorded | id_taken
 

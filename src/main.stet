@@ -14,6 +14,7 @@ import ./explanations
 import ./intake
 import ./libraries
 import ./ranges
+import ./reports
 import ./state { database }
 
 fn add_routes(edit router: http.Router<Text>) {
@@ -23,6 +24,7 @@ fn add_routes(edit router: http.Router<Text>) {
   intake.add_routes(edit router)
   libraries.add_routes(edit router)
   ranges.add_routes(edit router)
+  reports.add_routes(edit router)
   router.health("/healthz", () => true)
 }
 
