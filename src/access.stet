@@ -64,3 +64,14 @@ pub Website is verbs.Caller<Text> {
     Website { caller: by }
   }
 }
+
+// Someone who may see the whole journal's totals, which name no library.
+pub check Editor {}
+
+pub Editor is verbs.Caller<Text> {
+  checks = ["editor"]
+  fn admit(take by: SignedIn<Text>, _given: (), edit _tx: NoDatabase) -> Editor {
+    if identify(by) is not :admin | :key(:editor) { fail error.forbidden() }
+    Editor {}
+  }
+}

@@ -46,6 +46,13 @@ pub fn EventLog.sessions_from(self, ranges: [Range], month: YearMonth) -> Set<Te
   sessions
 }
 
+// Returns the sessions that have an event in one of these months.
+pub fn EventLog.sessions_during(self, from: YearMonth, through: YearMonth) -> Set<Text> {
+  var sessions = Set<Text>()
+  for row in @rows.all_by(it => it.origin).from(from).through(through) { sessions.add(row.key().0) }
+  sessions
+}
+
 pub type Outcome = recorded | already_recorded | id_taken
 
 pub fn EventLog.record(edit self, event: Event) -> Outcome {

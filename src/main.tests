@@ -354,3 +354,48 @@ test "a session that crosses the end of a month is still one read, even if its s
     expect eth.get("/libraries/eth/reports/2027-02").json_at("counted") == counts(0, 1, 0, 0)
   })
 }
+
+test "an editor sees totals by article and publication year, for any months" {
+  with_server(() => {
+    (website, editor) = (open_journal(), sign_in_as("editor"))
+    _ = save_article(website, "groups", 2026, ["groups.v1"])
+    _ = post_events(website, [
+      Click { id: "a", version: "primes.v1", at: "2026-12-31T23:59:59Z" },
+      Click { id: "b", version: "groups.v1" },
+      Click { id: "c", version: "knots.v1" },
+      Click { id: "d", version: "knots.v2", at: "2027-02-01T00:00:00Z" },
+    ])
+
+    totals = editor.get("/totals")
+    expect totals.json_at("counted") == counts(0, 4, 3, 0)
+    expect [0, 1, 2].map(n => totals.text_at("articles.{n}.id")) == ["groups", "knots", "primes"]
+    expect totals.int_at("publication_years.size") == 2
+    expect totals.int_at("publication_years.0.publication_year") == 2025
+    expect totals.json_at("publication_years.0.counted") == counts(0, 2, 1, 0)
+    expect totals.json_at("publication_years.1.counted") == counts(0, 2, 2, 0)
+
+    expect editor.get("/totals?from=2027-01").int_at("events") == 3
+    expect editor.get("/totals?through=2026-12").int_at("events") == 1
+    expect editor.get("/totals?from=2027-01&through=2027-01").int_at("events") == 2
+    expect editor.get("/totals?from=2027-02&through=2027-01").status() == 400
+    for outsider in [website, add_library("eth")] { expect outsider.get("/totals").status() == 403 }
+  })
+}
+
+test "joining a correction to its article merges the reads that they've already had" {
+  with_server(() => {
+    (website, editor) = (open_journal(), sign_in_as("editor"))
+    _ = save_article(website, "erratum", 2027, ["primes.v2"])
+    _ = post_events(website, [
+      Click { id: "a", version: "primes.v1" },
+      Click { id: "b", version: "primes.v2" },
+    ])
+    expect editor.get("/totals").json_at("counted") == counts(0, 2, 2, 0)
+
+    _ = website.delete("/articles/erratum")
+    _ = save_article(website, "primes", 2026, ["primes.v1", "primes.v2"])
+    totals = editor.get("/totals")
+    expect totals.int_at("publication_years.size") == 1
+    expect totals.json_at("publication_years.0.counted") == counts(0, 2, 1, 0)
+  })
+}

@@ -4,13 +4,14 @@ import json { Json }
 import time { Year, YearMonth }
 import server/http { Request }
 import server/verbs { Verbs }
-import ./access { Librarian }
+import ./access { Editor, Librarian }
 import ./state { database, State }
 import ./tally { Counts, Exclusions, Tally }
 import ./usage
 
 pub fn add_routes(edit router: http.Router<Text>) {
   router.read("GET /libraries/:library/reports/:month", show_library_report)
+  router.read("GET /totals", show_totals)
 }
 
 data ArticleRow is Json { id: Text, title: Text, publication_year: Year, counted: Counts }
@@ -45,6 +46,49 @@ fn show_library_report(librarian: Librarian, request: Request, month: YearMonth)
       counted: tally.counted,
       excluded: tally.excluded,
       articles: article_rows(state, tally),
+    }
+  })
+}
+
+data YearRow is Json { publication_year: Year, counted: Counts }
+
+fn year_rows(articles: [ArticleRow]) -> List<YearRow> {
+  var by_year = Map<Year, Counts>()
+  for article in articles {
+    by_year.get_or_insert(article.publication_year, Counts {}).add(article.counted)
+  }
+
+  rows = by_year.map((publication_year, counted) => YearRow { publication_year, counted })
+  rows.sorted_by(row => row.publication_year)
+}
+
+// The months in which the use took place. Both are included.
+data Period is http.Query { from: YearMonth?, through: YearMonth? }
+
+data Totals is Json {
+  events: Size,
+  counted: Counts,
+  excluded: Exclusions,
+  publication_years: List<YearRow>,
+  articles: List<ArticleRow>,
+}
+
+fn show_totals(editor: Editor, request: Request, period: Period) -> Totals {
+  from = period.from else YearMonth { year: 0, month: 1 }
+  through = period.through else YearMonth { year: 9999, month: 12 }
+  if through < from {
+    fail error.with_field(error.bad_request("can't be earlier than from"), "through")
+  }
+
+  database.read(request, state => {
+    tally = usage.of_journal(state, editor, from, through)
+    articles = article_rows(state, tally)
+    Totals {
+      events: tally.events,
+      counted: tally.counted,
+      excluded: tally.excluded,
+      publication_years: year_rows(articles),
+      articles,
     }
   })
 }

@@ -1,7 +1,7 @@
 // Works out usage from the saved events. No count is stored, so a report always follows the present
 // catalog and ranges, and doesn't depend on the order in which anything arrived.
 import time { YearMonth }
-import ./access { Librarian }
+import ./access { Editor, Librarian }
 import ./event { Event }
 import ./holdings
 import ./state { State }
@@ -33,6 +33,22 @@ pub fn of_library(state: State, librarian: Librarian, month: YearMonth) -> Tally
     add_session(edit tally, state.events.session(session), catalog, event => {
       event.month() == month and holdings.holder(held, event.address, event.date()) is not none
     })
+  }
+
+  tally
+}
+
+// This includes use from addresses that no library held.
+pub fn of_journal(state: State, _: Editor, from: YearMonth, through: YearMonth) -> Tally {
+  catalog = state.catalog()
+  var tally = Tally()
+  for session in state.events.sessions_during(from, through) {
+    add_session(
+      edit tally,
+      state.events.session(session),
+      catalog,
+      event => from <= event.month() <= through,
+    )
   }
 
   tally
