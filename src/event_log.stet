@@ -46,11 +46,21 @@ pub fn EventLog.sessions_from(self, ranges: [Range], month: YearMonth) -> Set<Te
   sessions
 }
 
-// Returns the sessions that have an event in one of these months.
-pub fn EventLog.sessions_during(self, from: YearMonth, through: YearMonth) -> Set<Text> {
-  var sessions = Set<Text>()
-  for row in @rows.all_by(it => it.origin).from(from).through(through) { sessions.add(row.key().0) }
-  sessions
+// Passes each session's events to `visit`, in time order. This reads the files straight through,
+// which is several times faster than looking up each session.
+pub fn EventLog.for_each_session(self, visit: fn([Event])) {
+  var events = List<Event>()
+  for row in @rows.all() {
+    event = row.value()
+    if events.last() is some(previous) and previous.session != event.session {
+      visit(events)
+      events.clear()
+    }
+
+    events.push(event)
+  }
+
+  if not events.is_empty() { visit(events) }
 }
 
 pub type Outcome = recorded | already_recorded | id_taken

@@ -6,9 +6,12 @@ import server/verbs { Verbs }
 import ./access { Website }
 import ./holdings
 import ./state { database, State }
+import ./usage
 import ./verdicts { Reason }
 
-pub fn add_routes(edit router: http.Router<Text>) { router.read("GET /events/:id*", show) }
+pub fn add_routes(edit router: http.Router<Text>) {
+  router.with(usage.long_read, group => group.read("GET /events/:id*", show))
+}
 
 // `library` is absent if no library held the address on the event's date.
 data Counted { article: Text, is_unique_read: Bool, library: Text? }

@@ -10,8 +10,10 @@ import ./tally { Counts, Exclusions, Tally }
 import ./usage
 
 pub fn add_routes(edit router: http.Router<Text>) {
-  router.read("GET /libraries/:library/reports/:month", show_library_report)
-  router.read("GET /totals", show_totals)
+  router.with(usage.long_read, group => {
+    group.read("GET /libraries/:library/reports/:month", show_library_report)
+    group.read("GET /totals", show_totals)
+  })
 }
 
 data ArticleRow is Json { id: Text, title: Text, publication_year: Year, counted: Counts }

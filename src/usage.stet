@@ -1,12 +1,17 @@
 // Works out usage from the saved events. No count is stored, so a report always follows the present
 // catalog and ranges, and doesn't depend on the order in which anything arrived.
 import time { YearMonth }
+import server/http
 import ./access { Editor, Librarian }
 import ./event { Event }
 import ./holdings
 import ./state { State }
 import ./tally { Tally }
 import ./verdicts { Catalog }
+
+// The limits for a route that judges sessions. It may read years of events, and holds one session
+// in memory, which for a crawler can be millions of them.
+pub const long_read = http.Options { time_limit: 10m, slow: :finish, memory: 1 << 30 }
 
 // The whole session is judged before any event is left out. Its events in another month, or from
 // another address, can make one of these a repeat or a crawler's.
@@ -42,14 +47,9 @@ pub fn of_library(state: State, librarian: Librarian, month: YearMonth) -> Tally
 pub fn of_journal(state: State, _: Editor, from: YearMonth, through: YearMonth) -> Tally {
   catalog = state.catalog()
   var tally = Tally()
-  for session in state.events.sessions_during(from, through) {
-    add_session(
-      edit tally,
-      state.events.session(session),
-      catalog,
-      event => from <= event.month() <= through,
-    )
-  }
+  state.events.for_each_session(events => {
+    add_session(edit tally, events, catalog, event => from <= event.month() <= through)
+  })
 
   tally
 }
