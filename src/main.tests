@@ -1,67 +1,12 @@
 // These tests run the real server on a simulated network, disk and clock.
-import json
 import tasks
-import server/scenarios { Reply, TestClient, anonymous, as_user, kill, power_loss, start }
+import server/scenarios { anonymous, kill, power_loss, start }
+import ./scenes {
+  Click, add_library, add_range, admin, client, counts, issue_key, open_journal, post_events,
+  range_form, save_article, sign_in_as, with_server,
+}
 
 with scenarios
-
-const admin_token = "an-admin-token-for-the-tests"
-
-fn with_server(scene: fn()) {
-  scenarios.run(main, settings: ["ADMIN_TOKENS=root:{admin_token}"], scene)
-}
-
-fn client(name: Str, token: Str) -> TestClient {
-  as_user(name).with_header("authorization", "Bearer {token}")
-}
-
-fn admin() -> TestClient { client("root", admin_token) }
-
-fn issue_key(role: Str, library: Str? = none) -> Reply {
-  var form = json.object().put("label", "{library else "journal"} {role}").put("role", role)
-  if library is some(id) { form = form.put("library", id) }
-  admin().post("/keys", form.finish())
-}
-
-fn sign_in_as(role: Str, library: Str? = none) -> TestClient {
-  client("{library else "journal"} {role}", issue_key(role, library).text_at("token"))
-}
-
-// Registers a library, and returns its librarian.
-fn add_library(id: Str) -> TestClient {
-  expect admin().put("/libraries/{id}", json.object().put("name", "{id} library").finish()).status()
-    == 201
-  sign_in_as("librarian", id)
-}
-
-fn range_form(addresses: Str, from: Str, through: Str? = none) -> Text {
-  var form = json.object().put("addresses", addresses).put("from", from)
-  if through is some(last) { form = form.put("through", last) }
-  form.finish()
-}
-
-fn add_range(library: Str, addresses: Str, from: Str, through: Str? = none) -> Reply {
-  admin().post("/libraries/{library}/ranges", range_form(addresses, from, through))
-}
-
-fn save_article(website: TestClient, id: Str, year: Int, versions: [Text]) -> Reply {
-  form =
-    json.object().put("title", "On {id}").put("publication_year", year).put("versions", versions)
-  website.put("/articles/{id}", form.finish())
-}
-
-data Click is json.Json {
-  id: Text,
-  session: Text = "ada",
-  at: Text = "2027-01-10T12:00:00Z",
-  action: Text = "download",
-  version: Text = "knots.v1",
-  address: Text = "192.0.2.7",
-}
-
-fn post_events(website: TestClient, clicks: [Click]) -> Reply {
-  website.post("/events", json.object().put("events", clicks).finish())
-}
 
 test "only an admin registers a library, and it survives a crash" {
   with_server(() => {
@@ -267,23 +212,6 @@ test "the website can ask what became of an event" {
     expect website.get("/events/never-sent").status() == 404
     expect eth.get("/events/again").status() == 403
   })
-}
-
-// Returns the website of a journal with two articles, one of which has been corrected.
-fn open_journal() -> TestClient {
-  website = sign_in_as("website")
-  _ = save_article(website, "knots", 2025, ["knots.v1", "knots.v2"])
-  _ = save_article(website, "primes", 2026, ["primes.v1"])
-  website
-}
-
-fn counts(views: Int, downloads: Int, reads: Int, refusals: Int) -> Text {
-  json.object()
-    .put("abstract_views", views)
-    .put("downloads", downloads)
-    .put("unique_reads", reads)
-    .put("refusals", refusals)
-    .finish()
 }
 
 fn crawl(session: Str, count: Size) -> List<Click> {
