@@ -1,0 +1,91 @@
+// Tests of races, faults and callers who try what they shouldn't.
+import tasks
+import server/access_test { Customer }
+import server/request_search
+import server/scenarios
+import ./scenes {
+  Click, add_library, add_range, admin, client, counts, issue_key, open_journal, post_events,
+  save_article, sign_in_as, with_server,
+}
+
+with scenarios
+
+// Three batches that share an event, and hold a double click and two versions between them.
+fn batch(number: Int) -> List<Click> {
+  own = match number {
+    0 => Click { id: "double", at: "2027-01-10T12:00:01Z" }
+    1 => Click { id: "corrected", at: "2027-01-10T12:00:02Z", version: "knots.v2" }
+    else => Click { id: "other-reader", session: "emmy" }
+  }
+
+  [Click { id: "shared" }, own]
+}
+
+fn expect_each_event_once() {
+  totals = admin().get("/totals")
+  expect totals.int_at("events") == 4 and totals.json_at("counted") == counts(0, 3, 2, 0)
+}
+
+test "batches that are posted at once record each event once" {
+  with_server(() => {
+    website = open_journal()
+    replies = simulate(only: [], () => tasks.map_index(3, n => post_events(website, batch(n))))
+    expect replies.sum(reply => reply.int_at("recorded")) == 4
+    expect_each_event_once()
+  })
+}
+
+test "whatever fails, an acknowledged event is kept and a retry doesn't count it twice" {
+  set_time_limit(5m)
+  with_server(() => {
+    website = open_journal()
+    replies = simulate(() => tasks.map_index(3, n => post_events(website, batch(n))))
+    for n, reply in replies {
+      retry = post_events(website, batch(n))
+      expect retry.status() == 200
+      if reply.end is :status(200) { expect retry.int_at("recorded") == 0 }
+    }
+
+    scenarios.power_loss()
+    scenarios.start([])
+    expect_each_event_once()
+  })
+}
+
+// A customer is a library, with a range and one read of an article that everyone knows of.
+fn set_up_customer(name: Str) -> Customer {
+  (librarian, website) = (add_library(name), open_journal())
+  network = "10.{admin().get("/libraries").int_at("libraries.size")}.0"
+  _ = add_range(name, "{network}.0/24", "2027-01-01")
+  _ = post_events(website, [Click { id: "{name}-event", session: name, address: "{network}.1" }])
+  expect librarian.get("/libraries/{name}/reports/2027-01").int_at("events") == 1
+  _ = website.get("/events/{name}-event")
+  _ = admin().get("/totals?from=2027-01&through=2027-01")
+  _ = issue_key("editor")
+
+  spare = issue_key("librarian", name)
+  revoke = admin().new_request("DELETE", "/keys/{spare.text_at("id")}", "")
+  Customer {
+    people: [librarian],
+    staff: [admin()],
+    staff_only: [
+      "/keys/*",
+      "/events/*",
+      "/totals",
+      "GET /libraries",
+      "PUT POST DELETE /libraries/*",
+      "PUT DELETE /articles/*",
+    ],
+    leavers: [(client("{name} spare", spare.text_at("token")), revoke)],
+  }
+}
+
+test "each route keeps libraries apart" {
+  set_time_limit(5m)
+  access_test.run(with_server, set_up_customer, [:shared("GET /articles/*")])
+}
+
+test "no sequence of requests breaks a rule or causes a panic" (seed: request_search.Seed) {
+  set_time_limit(5m)
+  request_search.run(with_server, seed, set_up_customer)
+}
