@@ -1,5 +1,6 @@
 // Compares the whole server with a slow model, which is written from README.md's rules and calls
 // none of the server's code. Its few sessions, times and addresses sit on the rules' edges.
+import random
 import time
 import server/scenarios
 import ./scenes {
@@ -127,8 +128,7 @@ fn click(act: Act, number: Int) -> Click {
   }
 }
 
-test "every report agrees with a plain model" (steps: Steps) with scenarios {
-  set_time_limit(5m)
+fn compare_with_model(steps: [Step]) {
   with_server(() => {
     website = open_journal()
     for id in ["eth", "mit"] { _ = add_library(id) }
@@ -163,4 +163,27 @@ test "every report agrees with a plain model" (steps: Steps) with scenarios {
       }
     }
   })
+}
+
+test "every report agrees with a plain model" (steps: Steps) with scenarios {
+  set_time_limit(5m)
+  compare_with_model(steps)
+}
+
+// A quick run gives the test above only a few short inputs. These are long enough to collide.
+test "a busy journal's reports agree with a plain model" with scenarios {
+  var rng = random.new(each(1, 2, 3))
+  steps = List.filled_by(100, n => {
+    act = Act {
+      session: Session.all[rng.below(Session.all.size)],
+      kind: Kind.all[rng.below(Kind.all.size)],
+      version: Version.all[rng.below(Version.all.size)],
+      when: When.all[rng.below(When.all.size)],
+      place: Place.all[rng.below(Place.all.size)],
+    }
+
+    if n == 50 { Step.burst(act) } else { Step.once(act) }
+  })
+
+  compare_with_model(steps)
 }
