@@ -235,6 +235,7 @@ test "a librarian's monthly report accounts for every event from their addresses
     ])
 
     report = eth.get("/libraries/eth/reports/2027-01")
+    expect report.text_at("library_name") == "eth library" and report.text_at("month") == "2027-01"
     expect report.int_at("events") == 47
     expect report.json_at("counted") == counts(1, 2, 1, 1)
     expect report.json_at("excluded") == `{"crawler":41,"double_click":1,"unknown_version":1}`

@@ -30,6 +30,7 @@ fn article_rows(state: State, tally: Tally) -> List<ArticleRow> {
 
 data LibraryReport is Json {
   library: Text,
+  library_name: Text,
   month: YearMonth,
   events: Size,
   counted: Counts,
@@ -39,10 +40,11 @@ data LibraryReport is Json {
 
 fn show_library_report(librarian: Librarian, request: Request, month: YearMonth) -> LibraryReport {
   database.read(request, state => {
-    if not state.libraries.has(librarian.library) { fail error.not_found() }
+    library = error.found(state.libraries.get(librarian.library))
     tally = usage.of_library(state, librarian, month)
     LibraryReport {
       library: librarian.library,
+      library_name: library.name,
       month,
       events: tally.events,
       counted: tally.counted,
