@@ -49,6 +49,8 @@ data InLibrary { library: Text }
 pub Librarian is verbs.Caller<Text> {
   checks = ["librarian of this library"]
   fn admit(take by: SignedIn<Text>, given: InLibrary, edit _tx: NoDatabase) -> Librarian {
+    claim if succeeds { may_see_library(library: result.library) returned true }
+
     if not may_see_library(identify(by), given.library) { fail error.forbidden() }
     Librarian { library: given.library }
   }

@@ -62,12 +62,28 @@ pub fn State.catalog(self) -> Catalog {
 // Returns a holding, other than the one with this id, that shares an address and a date with
 // `holding`.
 pub fn State.overlapping(self, id: Str, holding: Holding) -> (Text, Holding)? {
+  claim if result is none {
+    every other_id: Text {
+      if other_id != id and @holdings.row(other_id) is some(other) { not other.overlaps(holding) }
+    }
+  }
+
   for row in @holdings.all() {
     if row.key() != id and row.value().overlaps(holding) { return (row.key(), row.value()) }
   }
 
   none
 }
+
+spec fn State.has_no_overlaps(self) -> Bool {
+  every a: Text, b: Text {
+    if a != b and @holdings.row(a) is some(one) and @holdings.row(b) is some(other) {
+      not one.overlaps(other)
+    }
+  }
+}
+
+pub proof fn new_state_has_no_overlaps() { claim State {}.has_no_overlaps() }
 
 pub State is saved_state.Stored {
   // A key may be revoked while a request that used it is still running.
@@ -90,5 +106,8 @@ pub State is saved_state.Stored {
     })
 
     tx.guard_rule("an address has one holder on each date", held_once)
+    if not tx.skips_proof {
+      proved require if before.has_no_overlaps() { after.has_no_overlaps() }
+    }
   }
 }
