@@ -13,7 +13,7 @@ import ./state { database }
 pub fn add_routes(edit router: http.Router<Text>) {
   // A website that posts as it serves pages may not wait for the reply, so always finish.
   router.with(
-    http.Options { max_body: 4 << 20, slow: :finish },
+    http.Options { max_body: 8 << 20, slow: :finish },
     group => group.write("POST /events", post),
   )
 }

@@ -1,0 +1,88 @@
+#!/usr/bin/env python3
+"""Sends the largest requests and a large month to the built server, kills it, and reads reports."""
+import json
+import os
+import subprocess
+import time
+import urllib.request
+
+TOKEN = "an-admin-token-for-the-script"
+JANUARY_2026 = 1_767_225_600
+READERS = 50_000
+CRAWLER_EVENTS = 100_000
+
+
+def start():
+    settings = dict(os.environ, ADMIN_TOKENS=f"root:{TOKEN}")
+    server = subprocess.Popen([os.environ["PROGRAM"]], env=settings, stdout=subprocess.PIPE)
+    assert server.stdout.readline(), "the server didn't start"
+    return server
+
+
+def call(method, path, body=None):
+    request = urllib.request.Request(
+        os.environ["URL"] + path,
+        data=None if body is None else json.dumps(body).encode(),
+        headers={"authorization": f"Bearer {TOKEN}", "content-type": "application/json"},
+        method=method,
+    )
+    with urllib.request.build_opener(urllib.request.ProxyHandler({})).open(request, timeout=120) as reply:
+        return json.load(reply)
+
+
+def longest_id(number):
+    """Returns 256 bytes that take nearly six times as many in JSON."""
+    return f"{number:04}".ljust(256, "\x01")
+
+
+def download(event_id, session, second, version):
+    return {
+        "id": event_id,
+        "session": session,
+        "at": time.strftime("%Y-%m-%dT%H:%M:%SZ", time.gmtime(JANUARY_2026 + second)),
+        "action": "download",
+        "version": version,
+        "address": "2001:db8::1",
+    }
+
+
+def post(events):
+    for at in range(0, len(events), 1000):
+        batch = events[at : at + 1000]
+        assert call("POST", "/events", {"events": batch})["recorded"] == len(batch)
+
+
+def fill():
+    call("PUT", "/libraries/eth", {"name": "x" * 1000})
+    call("POST", "/libraries/eth/ranges", {"addresses": "2001:db8::/32", "from": "2026-01-01"})
+    versions = [longest_id(n) for n in range(100)]
+    call("PUT", "/articles/long", {"title": "x" * 1000, "publication_year": 2024, "versions": versions})
+    call("PUT", "/articles/knots", {"title": "Knots", "publication_year": 2025, "versions": ["v1", "v2"]})
+
+    post([download(longest_id(n), longest_id(n), n, versions[n % 100]) for n in range(1000)])
+    post([download(f"crawl-{n}", "crawler", n, "v1") for n in range(CRAWLER_EVENTS)])
+    for version in ["v1", "v2"]:
+        post([download(f"{version}-{n}", f"reader-{n}", n * 50, version) for n in range(READERS)])
+
+
+def check():
+    for path in ["/totals", "/libraries/eth/reports/2026-01"]:
+        report = call("GET", path)
+        assert report["events"] == 1000 + CRAWLER_EVENTS + 2 * READERS, path
+        assert report["counted"]["downloads"] == 1000 + 2 * READERS, path
+        assert report["counted"]["unique_reads"] == 1000 + READERS, path
+        assert report["excluded"]["crawler"] == CRAWLER_EVENTS, path
+    assert call("GET", "/events/crawl-0") == {"status": "excluded", "reason": "crawler"}
+
+
+server = start()
+try:
+    fill()
+    server.kill()
+    server.wait()
+    server = start()
+    check()
+    server.terminate()
+    assert server.wait(30) == 0, "the server didn't stop cleanly"
+finally:
+    server.kill()
