@@ -3,6 +3,8 @@ import time { YearMonth }
 import server/store
 import ./addresses { Address, Range }
 import ./event { Event }
+import ./judging { Judge, Judged }
+import ./verdicts { Catalog }
 
 // An event's session, time and id. So a session's events are together, and in the same order
 // whichever of them arrived first.
@@ -28,9 +30,6 @@ pub fn EventLog.find(self, id: Str) -> Event? {
   event
 }
 
-// Returns all of a session's events, in time order.
-pub fn EventLog.session(self, session: Str) -> List<Event> { @rows.all().under(session).values() }
-
 // Returns the sessions that have an event from one of these ranges in this month.
 pub fn EventLog.sessions_from(self, ranges: [Range], month: YearMonth) -> Set<Text> {
   var sessions = Set<Text>()
@@ -46,21 +45,28 @@ pub fn EventLog.sessions_from(self, ranges: [Range], month: YearMonth) -> Set<Te
   sessions
 }
 
-// Passes each session's events to `visit`, in time order. This reads the files straight through,
-// which is several times faster than looking up each session.
-pub fn EventLog.for_each_session(self, visit: fn([Event])) {
-  var events = List<Event>()
-  for row in @rows.all() {
-    event = row.value()
-    if events.last() is some(previous) and previous.session != event.session {
-      visit(events)
-      events.clear()
-    }
+// Passes each of one session's events to `visit`, with its verdict.
+pub fn EventLog.judge_session(self, session: Str, catalog: Catalog, visit: fn(Judged)) {
+  judge_rows(@rows.all().under(session), catalog, visit)
+}
 
-    events.push(event)
+// The same for every event. This reads the files straight through, which is several times faster
+// than looking up each session.
+pub fn EventLog.judge_all(self, catalog: Catalog, visit: fn(Judged)) {
+  judge_rows(@rows.all(), catalog, visit)
+}
+
+fn judge_rows(
+  take rows: store.Iter<Key, Event, store.OnDisk>,
+  catalog: Catalog,
+  visit: fn(Judged),
+) {
+  var judge = Judge()
+  for row in take rows {
+    for judged in judge.add(row.value(), catalog) { visit(judged) }
   }
 
-  if not events.is_empty() { visit(events) }
+  for judged in judge.finish(catalog) { visit(judged) }
 }
 
 pub type Outcome = recorded | already_recorded | id_taken

@@ -7,7 +7,7 @@ import ./access { Website }
 import ./holdings
 import ./state { database, State }
 import ./usage
-import ./verdicts { Reason }
+import ./verdicts { Reason, Verdict }
 
 pub fn add_routes(edit router: http.Router<Text>) {
   router.with(usage.long_read, group => group.read("GET /events/:id*", show))
@@ -25,9 +25,13 @@ fn show(_: Website, request: Request, id: http.WithSlashes) -> Explanation {
 
 fn explain(state: State, id: Str) -> Explanation {
   event = error.found(state.events.find(id))
-  session = state.events.session(event.session)
-  index = session.find_where(other => other.id == id) else panic("an event is in its session")
-  match verdicts.judge(session, state.catalog())[index] {
+  var found: Verdict? = none
+  state.events.judge_session(event.session, state.catalog(), judged => {
+    if judged.event.id == id { found = judged.verdict }
+  })
+
+  verdict = found else panic("an event is in its session")
+  match verdict {
     :excluded(reason) => :excluded(Excluded { reason })
     :counted(use) => {
       library = holdings.holder(state.holdings.all().values(), event.address, event.date())

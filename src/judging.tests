@@ -1,0 +1,37 @@
+import ./samples { event_at }
+
+// A session that's slow enough for a person, apart from a burst that may start at `burst_at`.
+fn session(name: Str, count: Size, burst_at: Int?) -> List<Event> {
+  var offset = 0s, events = List<Event>()
+  for n in 0..count {
+    if not (burst_at is some(first) and first < n <= first + 40) { offset += 1h }
+    events.push(Event { ..event_at(offset), session: name })
+  }
+
+  events
+}
+
+test "events get the same verdicts one at a time as in whole sessions" {
+  catalog: Catalog = Map.of_pairs([("knots.v1", "knots")])
+  count = each(999, 1_000, 2_100)
+  burst_at: Int? = each(none, 0, 959, 960, 2_050)
+  sessions = [session("a", 2, none), session("b", count, burst_at), session("c", 2, none)]
+
+  var judge = Judge(), judged = List<Judged>()
+  for events in sessions {
+    for event in events { judged.append(judge.add(event, catalog)) }
+  }
+
+  judged.append(judge.finish(catalog))
+  expect judged.map(it => it.event) == sessions.flat_map(events => copy events)
+  expect judged.map(it => it.verdict)
+    == sessions.flat_map(events => verdicts.judge(events, catalog))
+}
+
+test "a crawler's events don't pile up" {
+  var judge = Judge()
+  for event in session("robot", 3_000, 0) {
+    _ = judge.add(event, Map())
+    expect judge.waiting.size < 1_000
+  }
+}
