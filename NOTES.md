@@ -16,3 +16,16 @@ The spec is a short brief. These are the choices that most affect the numbers, f
 3. Reading several versions of an article in one session counts as one unique read.
 4. Use is credited to the library that held the address on that date, and never to two libraries.
 5. A librarian sees only their own library's reports.
+
+## Other rules
+- A recorded event is never edited or removed. Its session ID and address are kept for good, and no route shows them.
+- An event whose id belongs to a different event gets 409 `id_taken`. One dated before 1970, or more than a day ahead, gets 400. Either refuses its whole batch, and the reply's `field` says which event it was.
+- Of two events at the same millisecond, the one whose id sorts first is the earlier.
+- Every event of a session counts toward the crawler limits, including double clicks and refusals.
+- Event ids, session IDs and versions are compared exactly, and have 1 to 256 bytes.
+- An IPv4 address and its mapped IPv6 form (::ffff:192.0.2.7) are the same address.
+- A range that shares an address and a date with any other, even the same library's, gets 409 `ranges_overlap`, which names the other.
+- An article has 1 to 100 versions, and one publication year for them all. Listing another article's version gets 409 `version_taken`. To join two articles, remove one, and list its versions in the other.
+- The ids of libraries and articles have 1 to 100 letters, digits, `-`, `_` or `.`, and don't start with `.`. Names, titles and labels have 1 to 1,000 bytes.
+- A report lists only the articles that have a counted event in it. A library's report also counts the excluded events from its addresses.
+- A librarian gets 403 for any other library, whether or not it exists. Editors see no library's figures.

@@ -1,3 +1,77 @@
 # Journal readership counts
 
-An HTTP service that turns a mathematics journal's access events into usage reports for libraries and editors.
+An HTTP service that turns a mathematics journal's access events into usage reports. The website posts abstract views, downloads and refusals. Librarians get their own monthly reports, and editors get totals by article and publication year.
+
+## How events are counted
+An event is excluded for the first of these reasons that applies, and is otherwise counted.
+
+| Reason | When |
+|-|-|
+| `crawler` | Its session ever has more than 40 events within a minute, or more than 500 within 24 hours |
+| `double_click` | Its session had the same action on the same version in the 30 seconds before it |
+| `unknown_version` | No article in the catalog lists its version. It's counted as soon as one does |
+
+A session's first download of an article, in any version, is also a *unique read*. An event is credited to the library that held its address on its date, in UTC. If none did, it's only in the editors' totals.
+
+Reports are worked out from the saved events each time, so they follow late events and corrections.
+
+## Running it
+Build it with `stet build`, and start it with an admin's name and token:
+
+    export ADMIN=$(head -c 24 /dev/urandom | base64)
+    ADMIN_TOKENS="root:$ADMIN" tmp/main &
+
+`HOST` (127.0.0.1), `PORT` (8080) and `DATA` (the folder `data`) are optional. It speaks plain HTTP, so put it behind a proxy for TLS, and list its public names in `HOSTS`.
+
+    call() { curl -s -w '\n' -H "Authorization: Bearer $ADMIN" -X "$1" "127.0.0.1:8080$2" ${3:+--json "$3"}; }
+
+    call PUT /libraries/eth '{"name": "ETH Library"}'
+    call POST /libraries/eth/ranges '{"addresses": "192.0.2.0/24", "from": "2026-01-01"}'
+    call PUT /articles/knots '{"title": "On knots", "publication_year": 2025, "versions": ["knots.v1", "knots.v2"]}'
+    call POST /events '{"events": [
+      {"id": "1", "session": "s", "at": "2026-12-01T09:00:00Z", "action": "download", "version": "knots.v1", "address": "192.0.2.7"},
+      {"id": "2", "session": "s", "at": "2026-12-01T09:00:01Z", "action": "download", "version": "knots.v1", "address": "192.0.2.7"},
+      {"id": "3", "session": "s", "at": "2026-12-01T09:05:00Z", "action": "download", "version": "knots.v2", "address": "192.0.2.7"}]}'
+
+    call GET /libraries/eth/reports/2026-12    # 2 downloads, 1 unique read and 1 double click
+    call GET '/totals?from=2026-01&through=2026-12'
+    call GET /events/2                         # {"status":"excluded","reason":"double_click"}
+    call POST /keys '{"label": "Ada at ETH", "role": "librarian", "library": "eth"}'
+
+The last reply has the librarian's own bearer token, which is shown only once.
+
+## Routes
+An admin may call them all.
+
+| Route | Who else | What it does |
+|-|-|-|
+| `POST /events` | website | Records up to 1,000 events, all or none. `action` is `abstract_view`, `download` or `refusal`. It's safe to send an event again |
+| `GET /events/:id` | website | Says how an event was counted, or why it wasn't |
+| `GET /libraries/:library/reports/:month` | its librarians | A month's use, in all and by article |
+| `GET /totals?from=&through=` | editors | The journal's use, by article and publication year. Both months are optional |
+| `PUT`, `DELETE /articles/:article` | website | Sets an article and its whole list of versions, or removes it |
+| `GET /articles`, `GET /articles/:article` | any key | The catalog. For more of the list, pass its `next` as `?cursor=` |
+| `GET /libraries/:library`, `GET /libraries/:library/ranges` | its librarians | A library, and its ranges |
+| `GET /libraries`, `PUT /libraries/:library` | | Lists the libraries, and registers or renames one |
+| `POST /libraries/:library/ranges` | | Adds a range: a network, `first-last` or one address, in IPv4 or IPv6. `from` and the optional `through` are both included |
+| `PUT`, `DELETE /libraries/:library/ranges/:id` | | Ends or corrects a range, or removes one that was never held |
+| `GET`, `POST /keys`, `DELETE /keys/:id` | | Lists, issues and revokes keys. `role` is `website`, `editor` or `librarian` |
+
+`GET /healthz` needs no key.
+
+With three million events saved (1 GB on disk), one library's month of a few hundred events took 20 ms. The editors' totals read every event whatever the period, and took under 3 s.
+
+## What's proved, and what's tested
+Proved:
+- Given a session's events and the catalog, each event gets one verdict, by the rules above.
+- Such a session is never two unique reads of one article. Unless it's a crawler's, it's one unique read of each article that it downloads.
+- Each verdict that's added to a report goes in the right column. The counted and excluded events add up to the report's `events`, and the articles add up to its counts.
+- No route can save two ranges that share an address on a date. Given a list of ranges, the library that's found held that address on that date, and one is found if any did.
+- The check on a librarian's routes passes only an admin, or a key whose role names that library.
+
+Only tested:
+- Reading sessions from the disk, picking a report's events by month and library, and the rows by publication year. These are compared with a plain model or with examples, through the whole server.
+- Parsing addresses, signing in, and which role each route requires.
+- That an acknowledged event survives crashes, power loss and a full disk, and is counted once when it's retried or posted by several callers at once.
+
+Checked on every change: no two events share an id, a version belongs to one article, and a library is never removed.

@@ -1,4 +1,14 @@
 // A service that turns a journal's access events into usage reports for libraries and editors.
+//
+// What must never happen, and what stops it:
+// - An event is lost or counted twice. event_log.stet only adds events, each under a unique id, and
+//   Tally's claims make every report add up.
+// - A double click or a crawler counts, or one session is two reads of an article. The claims in
+//   behavior.stet and verdicts.stet rule those out.
+// - Use goes to the wrong library, or to two. The claims in holdings.stet say who held an address,
+//   and `State.rules` is proved to keep ranges apart.
+// - A librarian sees another library's report. `usage.of_library` takes its library from a
+//   `Librarian`, which only access.stet can make.
 
 import cores
 import settings
