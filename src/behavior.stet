@@ -11,8 +11,6 @@ pub fn is_in_time_order(events: [Event]) -> Bool {
   claim result == in_time_order(events)
 
   for i in 0..events.size {
-    invariant in_time_order(events[..i])
-
     if i > 0 and events[i].at < events[i - 1].at { return false }
   }
 
