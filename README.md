@@ -65,13 +65,13 @@ With three million events saved (1 GB on disk), one library's month of a few hun
 Proved:
 - Given a session's events and the catalog, each event gets one verdict, by the rules above.
 - Such a session is never two unique reads of one article. Unless it's a crawler's, it's one unique read of each article that it downloads.
-- Each verdict that's added to a report goes in the right column. The counted and excluded events add up to the report's `events`, and the articles add up to its counts.
+- Each verdict that's added to a report goes in the right column of its overall counts. The counted and excluded events add up to the report's `events`, and the articles add up to its counts.
 - No route can save two ranges that share an address on a date. Given a list of ranges, the library that's found held that address on that date, and one is found if any did.
 - The check on a librarian's routes passes only an admin, or a key whose role names that library.
 
 Only tested:
-- Reading sessions from the disk, picking a report's events by month and library, and the rows by publication year. These are compared with a plain model or with examples, through the whole server.
-- Parsing addresses, signing in, and which role each route requires.
+- Reading sessions from the disk and cutting a long crawler's short, picking a report's events by month and library, and which article's or year's row a count goes in. These are compared with a plain model or with examples.
+- Parsing addresses, signing in, looking up a key's role, and which role each route requires.
 - That an acknowledged event survives crashes, power loss and a full disk, and is counted once when it's retried or posted by several callers at once.
 
 Checked on every change: no two events share an id, a version belongs to one article, and a library is never removed.
