@@ -20,7 +20,7 @@ The spec is a short brief. These are the choices that most affect the numbers, f
 ## Other rules
 - A recorded event is never edited or removed. Its session ID and address are kept for good, and no route shows them.
 - An event whose id belongs to a different event gets 409 `id_taken`. One dated before 1970, or more than a day ahead, gets 400. Either refuses its whole batch, and the reply's `field` says which event it was.
-- Of two events at the same millisecond, the one whose id sorts first is the earlier.
+- Times are kept to the microsecond, and finer digits are dropped. Of two events at the same microsecond, the one whose id sorts first, byte by byte, is the earlier.
 - Every event of a session counts toward the crawler limits, including double clicks and refusals.
 - Event ids, session IDs and versions are compared exactly, and have 1 to 256 bytes.
 - An IPv4 address and its mapped IPv6 form (::ffff:192.0.2.7) are the same address.

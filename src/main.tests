@@ -214,6 +214,32 @@ test "the website can ask what became of an event" {
   })
 }
 
+test "the earlier of two clicks is found to the microsecond, and then by id" {
+  with_server(() => {
+    website = open_journal()
+
+    // Each case is the fraction of a second for `ma`, that for `mb`, and the one that counts.
+    cases: List<(Text, Text, Text)> = [
+      ("0009", "0001", "mb"),
+      ("000002", "000001", "mb"),
+      ("000001", "000001", "ma"),
+      ("0000009", "0000001", "ma"),
+    ]
+
+    for n, (ma, mb, earlier) in cases {
+      _ = post_events(website, [
+        Click { id: "mb{n}", session: "{n}", at: "2027-01-10T09:00:00.{mb}Z" },
+        Click { id: "ma{n}", session: "{n}", at: "2027-01-10T09:00:00.{ma}Z" },
+      ])
+
+      for id in ["ma", "mb"] {
+        expect website.get("/events/{id}{n}").text_at("status")
+          == if id == earlier { "counted" } else { "excluded" }
+      }
+    }
+  })
+}
+
 fn crawl(session: Str, count: Size) -> List<Click> {
   List.filled_by(count, n => Click { id: "{session}-{n}", session })
 }
