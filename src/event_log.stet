@@ -25,6 +25,22 @@ pub EventLog is store.Tables
 
 pub fn EventLog.new() -> EventLog { EventLog {} }
 
+// Whether a change has left every event that was already recorded as it was.
+pub fn EventLog.only_adds_to(self, before: EventLog) -> Bool {
+  @rows.all_old_rows(before.rows, _ => false)
+}
+
+pub spec fn EventLog.has(self, event: Event) -> Bool {
+  any key: Key { @rows.row(key) == some(event) }
+}
+
+// Sessions are read in the order of the keys, so the proofs about reports start from this.
+pub spec fn EventLog.is_valid(self) -> Bool {
+  every key: Key {
+    if @rows.row(key) is some(event) { key == (event.session, event.at, event.id) }
+  }
+}
+
 pub fn EventLog.find(self, id: Str) -> Event? {
   (_, event) = try @rows.find(it => it.id, id)
   event
@@ -72,6 +88,12 @@ fn judge_rows(
 pub type Outcome = recorded | already_recorded | id_taken
 
 pub fn EventLog.record(edit self, event: Event) -> Outcome {
+  // An event that isn't refused is in the log, and nothing else has changed.
+  claim if result is not :id_taken { @has(event) }
+  claim every other: Event {
+    @has(other) == ((old self).has(other) or (result is :recorded and other == event))
+  }
+
   if @find(event.id) is some(known) {
     return if known == event { :already_recorded } else { :id_taken }
   }

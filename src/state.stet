@@ -84,6 +84,7 @@ spec fn State.has_no_overlaps(self) -> Bool {
 }
 
 pub proof fn new_state_has_no_overlaps() { claim State {}.has_no_overlaps() }
+pub proof fn new_log_is_valid() { claim State {}.events.is_valid() }
 
 pub State is saved_state.Stored {
   // A key may be revoked while a request that used it is still running.
@@ -95,7 +96,7 @@ pub State is saved_state.Stored {
 
   fn rules(before: State, after: State, edit tx: Tx) {
     // A new table won't compile until it's listed here. Give it a rule, or write `name: _`.
-    State { libraries, keys: _, holdings, articles: _, events: _ } = after
+    State { libraries, keys: _, holdings, articles: _, events } = after
 
     // Otherwise its id could pass to another library, along with all that refers to it.
     libraries_stay = libraries.all_changes(before.libraries, (id, _, _) => libraries.has(id))
@@ -106,8 +107,14 @@ pub State is saved_state.Stored {
     })
 
     tx.guard_rule("an address has one holder on each date", held_once)
+
+    events_stay =
+      tx.keeps_rule("an event is never edited or removed", events.only_adds_to(before.events))
+    proved require events_stay
+
     if not tx.skips_proof {
       proved require if before.has_no_overlaps() { after.has_no_overlaps() }
+      proved require if before.events.is_valid() { events.is_valid() }
     }
   }
 }
