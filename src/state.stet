@@ -50,7 +50,25 @@ pub State is store.Tables
 
 pub const database = saved_state.Database<State>.new()
 
+spec fn State.lists(self, id: Text, version: Text) -> Bool {
+  @articles.row(id) is some(article) and any listed in article.versions { listed == version }
+}
+
+// Whether each version that an article lists is joined to an article that lists it, and no other
+// version is joined to any. The unique index sees to it that only one article lists a version.
+pub spec fn State.has_catalog(self, catalog: Catalog) -> Bool {
+  is_sound = every version: Text {
+    if catalog.get(version) is some(id) { @lists(id, version) }
+  }
+
+  is_sound and every id: Text, version: Text {
+    if @lists(id, version) { catalog.has(version) }
+  }
+}
+
 pub fn State.catalog(self) -> Catalog {
+  claim @has_catalog(result)
+
   var catalog = Map<Text, Text>()
   for row in @articles.all() {
     for version in row.value().versions { catalog[version] = row.key() }
