@@ -3,8 +3,8 @@ import time { YearMonth }
 import server/store
 import ./addresses { Address, Range }
 import ./event { Event }
-import ./judging { Judge, Judged }
-import ./verdicts { Catalog }
+import ./judging { Judge }
+import ./verdicts { Catalog, Judged }
 
 // An event's session, time and id. So a session's events are together, and in the same order
 // whichever of them arrived first.

@@ -2,9 +2,7 @@
 // One crawler can make millions of requests, and that mustn't stop the reports.
 import ./behavior { crawls }
 import ./event { Event }
-import ./verdicts { Catalog, Verdict }
-
-pub data Judged { event: Event, verdict: Verdict }
+import ./verdicts { Catalog, Judged }
 
 // `waiting` is the start of a session whose verdicts may depend on events still to come. `crawler`
 // is the last session that was found out before its end.

@@ -1,7 +1,7 @@
 // Adds up verdicts, in all and for each article.
 import json { Json }
 import ./event { Action, Event }
-import ./verdicts { Verdict }
+import ./verdicts { Judged, Verdict }
 
 // A unique read is one of the downloads, and not an event of its own.
 pub data Counts is Json {
@@ -28,12 +28,50 @@ pub fn Counts.add(edit self, more: Counts) {
   @refusals += more.refusals
 }
 
+spec fn is_use(judged: Judged, action: Action) -> Bool {
+  judged.verdict is :counted(_) and judged.event.action == action
+}
+
+spec fn is_read(judged: Judged) -> Bool {
+  judged.verdict is :counted(use) and use.is_unique_read and judged.event.action is :download
+}
+
+spec fn is_use_of(judged: Judged, article: Text) -> Bool {
+  judged.verdict is :counted(use) and use.article == article
+}
+
+spec fn are_counts_of(counts: Counts, all: [Judged]) -> Bool {
+  counts.abstract_views == all.count(judged => is_use(judged, :abstract_view))
+    and counts.downloads == all.count(judged => is_use(judged, :download))
+    and counts.unique_reads == all.count(judged => is_read(judged))
+    and counts.refusals == all.count(judged => is_use(judged, :refusal))
+}
+
 pub type Tally {
   pub readonly events: Size = 0,
   pub readonly counted: Counts = Counts {},
   pub readonly excluded: Exclusions = Exclusions {},
   pub readonly by_article: Map<Text, Counts> = Map(),
+  pub readonly added: ProofOnly<List<Judged>> = proof_only([]),
 }
+  // Each figure counts just the events that belong in it. So a claim about which events were added
+  // settles the whole report.
+  claim @events == @added.size
+  claim are_counts_of(@counted, @added)
+  claim @excluded.crawler == @added.count(it => it.verdict is :excluded(:crawler))
+  claim @excluded.double_click == @added.count(it => it.verdict is :excluded(:double_click))
+  claim @excluded.unknown_version == @added.count(it => it.verdict is :excluded(:unknown_version))
+
+  // An article has a row if it was used, and that row counts its own use alone.
+  claim every article: Text {
+    uses = @added.filter(judged => is_use_of(judged, article))
+    if @by_article.get(article) is some(row) {
+      uses.size > 0 and are_counts_of(row, uses)
+    } else {
+      uses.size == 0
+    }
+  }
+
   // Every event is either counted or excluded for one reason.
   claim @events
     == @counted.abstract_views
@@ -57,6 +95,7 @@ spec fn one_if(condition: Bool) -> Int {
 }
 
 pub fn Tally.add(edit self, event: Event, verdict: Verdict) {
+  claim @added == old @added + [Judged { event, verdict }]
   claim @events == old @events + 1
   claim @counted.abstract_views
     == old @counted.abstract_views
@@ -72,6 +111,7 @@ pub fn Tally.add(edit self, event: Event, verdict: Verdict) {
   claim @excluded.double_click
     == old @excluded.double_click + one_if(verdict is :excluded(:double_click))
 
+  @added = proof_only(@added + [Judged { event, verdict }])
   @events += 1
   match verdict {
     :excluded(:crawler) => @excluded.crawler += 1

@@ -10,6 +10,7 @@ pub type Reason = crawler | double_click | unknown_version
 
 pub data Use { article: Text, is_unique_read: Bool }
 pub type Verdict = counted(Use) | excluded(Reason)
+pub data Judged { event: Event, verdict: Verdict }
 
 spec fn downloads(event: Event, catalog: Catalog, article: Text) -> Bool {
   event.action is :download and catalog.get(event.version) == some(article)
