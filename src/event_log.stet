@@ -1,9 +1,11 @@
 // Every event that the website has posted. The log only grows, so it's kept on disk.
+part reading
+
 import time { YearMonth }
 import server/store
 import ./addresses { Address, Range }
 import ./event { Event }
-import ./judging { Judge }
+import ./judging { Judge, in_log_order, is_judged_right, judges, session_of }
 import ./verdicts { Catalog, Judged }
 
 // An event's session, time and id. So a session's events are together, and in the same order
@@ -61,28 +63,35 @@ pub fn EventLog.sessions_from(self, ranges: [Range], month: YearMonth) -> Set<Te
   sessions
 }
 
-// Passes each of one session's events to `visit`, with its verdict.
-pub fn EventLog.judge_session(self, session: Str, catalog: Catalog, visit: fn(Judged)) {
-  judge_rows(@rows.all().under(session), catalog, visit)
+// Every event, in the order of their keys.
+pub spec fn EventLog.all(self) -> [Event] { @rows.entries().map(entry => entry.1) }
+
+pub proof fn valid_log_is_in_order(log: EventLog) {
+  claim if log.is_valid() { in_log_order(log.all()) }
+  claim every event: Event { log.has(event) == log.all().has(event) }
+}
+
+// Gives each of one session's events, with its verdict.
+pub fn EventLog.judge_session(self, session: Str, catalog: Catalog) -> Reading {
+  claim result.given() == 0 and identical(result.catalog, catalog)
+  claim if @is_valid() { result.log() == session_of(@all(), session) }
+
+  spec entries = @rows.entries().filter(entry => entry.0.0 == session)
+  rows = @rows.all().under(session)
+  prove every key: Key {
+    rows.rows_left().get(key) == if key.0 == session { @rows.row(key) } else { none }
+  }
+
+  Reading(rows, proof_only(entries), catalog)
 }
 
 // The same for every event. This reads the files straight through, which is several times faster
 // than looking up each session.
-pub fn EventLog.judge_all(self, catalog: Catalog, visit: fn(Judged)) {
-  judge_rows(@rows.all(), catalog, visit)
-}
+pub fn EventLog.judge_all(self, catalog: Catalog) -> Reading {
+  claim result.given() == 0 and identical(result.catalog, catalog)
+  claim result.log() == @all()
 
-fn judge_rows(
-  take rows: store.Iter<Key, Event, store.OnDisk>,
-  catalog: Catalog,
-  visit: fn(Judged),
-) {
-  var judge = Judge()
-  for row in take rows {
-    for judged in judge.add(row.value(), catalog) { visit(judged) }
-  }
-
-  for judged in judge.finish(catalog) { visit(judged) }
+  Reading(@rows.all(), proof_only(@rows.entries()), catalog)
 }
 
 pub type Outcome = recorded | already_recorded | id_taken

@@ -25,12 +25,9 @@ fn show(_: Website, request: Request, id: http.WithSlashes) -> Explanation {
 
 fn explain(state: State, id: Str) -> Explanation {
   event = error.found(state.events.find(id))
-  var found: Verdict? = none
-  state.events.judge_session(event.session, state.catalog(), judged => {
-    if judged.event.id == id { found = judged.verdict }
-  })
-
-  verdict = found else panic("an event is in its session")
+  catalog = state.catalog()
+  found = state.events.judge_session(event.session, catalog).first_where(it => it.event.id == id)
+  verdict = found?.verdict else panic("an event is in its session")
   match verdict {
     :excluded(reason) => :excluded(Excluded { reason })
     :counted(use) => {

@@ -17,20 +17,19 @@ test "events get the same verdicts one at a time as in whole sessions" {
   burst_at: Int? = each(none, 0, 959, 960, 2_050)
   sessions = [session("a", 2, none), session("b", count, burst_at), session("c", 2, none)]
 
-  var judge = Judge(), judged = List<Judged>()
-  for events in sessions {
-    for event in events { judged.append(judge.add(event, catalog)) }
-  }
-
+  log = sessions.flat_map(events => copy events)
+  var judge = Judge(proof_only(log)), judged = List<Judged>()
+  for event in log { judged.append(judge.add(event, catalog)) }
   judged.append(judge.finish(catalog))
-  expect judged.map(it => it.event) == sessions.flat_map(events => copy events)
+  expect judged.map(it => it.event) == log
   expect judged.map(it => it.verdict)
     == sessions.flat_map(events => verdicts.judge(events, catalog))
 }
 
 test "a crawler's events don't pile up" {
-  var judge = Judge()
-  for event in session("robot", 3_000, 0) {
+  log = session("robot", 3_000, 0)
+  var judge = Judge(proof_only(log))
+  for event in log {
     _ = judge.add(event, Map())
     expect judge.waiting.size < 1_000
   }

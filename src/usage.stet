@@ -19,12 +19,12 @@ pub fn of_library(state: State, librarian: Librarian, month: YearMonth) -> Tally
   catalog = state.catalog()
   var tally = Tally()
   for session in state.events.sessions_from(held.map(holding => holding.range), month) {
-    state.events.judge_session(session, catalog, judged => {
+    for judged in state.events.judge_session(session, catalog) {
       event = judged.event
       if event.month() == month and holdings.holder(held, event.address, event.date()) is not none {
         tally.add(event, judged.verdict)
       }
-    })
+    }
   }
 
   tally
@@ -32,10 +32,11 @@ pub fn of_library(state: State, librarian: Librarian, month: YearMonth) -> Tally
 
 // This includes use from addresses that no library held.
 pub fn of_journal(state: State, _: Editor, from: YearMonth, through: YearMonth) -> Tally {
+  catalog = state.catalog()
   var tally = Tally()
-  state.events.judge_all(state.catalog(), judged => {
+  for judged in state.events.judge_all(catalog) {
     if from <= judged.event.month() <= through { tally.add(judged.event, judged.verdict) }
-  })
+  }
 
   tally
 }

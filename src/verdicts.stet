@@ -16,7 +16,7 @@ spec fn downloads(event: Event, catalog: Catalog, article: Text) -> Bool {
   event.action is :download and catalog.get(event.version) == some(article)
 }
 
-spec fn is_right(verdict: Verdict, events: [Event], index: Int, catalog: Catalog) -> Bool {
+pub spec fn is_right(verdict: Verdict, events: [Event], index: Int, catalog: Catalog) -> Bool {
   if index < 0 or index >= events.size { return false }
   if crawls(events) { return verdict is :excluded(:crawler) }
   if repeats_a_click(events, index) { return verdict is :excluded(:double_click) }
