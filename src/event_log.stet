@@ -48,6 +48,22 @@ pub fn EventLog.find(self, id: Str) -> Event? {
   event
 }
 
+// What `sessions_from` is meant to find. A proof can't see into an index on disk.
+pub spec fn EventLog.has_no_other_sessions(
+  self,
+  sessions: Set<Text>,
+  ranges: [Range],
+  month: YearMonth,
+) -> Bool {
+  every event: Event {
+    if @has(event)
+        and event.month() == month
+        and any range in ranges { range.first <= event.address <= range.last } {
+      sessions.has(event.session)
+    }
+  }
+}
+
 // Returns the sessions that have an event from one of these ranges in this month.
 pub fn EventLog.sessions_from(self, ranges: [Range], month: YearMonth) -> Set<Text> {
   var sessions = Set<Text>()

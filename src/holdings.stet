@@ -7,7 +7,7 @@ import ./addresses { Address, Range }
 pub data Holding { library: Text, range: Range, from: Date, through: Date? }
   where through is none or (through is some(last) and from <= last)
 
-spec fn holds(holding: Holding, address: Address, date: Date) -> Bool {
+pub spec fn holds(holding: Holding, address: Address, date: Date) -> Bool {
   holding.range.first <= address <= holding.range.last
     and holding.from <= date
     and not (holding.through is some(last) and last < date)

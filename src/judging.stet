@@ -11,6 +11,12 @@ pub spec fn in_log_order(log: [Event]) -> Bool {
   }
 }
 
+pub proof fn no_event_is_repeated(log: [Event]) {
+  claim if in_log_order(log) {
+    every event: Event { log.count_of(event) <= 1 }
+  }
+}
+
 pub spec fn session_of(log: [Event], session: Text) -> [Event] {
   log.filter(event => event.session == session)
 }

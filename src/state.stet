@@ -93,7 +93,7 @@ pub fn State.overlapping(self, id: Str, holding: Holding) -> (Text, Holding)? {
   none
 }
 
-spec fn State.has_no_overlaps(self) -> Bool {
+pub spec fn State.has_no_overlaps(self) -> Bool {
   every a: Text, b: Text {
     if a != b and @holdings.row(a) is some(one) and @holdings.row(b) is some(other) {
       not one.overlaps(other)

@@ -90,6 +90,8 @@ pub type Tally {
 
 pub fn Tally.new() -> Tally { Tally {} }
 
+pub spec fn Tally.events_added(self) -> [Event] { @added.map(judged => judged.event) }
+
 spec fn one_if(condition: Bool) -> Int {
   if condition { 1 } else { 0 }
 }

@@ -6,35 +6,192 @@
 import time { YearMonth }
 import server/http
 import ./access { Editor, Librarian }
-import ./holdings
+import ./event { Event }
+import ./event_log { EventLog }
+import ./holdings { Holding, holds }
+import ./judging { in_log_order, is_judged_right, session_of }
 import ./state { State }
 import ./tally { Tally }
+import ./verdicts { Catalog }
 
 // The limits for a route that judges sessions, which may read years of events. A library's report
 // also holds the ID of each of its sessions in the month.
 pub const long_read = http.Options { time_limit: 10m, slow: :finish, memory: 1 << 30 }
 
+// Whether each event in the tally has the verdict that its whole session in the log gives it.
+spec fn has_right_verdicts(tally: Tally, log: EventLog, catalog: Catalog) -> Bool {
+  every judged in tally.added { is_judged_right(judged, log.all(), catalog) }
+}
+
+// Whether an event is in this month, and from an address that this library held on its date.
+pub spec fn is_credited(event: Event, state: State, library: Text, month: YearMonth) -> Bool {
+  time.date(event.at).year_month() == month and any id: Text {
+    state.holdings.row(id) is some(holding)
+      and holding.library == library
+      and holds(holding, event.address, time.date(event.at))
+  }
+}
+
+// No event is in two libraries' reports, or in two months'.
+pub proof fn use_is_credited_once(
+  event: Event,
+  state: State,
+  a: (Text, YearMonth),
+  b: (Text, YearMonth),
+) {
+  require state.has_no_overlaps()
+  claim if is_credited(event, state, a.0, a.1) and is_credited(event, state, b.0, b.1) { a == b }
+}
+
 pub fn of_library(state: State, librarian: Librarian, month: YearMonth) -> Tally {
-  held = state.holdings.all_with_key(it => it.library, librarian.library).values()
-  catalog = state.catalog()
-  var tally = Tally()
-  for session in state.events.sessions_from(held.map(holding => holding.range), month) {
-    for judged in state.events.judge_session(session, catalog) {
-      event = judged.event
-      if event.month() == month and holdings.holder(held, event.address, event.date()) is not none {
-        tally.add(event, judged.verdict)
+  // It has no event twice, and none that isn't the library's own.
+  claim if state.events.is_valid() {
+    every event: Event {
+      result.events_added().count_of(event)
+        <= if state.events.has(event) and is_credited(event, state, librarian.library, month) {
+          1
+        } else {
+          0
+        }
+    }
+  }
+
+  // It has all of those, unless the disk's index misses a session, which only tests can rule out.
+  claim if state.events.is_valid() {
+    any EventLog.sessions_from(_, ranges, asked) returned sessions {
+      if state.events.has_no_other_sessions(sessions, ranges, asked) {
+        every event: Event {
+          if state.events.has(event) and is_credited(event, state, librarian.library, month) {
+            result.events_added().count_of(event) == 1
+          }
+        }
       }
     }
+  }
+
+  claim if state.events.is_valid() {
+    any catalog: Catalog {
+      state.has_catalog(catalog) and has_right_verdicts(result, state.events, catalog)
+    }
+  }
+
+  held = state.holdings.all_with_key(it => it.library, librarian.library).values()
+  prove every event: Event {
+    is_held(event, held, month) == is_credited(event, state, librarian.library, month)
+  }
+
+  catalog = state.catalog()
+  sessions = state.events.sessions_from(held.map(holding => holding.range), month)
+  var tally = Tally()
+  for session in sessions {
+    invariant if state.events.is_valid() { has_right_verdicts(tally, state.events, catalog) }
+    invariant if state.events.is_valid() {
+      every event: Event {
+        is_done = sessions.has(event.session) and not _rest.has(event.session)
+        tally.events_added().count_of(event)
+          == if is_done and state.events.has(event) and is_held(event, held, month) { 1 } else { 0 }
+      }
+    }
+
+    add_session(edit tally, state.events, catalog, session, held, month)
   }
 
   tally
 }
 
+spec fn is_held(event: Event, held: [Holding], month: YearMonth) -> Bool {
+  event.month() == month and any holding in held { holds(holding, event.address, event.date()) }
+}
+
+// Adds a session's events that are in this month, and that came from an address in `held`.
+fn add_session(
+  edit tally: Tally,
+  log: EventLog,
+  catalog: Catalog,
+  session: Str,
+  held: [Holding],
+  month: YearMonth,
+) {
+  claim if log.is_valid() {
+    every event: Event {
+      is_new = event.session == session and log.has(event) and is_held(event, held, month)
+      tally.events_added().count_of(event)
+        == (old tally).events_added().count_of(event) + if is_new { 1 } else { 0 }
+    }
+  }
+
+  claim if log.is_valid() and has_right_verdicts(old tally, log, catalog) {
+    has_right_verdicts(tally, log, catalog)
+  }
+
+  spec events = session_of(log.all(), session)
+  proof event_log.valid_log_is_in_order(log)
+  proof judging.no_event_is_repeated(log.all())
+  prove if log.is_valid() { in_log_order(events) }
+  prove session_of(events, session) == events
+  for judged in log.judge_session(session, catalog) {
+    invariant identical(_rest.catalog, catalog)
+    invariant if log.is_valid() { _rest.log() == events }
+    invariant if log.is_valid() {
+      tally.events_added()
+        == (old tally).events_added()
+          + events[.._rest.given()].filter(event => is_held(event, held, month))
+    }
+
+    invariant if log.is_valid() and has_right_verdicts(old tally, log, catalog) {
+      has_right_verdicts(tally, log, catalog)
+    }
+
+    event = judged.event
+    if event.month() == month and holdings.holder(held, event.address, event.date()) is not none {
+      tally.add(event, judged.verdict)
+    }
+  }
+
+  spec picked = events.filter(event => is_held(event, held, month))
+  prove if log.is_valid() { tally.events_added() == (old tally).events_added() + picked }
+  prove every event: Event {
+    picked.count_of(event)
+      == if event.session == session and is_held(event, held, month) {
+        log.all().count_of(event)
+      } else {
+        0
+      }
+  }
+
+  prove if log.is_valid() {
+    every event: Event {
+      log.all().count_of(event) == if log.has(event) { 1 } else { 0 }
+    }
+  }
+}
+
 // This includes use from addresses that no library held.
 pub fn of_journal(state: State, _: Editor, from: YearMonth, through: YearMonth) -> Tally {
+  // It has each of the period's events once, and no others.
+  claim if state.events.is_valid() {
+    result.events_added()
+      == state.events.all().filter(event => from <= time.date(event.at).year_month() <= through)
+  }
+
+  claim if state.events.is_valid() {
+    any catalog: Catalog {
+      state.has_catalog(catalog) and has_right_verdicts(result, state.events, catalog)
+    }
+  }
+
+  proof event_log.valid_log_is_in_order(state.events)
   catalog = state.catalog()
   var tally = Tally()
   for judged in state.events.judge_all(catalog) {
+    invariant _rest.log() == state.events.all() and identical(_rest.catalog, catalog)
+    invariant if state.events.is_valid() {
+      tally.events_added() == _rest.log()[.._rest.given()]
+        .filter(event => from <= time.date(event.at).year_month() <= through)
+    }
+
+    invariant if state.events.is_valid() { has_right_verdicts(tally, state.events, catalog) }
+
     if from <= judged.event.month() <= through { tally.add(judged.event, judged.verdict) }
   }
 
