@@ -4,10 +4,13 @@ import json { Json }
 import server/http { Request }
 import server/verbs { Verbs }
 import ./access { Website }
+import ./event { Event }
+import ./event_log { EventLog }
 import ./holdings
+import ./judging { is_judged_right, session_of }
 import ./state { database, State }
 import ./usage
-import ./verdicts { Reason, Verdict }
+import ./verdicts { Catalog, Judged, Reason, Use, Verdict }
 
 pub fn add_routes(edit router: http.Router<Text>) {
   router.with(usage.long_read, group => group.read("GET /events/:id*", show))
@@ -23,16 +26,59 @@ fn show(_: Website, request: Request, id: http.WithSlashes) -> Explanation {
   database.read(request, state => explain(state, id.text))
 }
 
+spec fn verdict_in(explanation: Explanation) -> Verdict {
+  match explanation {
+    :excluded(excluded) => :excluded(excluded.reason)
+    :counted(counted) =>
+      :counted(Use { article: counted.article, is_unique_read: counted.is_unique_read })
+  }
+}
+
+// Whether it states this event's own verdict, and the library whose report counts it.
+spec fn explains(explanation: Explanation, event: Event, state: State, catalog: Catalog) -> Bool {
+  judged = Judged { event, verdict: verdict_in(explanation) }
+  if not is_judged_right(judged, state.events.all(), catalog) { return false }
+  :counted(counted) = explanation else return true
+  if counted.library is some(library) {
+    return usage.is_credited(event, state, library, event.month())
+  }
+
+  every library: Text { not usage.is_credited(event, state, library, event.month()) }
+}
+
 fn explain(state: State, id: Str) -> Explanation {
+  claim if succeeds and state.events.is_valid() {
+    any event: Event, catalog: Catalog {
+      event.id == id and state.has_catalog(catalog) and explains(result, event, state, catalog)
+    }
+  }
+
   event = error.found(state.events.find(id))
   catalog = state.catalog()
-  found = state.events.judge_session(event.session, catalog).first_where(it => it.event.id == id)
-  verdict = found?.verdict else panic("an event is in its session")
-  match verdict {
+  judged = find_judged(state.events, event.session, id, catalog)
+  match judged.verdict {
     :excluded(reason) => :excluded(Excluded { reason })
     :counted(use) => {
-      library = holdings.holder(state.holdings.all().values(), event.address, event.date())
+      library =
+        holdings.holder(state.holdings.all().values(), judged.event.address, judged.event.date())
       :counted(Counted { article: use.article, is_unique_read: use.is_unique_read, library })
     }
   }
+}
+
+fn find_judged(log: EventLog, session: Str, id: Str, catalog: Catalog) -> Judged {
+  claim result.event.id == id
+  claim if log.is_valid() { is_judged_right(result, log.all(), catalog) }
+
+  spec events = session_of(log.all(), session)
+  proof event_log.valid_log_is_in_order(log)
+  proof judging.a_session_is_a_log(log.all(), session)
+  for judged in log.judge_session(session, catalog) {
+    invariant identical(_rest.catalog, catalog)
+    invariant if log.is_valid() { _rest.log() == events }
+
+    if judged.event.id == id { return judged }
+  }
+
+  panic("an event is in its session")
 }

@@ -21,6 +21,12 @@ pub spec fn session_of(log: [Event], session: Text) -> [Event] {
   log.filter(event => event.session == session)
 }
 
+// This is why one session can be read and judged without the others.
+pub proof fn a_session_is_a_log(log: [Event], session: Text) {
+  claim if in_log_order(log) { in_log_order(session_of(log, session)) }
+  claim session_of(session_of(log, session), session) == session_of(log, session)
+}
+
 // Whether an event has its own verdict, given the whole of its session in the log.
 pub spec fn is_judged_right(judged: Judged, log: [Event], catalog: Catalog) -> Bool {
   session = session_of(log, judged.event.session)

@@ -20,6 +20,18 @@ data ArticleRow is Json { id: Text, title: Text, publication_year: Year, counted
 
 // Returns a row for each article that was used, in order of id.
 fn article_rows(state: State, tally: Tally) -> List<ArticleRow> {
+  claim result.size == tally.by_article.size
+  claim every id, _ in tally.by_article {
+    any row in result { row.id == id }
+  }
+
+  claim every row in result {
+    tally.by_article.get(row.id) == some(row.counted)
+      and state.articles.row(row.id) is some(article)
+      and row.title == article.title
+      and row.publication_year == article.publication_year
+  }
+
   rows = tally.by_article.map((id, counted) => {
     article = state.articles.get(id) else panic("only an article in the catalog is counted")
     ArticleRow { id, title: article.title, publication_year: article.publication_year, counted }
@@ -56,9 +68,33 @@ fn show_library_report(librarian: Librarian, request: Request, month: YearMonth)
 
 data YearRow is Json { publication_year: Year, counted: Counts }
 
+spec fn is_total_of(total: Counts, articles: [ArticleRow], year: Year) -> Bool {
+  published = articles.filter(article => article.publication_year == year)
+  total.abstract_views == published.sum(article => article.counted.abstract_views)
+    and total.downloads == published.sum(article => article.counted.downloads)
+    and total.unique_reads == published.sum(article => article.counted.unique_reads)
+    and total.refusals == published.sum(article => article.counted.refusals)
+}
+
 fn year_rows(articles: [ArticleRow]) -> List<YearRow> {
+  // Each article's year has one row, which adds up the articles of that year.
+  claim every article in articles {
+    any row in result { row.publication_year == article.publication_year }
+  }
+
+  claim every i in 0..result.size, j in 0..i {
+    result[i].publication_year != result[j].publication_year
+  }
+
+  claim every row in result { is_total_of(row.counted, articles, row.publication_year) }
+
   var by_year = Map<Year, Counts>()
-  for article in articles {
+  for at, article in articles {
+    invariant every done in articles[..at] { by_year.has(done.publication_year) }
+    invariant every year: Year {
+      is_total_of(by_year.get(year) else Counts {}, articles[..at], year)
+    }
+
     by_year.get_or_insert(article.publication_year, Counts {}).add(article.counted)
   }
 

@@ -9,7 +9,7 @@ import ./access { Editor, Librarian }
 import ./event { Event }
 import ./event_log { EventLog }
 import ./holdings { Holding, holds }
-import ./judging { in_log_order, is_judged_right, session_of }
+import ./judging { is_judged_right, session_of }
 import ./state { State }
 import ./tally { Tally }
 import ./verdicts { Catalog }
@@ -127,8 +127,7 @@ fn add_session(
   spec events = session_of(log.all(), session)
   proof event_log.valid_log_is_in_order(log)
   proof judging.no_event_is_repeated(log.all())
-  prove if log.is_valid() { in_log_order(events) }
-  prove session_of(events, session) == events
+  proof judging.a_session_is_a_log(log.all(), session)
   for judged in log.judge_session(session, catalog) {
     invariant identical(_rest.catalog, catalog)
     invariant if log.is_valid() { _rest.log() == events }
