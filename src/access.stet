@@ -26,6 +26,8 @@ pub fn sign_in(admins: config.Tokens, request: http.SignInRequest) -> auth.SignI
 type Identity = admin | key(Role)
 
 fn identify(caller: SignedIn<Text>) -> Identity {
+  claim if succeeds { (result is :admin) == (caller.role == admin_rank) }
+
   if caller.role == admin_rank { return :admin }
   key = database.state().keys.get(caller.id) else fail error.new(401, code: "key_revoked")
   :key(key.role)
@@ -50,6 +52,9 @@ pub Librarian is verbs.Caller<Text> {
   checks = ["librarian of this library"]
   fn admit(take by: SignedIn<Text>, given: InLibrary, edit _tx: NoDatabase) -> Librarian {
     claim if succeeds { may_see_library(library: result.library) returned true }
+    claim succeeds == any identify(caller) returned who {
+      caller.id == by.id and may_see_library(who, given.library)
+    }
 
     if not may_see_library(identify(by), given.library) { fail error.forbidden() }
     Librarian { library: given.library }
@@ -62,6 +67,9 @@ pub check Website { pub readonly caller: SignedIn<Text> }
 pub Website is verbs.Caller<Text> {
   checks = ["website"]
   fn admit(take by: SignedIn<Text>, _given: (), edit _tx: NoDatabase) -> Website {
+    claim succeeds
+      == any identify(caller) returned who { caller.id == by.id and who is :admin | :key(:website) }
+
     if identify(by) is not :admin | :key(:website) { fail error.forbidden() }
     Website { caller: by }
   }
@@ -73,6 +81,9 @@ pub check Editor {}
 pub Editor is verbs.Caller<Text> {
   checks = ["editor"]
   fn admit(take by: SignedIn<Text>, _given: (), edit _tx: NoDatabase) -> Editor {
+    claim succeeds
+      == any identify(caller) returned who { caller.id == by.id and who is :admin | :key(:editor) }
+
     if identify(by) is not :admin | :key(:editor) { fail error.forbidden() }
     Editor {}
   }
