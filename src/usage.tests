@@ -1,113 +1,49 @@
-// Compares the whole server with a slow model, which is written from README.md's rules and calls
-// none of the server's code. Its few sessions, times and addresses sit on the rules' edges.
+// Compares the whole server with the slow model in model.tests.
+import json
 import random
 import time
-import server/scenarios
+import server/scenarios { TestClient }
+import ./model { Act, Article, Edition, Fate, Kind, Model, Place, Posted, Session, Version, When }
 import ./scenes {
   Click, add_library, add_range, admin, counts, open_journal, post_events, with_server,
 }
 
-type Session = ada | ada2 | emmy
-type Kind = abstract_view | download | refusal
+with scenarios
 
-table Version     | id: Str     | article: Str? {
-  knots           | "knots.v1"  | "knots"
-  corrected_knots | "knots.v2"  | "knots"
-  primes          | "primes.v1" | "primes"
-  draft           | "draft"     | none
-}
+// A burst or a trawl alone is just short of a crawler's, so the events around it decide. A trawl
+// is 500 events in the 24 hours up to its time.
+type Step = once(Act) | resent(Act) | burst(Act) | trawl(Act)
 
-// Seconds from the midnight between January and February.
-table When      | second: Int {
-  day_before    | -86_401
-  before_window | -31
-  in_window     | -30
-  last_second   | -1
-  midnight      | 0
-  just_after    | 30
-  hour_after    | 3_600
-}
+// Trawls are few, since they're slow to model.
+type Steps = List<Step> where it.size <= 24 and it.count(step => step is :trawl(_)) <= 2
 
-// The shared address passes from ETH to MIT a day before January ends.
-table Place  | address: Str {
-  eth_campus | "2001:db8::1"
-  passed_on  | "192.0.2.255"
-  home       | "192.0.3.0"
-}
-
-data Act { session: Session, kind: Kind, version: Version, when: When, place: Place }
-
-// A burst alone is just short of a crawler's, so the events around it decide.
-type Step = once(Act) | resent(Act) | burst(Act)
-type Steps = List<Step> where it.size <= 24
-
-fn library_of(act: Act) -> Str {
-  match act.place {
-    :eth_campus => "eth"
-    :passed_on => if act.when is :day_before { "eth" } else { "mit" }
-    :home => "nobody"
-  }
-}
-
-fn month_of(act: Act) -> Str {
-  if act.when.second < 0 { "2027-01" } else { "2027-02" }
-}
-
-// Returns each act's fate: a reason for excluding it, "read" if it's a unique read, or its kind.
-fn fates(acts: [Act]) -> List<Text> {
-  crawlers = acts
-    .filter(
-      first => acts.count(act => {
-        act.session == first.session and 0 <= act.when.second - first.when.second <= 60
-      }) > 40
-    )
-    .map(act => act.session)
-
-  List.filled_by(acts.size, index => {
-    act = acts[index]
-    if crawlers.has(act.session) { return "crawler" }
-
-    var is_repeat = false, was_read = false
-    for other_index, other in acts {
-      is_earlier = (other.when.second, other_index) < (act.when.second, index)
-      if other.session != act.session or other.kind != act.kind or not is_earlier { continue }
-      if other.version == act.version and act.when.second - other.when.second <= 30 {
-        is_repeat = true
-      }
-
-      if other.version.article == act.version.article { was_read = true }
-    }
-
-    if is_repeat { return "double_click" }
-    if act.version.article is none { return "unknown_version" }
-    if act.kind is :download and not was_read { "read" } else { act.kind.name }
-  })
-}
-
-fn counted(judged: [(Act, Text)]) -> Text {
-  fates_of = judged.map(((_, fate)) => fate)
-  reads = fates_of.count(fate => fate == "read")
+fn counted(judged: [(Posted, Fate)]) -> Text {
+  kinds = judged
+    .filter(((_, fate)) => fate is :unique_read | :other_use)
+    .map(((event, _)) => event.act.kind)
   counts(
-    fates_of.count(fate => fate == "abstract_view"),
-    fates_of.count(fate => fate == "download") + reads,
-    reads,
-    fates_of.count(fate => fate == "refusal"),
+    kinds.count(kind => kind is :abstract_view),
+    kinds.count(kind => kind is :download),
+    judged.count(((_, fate)) => fate is :unique_read),
+    kinds.count(kind => kind is :refusal),
   )
 }
 
-fn check_report(path: Str, judged: [(Act, Text)]) {
+fn check_report(path: Str, model: Model, judged: [(Posted, Fate)]) {
   report = admin().get(path)
   expect report.int_at("events") == judged.size
   expect report.json_at("counted") == counted(judged)
-  for reason in ["crawler", "double_click", "unknown_version"] {
-    expect report.int_at("excluded.{reason}") == judged.count(((_, fate)) => fate == reason)
+  for reason in [Fate.crawler, :double_click, :unknown_version] {
+    expect report.int_at("excluded.{reason.name}") == judged.count(((_, fate)) => fate == reason)
   }
 
   var row = 0
-  for article in ["knots", "primes"] {
-    expected = counted(judged.filter(((act, _)) => act.version.article == some(article)))
+  for article in Article.all {
+    expected = counted(judged.filter(((event, _)) => model.article_of(event) == article))
     if expected == counts(0, 0, 0, 0) { continue }
-    expect report.text_at("articles.{row}.id") == article
+    expect report.text_at("articles.{row}.id") == article.name
+    expect report.text_at("articles.{row}.title") == "On {article.name}"
+    expect report.int_at("articles.{row}.publication_year") == model.catalog[article].year
     expect report.json_at("articles.{row}.counted") == expected
     row += 1
   }
@@ -115,17 +51,85 @@ fn check_report(path: Str, judged: [(Act, Text)]) {
   expect report.int_at("articles.size") == row
 }
 
-// Ids rise with `number`, since they settle which of two events at one time is the earlier.
-fn click(act: Act, number: Int) -> Click {
+fn check_totals(path: Str, model: Model, judged: [(Posted, Fate)]) {
+  check_report(path, model, judged)
+  totals = admin().get(path)
+  var row = 0
+  for year in [2025, 2026] {
+    expected = counted(
+      judged.filter(
+        ((event, _)) => model.article_of(event) is some(article)
+          and model.catalog[article].year == year
+      )
+    )
+    if expected == counts(0, 0, 0, 0) { continue }
+    expect totals.int_at("publication_years.{row}.publication_year") == year
+    expect totals.json_at("publication_years.{row}.counted") == expected
+    row += 1
+  }
+
+  expect totals.int_at("publication_years.size") == row
+}
+
+fn explanation(model: Model, event: Posted, fate: Fate) -> Text {
+  if fate is not :unique_read | :other_use {
+    return json.object().put("status", "excluded").put("reason", fate.name).finish()
+  }
+
+  var reply = json.object()
+    .put("status", "counted")
+    .put("article", model.article_of(event)?.name else panic("a counted event has an article"))
+    .put("is_unique_read", fate is :unique_read)
+  if model.library_of(event) is some(library) { reply = reply.put("library", library) }
+  reply.finish()
+}
+
+fn check_every_reply(model: Model) {
+  judged = model.fates()
+  check_totals("/totals", model, judged)
+  for month in ["2027-01", "2027-02"] {
+    in_month = judged.filter(((event, _)) => event.month() == month)
+    check_totals("/totals?from={month}&through={month}", model, in_month)
+    for id in ["eth", "mit"] {
+      own = in_month.filter(((event, _)) => model.library_of(event) == id)
+      check_report("/libraries/{id}/reports/{month}", model, own)
+    }
+  }
+
+  // Of a burst or a trawl, the first two events stand for the rest.
+  for (event, fate) in judged {
+    if event.id.ends_with("-000") or event.id.ends_with("-001") {
+      expect admin().get("/events/{event.id}").body == explanation(model, event, fate)
+    }
+  }
+}
+
+fn click(event: Posted) -> Click {
   midnight = time.parse("2027-02-01T00:00:00Z") else panic("that's a time")
   Click {
-    id: number.zero_pad(4),
-    session: act.session.name,
-    at: time.format(midnight + 1s * act.when.second),
-    action: act.kind.name,
-    version: act.version.id,
-    address: act.place.address,
+    id: event.id,
+    session: event.act.session.id,
+    at: "{midnight + event.at}",
+    action: event.act.kind.name,
+    version: event.act.version.id,
+    address: event.act.place.address,
   }
+}
+
+fn post(edit model: Model, website: TestClient, act: Act, offsets: [Duration], sends: Int = 1) {
+  // Ids settle which of two events at one time is the earlier, so they don't follow their arrival.
+  prefix = "{model.events.size * 7 % 10}-{model.events.size}"
+  events = List.filled_by(offsets.size, n => Posted {
+    id: "{prefix}-{n.zero_pad(3)}",
+    at: act.when.offset + offsets[n],
+    act,
+  })
+
+  for _ in 0..sends {
+    expect post_events(website, events.map(click)).status() == 200
+  }
+
+  model.events.append(events)
 }
 
 fn compare_with_model(steps: [Step]) {
@@ -136,42 +140,41 @@ fn compare_with_model(steps: [Step]) {
     _ = add_range("eth", "192.0.2.0/24", "2020-01-01", "2027-01-30")
     _ = add_range("mit", "192.0.2.0/24", "2027-01-31")
 
-    var acts = List<Act>()
+    var model = Model {
+      catalog: Map.of_pairs([
+        (Article.knots, Edition { year: 2025, versions: [:knots, :corrected_knots] }),
+        (Article.primes, Edition { year: 2026, versions: [:primes] }),
+      ]),
+    }
+
     for step in steps {
-      (act, count, sends) = match step {
-        :once(act) => (act, 1, 1)
-        :resent(act) => (act, 1, 2)
-        :burst(act) => (act, 39, 1)
-      }
-
-      clicks = List.filled_by(count, n => click(act, acts.size + n))
-      for _ in 0..sends { expect post_events(website, clicks).status() == 200 }
-      acts.grow_by(count, act)
-    }
-
-    all_fates = fates(acts)
-    judged = List.filled_by(acts.size, n => (acts[n], all_fates[n]))
-    check_report("/totals", judged)
-    for month in ["2027-01", "2027-02"] {
-      in_month = judged.filter(((act, _)) => month_of(act) == month)
-      check_report("/totals?from={month}&through={month}", in_month)
-      for id in ["eth", "mit"] {
-        check_report(
-          "/libraries/{id}/reports/{month}",
-          in_month.filter(((act, _)) => library_of(act) == id),
-        )
+      match step {
+        :once(act) => post(edit model, website, act, [0s])
+        :resent(act) => post(edit model, website, act, [0s], sends: 2)
+        :burst(act) => post(edit model, website, act, List.filled(39, 0s))
+        :trawl(act) => post(edit model, website, act, List.filled_by(500, n => 172s * n - 24h))
       }
     }
+
+    check_every_reply(model)
   })
 }
 
-test "every report agrees with a plain model" (steps: Steps) with scenarios {
+test "every report agrees with a plain model" (steps: Steps) {
   set_time_limit(5m)
   compare_with_model(steps)
 }
 
-// A quick run gives the test above only a few short inputs. These are long enough to collide.
-test "a busy journal's reports agree with a plain model" with scenarios {
+test "a session's 501st event in 24 hours makes it a crawler's, as in the model" {
+  act = Act { session: :ada, kind: :download, version: :knots, when: :midnight, place: :passed_on }
+  compare_with_model([
+    :trawl(act),
+    :once(Act { ..act, when: each(When.midnight, When.first_moment) }),
+  ])
+}
+
+// A quick run gives the first test only a few short inputs. These are long enough to collide.
+test "a busy journal's reports agree with a plain model" {
   var rng = random.new(each(1, 2, 3))
   steps = List.filled_by(100, n => {
     act = Act {
