@@ -10,7 +10,9 @@ pub table Session | id: Str {
 }
 
 pub type Kind = abstract_view | download | refusal
-pub type Article = knots | primes
+pub type Article = erratum | knots | primes
+pub type Library = eth | mit
+pub type Year = Int where 2025 <= it <= 2026
 
 pub table Version | id: Str {
   knots           | "knots.v1"
@@ -33,10 +35,10 @@ pub table When  | offset: Duration {
   hour_after    | 1h
 }
 
-pub table Place | address: Str {
-  eth_campus    | "2001:db8::1"
-  passed_on     | "192.0.2.255"
-  home          | "192.0.3.0"
+pub table Place  | address: Str {
+  campus         | "2001:db8::1"
+  last_of_lower  | "192.0.2.255"
+  first_of_upper | "192.0.3.0"
 }
 
 pub data Act { session: Session, kind: Kind, version: Version, when: When, place: Place }
@@ -46,8 +48,66 @@ pub data Posted { id: Text, at: Duration, act: Act }
 
 pub type Fate = crawler | double_click | unknown_version | unique_read | other_use
 
-pub data Edition { year: Int, versions: List<Version> }
-pub data Model { events: List<Posted> = [], catalog: Map<Article, Edition> }
+// Two of these share an address only if they share a Place.
+pub table Network | addresses: Str {
+  campus          | "2001:db8::/32"
+  lower           | "192.0.2.0/24"
+  middle          | "192.0.2.255-192.0.3.0"
+  upper           | "192.0.3.0/24"
+}
+
+table has_place(network: Network, place: Place) -> Bool {
+  :campus           | :campus         => true
+  :lower or :middle | :last_of_lower  => true
+  :middle or :upper | :first_of_upper => true
+  _                 | _               => false
+}
+
+pub table Day | date: Str    | starts: Duration {
+  jan_1       | "2027-01-01" | -744h
+  jan_30      | "2027-01-30" | -48h
+  jan_31      | "2027-01-31" | -24h
+  feb_1       | "2027-02-01" | 0s
+}
+
+pub data Hold { library: Library, network: Network, from: Day, through: Day? }
+
+fn Hold.covers(self, place: Place, at: Duration) -> Bool {
+  has_place(@network, place)
+    and @from.starts <= at
+    and not (@through is some(last) and at >= last.starts + 24h)
+}
+
+pub data Edition { year: Year, versions: [Version; 2] }
+
+pub data Model {
+  events: List<Posted> = [],
+  catalog: Map<Article, Edition> = Map(),
+  holds: Map<Text, Hold> = Map(),
+}
+
+// Returns the status with which the service should refuse to save this range under this id.
+pub fn Model.range_refusal(self, id: Str, hold: Hold) -> Int? {
+  if hold.through is some(last) and last.starts < hold.from.starts { return 400 }
+  if @holds.get(id) is some(known) and known.library != hold.library { return 404 }
+  overlaps = @holds.any((other_id, other) => {
+    other_id != id
+      and Place.all.any(
+        place => Day.all.any(
+          day => hold.covers(place, day.starts) and other.covers(place, day.starts)
+        )
+      )
+  })
+
+  if overlaps { 409 } else { none }
+}
+
+pub fn Model.takes_a_version(self, article: Article, edition: Edition) -> Bool {
+  @catalog.any(
+    (other, known) => other != article
+      and known.versions.any(version => edition.versions.has(version))
+  )
+}
 
 pub fn Posted.month(self) -> Str {
   if @at < 0s { "2027-01" } else { "2027-02" }
@@ -59,13 +119,8 @@ pub fn Model.article_of(self, event: Posted) -> Article? {
   )
 }
 
-// The shared address passes from ETH to MIT a day before January ends.
-pub fn Model.library_of(self, event: Posted) -> Text? {
-  match event.act.place {
-    :eth_campus => "eth"
-    :passed_on => if event.at < -24h { "eth" } else { "mit" }
-    :home => none
-  }
+pub fn Model.library_of(self, event: Posted) -> Library? {
+  @holds.values().first_where(hold => hold.covers(event.act.place, event.at))?.library
 }
 
 fn is_crawler(session: [Posted]) -> Bool {

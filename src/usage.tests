@@ -3,16 +3,29 @@ import json
 import random
 import time
 import server/scenarios { TestClient }
-import ./model { Act, Article, Edition, Fate, Kind, Model, Place, Posted, Session, Version, When }
+import ./model {
+  Act, Article, Day, Edition, Fate, Hold, Kind, Library, Model, Network, Place, Posted, Session,
+  Version, When,
+}
 import ./scenes {
-  Click, add_library, add_range, admin, counts, open_journal, post_events, with_server,
+  Click, add_library, admin, counts, post_events, range_form, save_article, sign_in_as, with_server,
 }
 
 with scenarios
 
 // A burst or a trawl alone is just short of a crawler's, so the events around it decide. A trawl
-// is 500 events in the 24 hours up to its time.
-type Step = once(Act) | resent(Act) | burst(Act) | trawl(Act)
+// is 500 events in the 24 hours up to its time. A u8 picks one of the ranges that there are.
+type Step =
+  | once(Act)
+  | resent(Act)
+  | burst(Act)
+  | trawl(Act)
+  | add_range(Hold)
+  | correct_range(u8, Hold)
+  | remove_range(u8)
+  | publish(Article, Edition)
+  | withdraw(Article)
+  | check
 
 // Trawls are few, since they're slow to model.
 type Steps = List<Step> where it.size <= 24 and it.count(step => step is :trawl(_)) <= 2
@@ -80,7 +93,7 @@ fn explanation(model: Model, event: Posted, fate: Fate) -> Text {
     .put("status", "counted")
     .put("article", model.article_of(event)?.name else panic("a counted event has an article"))
     .put("is_unique_read", fate is :unique_read)
-  if model.library_of(event) is some(library) { reply = reply.put("library", library) }
+  if model.library_of(event) is some(library) { reply = reply.put("library", library.name) }
   reply.finish()
 }
 
@@ -90,9 +103,9 @@ fn check_every_reply(model: Model) {
   for month in ["2027-01", "2027-02"] {
     in_month = judged.filter(((event, _)) => event.month() == month)
     check_totals("/totals?from={month}&through={month}", model, in_month)
-    for id in ["eth", "mit"] {
-      own = in_month.filter(((event, _)) => model.library_of(event) == id)
-      check_report("/libraries/{id}/reports/{month}", model, own)
+    for library in Library.all {
+      own = in_month.filter(((event, _)) => model.library_of(event) == library)
+      check_report("/libraries/{library.name}/reports/{month}", model, own)
     }
   }
 
@@ -132,30 +145,69 @@ fn post(edit model: Model, website: TestClient, act: Act, offsets: [Duration], s
   model.events.append(events)
 }
 
-fn compare_with_model(steps: [Step]) {
-  with_server(() => {
-    website = open_journal()
-    for id in ["eth", "mit"] { _ = add_library(id) }
-    _ = add_range("eth", "2001:db8::/32", "2020-01-01")
-    _ = add_range("eth", "192.0.2.0/24", "2020-01-01", "2027-01-30")
-    _ = add_range("mit", "192.0.2.0/24", "2027-01-31")
+fn form_of(hold: Hold) -> Text {
+  range_form(hold.network.addresses, hold.from.date, hold.through?.date)
+}
 
-    var model = Model {
-      catalog: Map.of_pairs([
-        (Article.knots, Edition { year: 2025, versions: [:knots, :corrected_knots] }),
-        (Article.primes, Edition { year: 2026, versions: [:primes] }),
-      ]),
+fn pick_range(model: Model, pick: u8) -> Text? {
+  if model.holds.is_empty() { none } else { model.holds.keys()[pick % model.holds.size] }
+}
+
+fn take_step(edit model: Model, website: TestClient, step: Step) {
+  match step {
+    :once(act) => post(edit model, website, act, [0s])
+    :resent(act) => post(edit model, website, act, [0s], sends: 2)
+    :burst(act) => post(edit model, website, act, List.filled(39, 0s))
+    :trawl(act) => post(edit model, website, act, List.filled_by(500, n => 172s * n - 24h))
+    :add_range(hold) => {
+      reply = admin().post("/libraries/{hold.library.name}/ranges", form_of(hold))
+      expect reply.status() == (model.range_refusal("", hold) else 201)
+      if reply.status() == 201 { model.holds[reply.text_at("id")] = hold }
     }
-
-    for step in steps {
-      match step {
-        :once(act) => post(edit model, website, act, [0s])
-        :resent(act) => post(edit model, website, act, [0s], sends: 2)
-        :burst(act) => post(edit model, website, act, List.filled(39, 0s))
-        :trawl(act) => post(edit model, website, act, List.filled_by(500, n => 172s * n - 24h))
+    :correct_range(pick, hold) => if pick_range(model, pick) is some(id) {
+      status = admin().put("/libraries/{hold.library.name}/ranges/{id}", form_of(hold)).status()
+      expect status == (model.range_refusal(id, hold) else 200)
+      if status == 200 { model.holds[id] = hold }
+    }
+    :remove_range(pick) => if pick_range(model, pick) is some(id) {
+      expect admin().delete("/libraries/{model.holds[id].library.name}/ranges/{id}").status() == 204
+      _ = model.holds.swap_remove(id)
+    }
+    :publish(article, edition) => {
+      versions = edition.versions.map(version => "{version.id}")
+      status = save_article(website, article.name, edition.year, versions).status()
+      if model.takes_a_version(article, edition) {
+        expect status == 409
+      } else {
+        expect status == if model.catalog.has(article) { 200 } else { 201 }
+        model.catalog[article] = edition
       }
     }
+    :withdraw(article) => {
+      expect website.delete("/articles/{article.name}").status()
+        == if model.catalog.has(article) { 204 } else { 404 }
+      _ = model.catalog.swap_remove(article)
+    }
+    :check => check_every_reply(model)
+  }
+}
 
+// One article has been corrected, and a network passes from ETH to MIT a day before January ends.
+const first_steps: List<Step> = [
+  :publish(:knots, Edition { year: 2025, versions: [:knots, :corrected_knots] }),
+  :publish(:primes, Edition { year: 2026, versions: [:primes, :primes] }),
+  :add_range(Hold { library: :eth, network: :campus, from: :jan_1, through: none }),
+  :add_range(Hold { library: :eth, network: :lower, from: :jan_1, through: :jan_30 }),
+  :add_range(Hold { library: :mit, network: :lower, from: :jan_31, through: none }),
+]
+
+fn compare_with_model(steps: [Step]) {
+  with_server(() => {
+    website = sign_in_as("website")
+    for library in Library.all { _ = add_library(library.name) }
+
+    var model = Model {}
+    for step in first_steps + steps { take_step(edit model, website, step) }
     check_every_reply(model)
   })
 }
@@ -166,27 +218,68 @@ test "every report agrees with a plain model" (steps: Steps) {
 }
 
 test "a session's 501st event in 24 hours makes it a crawler's, as in the model" {
-  act = Act { session: :ada, kind: :download, version: :knots, when: :midnight, place: :passed_on }
+  act = Act {
+    session: :ada,
+    kind: :download,
+    version: :knots,
+    when: :midnight,
+    place: :last_of_lower,
+  }
+
   compare_with_model([
     :trawl(act),
     :once(Act { ..act, when: each(When.midnight, When.first_moment) }),
   ])
 }
 
-// A quick run gives the first test only a few short inputs. These are long enough to collide.
-test "a busy journal's reports agree with a plain model" {
-  var rng = random.new(each(1, 2, 3))
-  steps = List.filled_by(100, n => {
-    act = Act {
-      session: Session.all[rng.below(Session.all.size)],
-      kind: Kind.all[rng.below(Kind.all.size)],
-      version: Version.all[rng.below(Version.all.size)],
-      when: When.all[rng.below(When.all.size)],
-      place: Place.all[rng.below(Place.all.size)],
-    }
+fn draw<T: Copy + Owned>(edit rng: random.Rng, choices: [T]) -> T {
+  choices[rng.below(choices.size)]
+}
 
-    if n == 50 { Step.burst(act) } else { Step.once(act) }
-  })
+fn draw_act(edit rng: random.Rng) -> Act {
+  Act {
+    session: draw(edit rng, Session.all),
+    kind: draw(edit rng, Kind.all),
+    version: draw(edit rng, Version.all),
+    when: draw(edit rng, When.all),
+    place: draw(edit rng, Place.all),
+  }
+}
+
+fn draw_correction(edit rng: random.Rng) -> Step {
+  (pick, article) = (u8(rng.below(256)), draw(edit rng, Article.all))
+  hold = Hold {
+    library: draw(edit rng, Library.all),
+    network: draw(edit rng, Network.all),
+    from: draw(edit rng, Day.all),
+    through: Day.all.get(rng.below(2 * Day.all.size)),
+  }
+
+  versions = [draw(edit rng, Version.all), draw(edit rng, Version.all)]
+  edition = Edition { year: 2025 + rng.below(2), versions }
+  match rng.below(10) {
+    0 => :remove_range(pick)
+    1 => :withdraw(article)
+    2 | 3 => :add_range(hold)
+    4..=6 => :correct_range(pick, hold)
+    else => :publish(article, edition)
+  }
+}
+
+// A quick run gives the first test only a few short inputs. These are long enough to collide.
+test "a busy journal's reports agree with a plain model, as its ranges and catalog are corrected" {
+  set_time_limit(2m)
+  var rng = random.new(each(1, 2, 3)), steps = List<Step>()
+  for n in 0..100 {
+    act = draw_act(edit rng)
+    steps.push(if n == 50 { :burst(act) } else { :once(act) })
+  }
+
+  for _ in 0..10 {
+    steps.push(:check)
+    for _ in 0..5 { steps.push(draw_correction(edit rng)) }
+    steps.push(:once(draw_act(edit rng)))
+  }
 
   compare_with_model(steps)
 }
