@@ -7,6 +7,7 @@ The spec is a short brief. These are the choices that most affect the numbers, f
 - **What is a repeated click?** Here, the same action on the same version in the same session, at most 30 seconds after the last one. The first click is the one that counts.
 - **What is a read?** Here, a download. Abstract views and refusals are counted, but aren't reads.
 - **When does a session end?** Here, only when the website stops using its ID. A session that crosses midnight, a month's end or two libraries' networks has one unique read of an article, which goes with its first download.
+- **May one library's figures depend on use at another?** Here, only through a session that used both networks, since it's judged whole. Its events at the other library can turn this one's into a double click, a crawler's or a download that isn't a unique read, and a librarian could notice that.
 - **Whose date?** Dates and months are in UTC.
 - **Is a month ever final?** Here, no. A late event, a corrected address range or a newly joined version changes the reports of the months that it touches.
 
@@ -15,14 +16,17 @@ The spec is a short brief. These are the choices that most affect the numbers, f
 2. A double click counts once, and nothing that a crawler does counts.
 3. Reading several versions of an article in one session counts as one unique read.
 4. Use is credited to the library that held the address on that date, and never to two libraries.
-5. A librarian sees only their own library's reports.
+5. A librarian sees only their own library's reports. Their replies don't depend on any session that never used their library's addresses.
+6. A recorded event is never edited or removed.
+7. No reply has a session ID or a reader's address.
 
 ## Other rules
-- A recorded event is never edited or removed. Its session ID and address are kept for good, and no route shows them.
+- An event's session ID and address are kept for good. They can be guessed at: the website can confirm a whole event by sending it again, and an admin can give a library a range of one address and read its report.
 - An event whose id belongs to a different event gets 409 `id_taken`. One dated before 1970, or more than a day ahead, gets 400. Either refuses its whole batch, and the reply's `field` says which event it was.
 - Times are kept to the microsecond, and finer digits are dropped. Of two events at the same microsecond, the one whose id sorts first, byte by byte, is the earlier.
 - Every event of a session counts toward the crawler limits, including double clicks and refusals.
 - Event ids, session IDs and versions are compared exactly, and have 1 to 256 bytes.
+- An event whose id has a control character, or is `.` or `..` or has one of those between slashes, is counted like any other. But a path can't name it, so `GET /events/:id` gets 400 `odd_path`.
 - An IPv4 address and its mapped IPv6 form (::ffff:192.0.2.7) are the same address.
 - A range that shares an address and a date with any other, even the same library's, gets 409 `ranges_overlap`, which names the other.
 - An article has 1 to 100 versions, and one publication year for them all. Listing another article's version gets 409 `version_taken`. To join two articles, remove one, and list its versions in the other.
