@@ -1,8 +1,10 @@
-// Only this module can reach the table, so the rule about it in `State.rules` is broken here.
+import addr
+import time
 import server/saved_state
 import ./samples { event_at }
 import ./state { State }
 
+// Only this module can reach the table, so the rule about it in `State.rules` is broken here.
 fn is_allowed(make_edit: fn(edit EventLog, Key)) -> Bool {
   var before = State {}
   expect before.events.record(event_at(0s)) == :recorded
@@ -19,4 +21,37 @@ test "an event can be added or sent again, but not edited or removed" {
   expect not is_allowed((log, key) => log.rows.remove(key))
   expect not is_allowed((log, _) => log.rows.clear())
   expect not is_allowed((log, _) => { log = EventLog() })
+}
+
+// The proof that a library's report misses no event supposes this of `sessions_from`.
+test "the index finds just the sessions that used a range in a month" {
+  addresses = [
+    "0.0.0.0", "192.0.1.255", "192.0.2.0", "192.0.2.255", "192.0.3.0", "255.255.255.255", "::",
+    "::c000:200", "2001:db8::", "2001:db8::8000:0:0:0", "ffff:ffff:ffff:ffff:ffff:ffff:ffff:ffff",
+  ].map(text => Address(addr.parse(text) else panic("not an address")))
+  times = [
+    "2026-01-15T00:00:00Z", "2026-12-31T23:59:59.999999Z", "2027-01-01T00:00:00Z",
+    "2027-01-31T23:59:59.999999Z", "2027-02-01T00:00:00Z",
+  ]
+
+  var log = EventLog(), posted = List<(Text, Address, Text)>()
+  for address in addresses {
+    for text in times {
+      (id, at) = ("{posted.size}", time.parse(text) else panic("not a time"))
+      expect log.record(Event { ..event_at(0s), id, session: id, at, address }) == :recorded
+      posted.push((id, address, text))
+    }
+  }
+
+  for first in addresses {
+    for last in addresses.filter(address => first <= address) {
+      ranges = [Range { first: addresses[2], last: addresses[2] }, Range { first, last }]
+      expected = posted.filter(
+        ((_, address, at)) => at.starts_with("2027-01")
+          and ranges.any(range => range.first <= address <= range.last)
+      )
+      expect log.sessions_from(ranges, YearMonth { year: 2027, month: 1 })
+        == Set.of(expected.map(((id, _, _)) => id))
+    }
+  }
 }

@@ -240,6 +240,16 @@ test "the earlier of two clicks is found to the microsecond, and then by id" {
   })
 }
 
+test "an event whose id can't be in a path is still counted" {
+  with_server(() => {
+    website = open_journal()
+    (id, escaped) = each(("..", "%2E%2E"), ("a/./b", "a%2F.%2Fb"), ("a\n", "a%0A"))
+    expect post_events(website, [Click { id }]).int_at("recorded") == 1
+    expect admin().get("/totals").json_at("counted") == counts(0, 1, 1, 0)
+    expect website.get("/events/{escaped}").text_at("error") == "odd_path"
+  })
+}
+
 fn crawl(session: Str, count: Size) -> List<Click> {
   List.filled_by(count, n => Click { id: "{session}-{n}", session })
 }
