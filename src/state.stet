@@ -118,7 +118,8 @@ pub State is saved_state.Stored {
 
     // Otherwise its id could pass to another library, along with all that refers to it.
     libraries_stay = libraries.all_changes(before.libraries, (id, _, _) => libraries.has(id))
-    tx.guard_rule("a library is never removed", libraries_stay)
+    kept_libraries = tx.keeps_rule("a library is never removed", libraries_stay)
+    proved require kept_libraries
 
     held_once = holdings.all_changes(before.holdings, (id, _, saved) => {
       after.overlapping(id, saved else return true) is none
