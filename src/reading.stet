@@ -5,6 +5,7 @@ type Rows = store.Iter<Key, Event, store.OnDisk>
 
 // Whether a walk has just these rows left to give, from the one at `start` on.
 spec fn are_left(rows: Rows, entries: [(Key, Event)], start: Int) -> Bool {
+  opaque
   rows.plan.is_exact
     and not rows.plan.is_reversed
     and not rows.plan.is_limited
@@ -19,6 +20,21 @@ spec fn are_left(rows: Rows, entries: [(Key, Event)], start: Int) -> Bool {
       }
     }
 }
+
+fn next_event(
+  edit rows: Rows,
+  entries: ProofOnly<List<(Key, Event)>>,
+  start: ProofOnly<Position>,
+) -> Event? {
+  proved require are_left(rows, entries, start.at)
+  claim (result is none) == (start.at == entries.size)
+  claim if result is some(event) { event == entries[start.at].1 }
+  claim are_left(rows, entries, if result is none { start.at } else { start.at + 1 })
+
+  rows.next()?.value()
+}
+
+spec data Position { at: Int }
 
 // `ready` is the events that have been judged, but not yet given.
 pub type Reading {
@@ -61,12 +77,25 @@ pub Reading is Iterator {
     }
 
     while @ready.is_empty() {
-      row = @rows.next() else {
+      invariant identical(@judge.log, old @judge.log) and identical(@entries, old @entries)
+      invariant are_left(@rows, @entries, @judge.taken())
+      invariant @judge.done.size - @ready.size == (old self).given()
+      invariant if in_log_order(@judge.log) {
+        judges(
+          @ready.items(),
+          @judge.log,
+          @judge.done.size - @ready.size,
+          @judge.done.size,
+          @catalog,
+        )
+      }
+
+      event = next_event(edit @rows, @entries, proof_only(Position { at: @judge.taken() })) else {
         @ready = Deque.of(@judge.finish(@catalog))
         break
       }
 
-      @ready = Deque.of(@judge.add(row.value(), @catalog))
+      @ready = Deque.of(@judge.add(event, @catalog))
     }
 
     @ready.pop_front()
