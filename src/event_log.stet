@@ -119,6 +119,12 @@ pub fn EventLog.record(edit self, event: Event) -> Outcome {
     @has(other) == ((old self).has(other) or (result is :recorded and other == event))
   }
 
+  // It's refused only if its id finds a different event.
+  claim (result is :id_taken)
+    == any EventLog.find(_, id) returned found {
+      id == event.id and found is some(known) and known != event
+    }
+
   if @find(event.id) is some(known) {
     return if known == event { :already_recorded } else { :id_taken }
   }
