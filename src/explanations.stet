@@ -70,13 +70,9 @@ fn find_judged(log: EventLog, session: Str, id: Str, catalog: Catalog) -> Judged
   claim result.event.id == id
   claim if log.is_valid() { is_judged_right(result, log.all(), catalog) }
 
-  spec events = session_of(log.all(), session)
   proof event_log.valid_log_is_in_order(log)
   proof judging.a_session_is_a_log(log.all(), session)
   for judged in log.judge_session(session, catalog) {
-    invariant identical(_rest.catalog, catalog)
-    invariant if log.is_valid() { _rest.log() == events }
-
     if judged.event.id == id { return judged }
   }
 

@@ -141,7 +141,9 @@ fn Judge.exclude_crawler(edit self, catalog: ProofOnly<Catalog>) -> List<Judged>
     run_starts_its_session(@log, @done.size, @waiting)
   }
 
+  // The waiting events are the start of their session, so the whole of it is a crawler's.
   prove if in_log_order(@log) { crawls(session_of(@log, @waiting[0].session)) }
+
   events = replace(edit @waiting, [])
   @crawler = events[0].session
   @done = proof_only(@done + events)

@@ -77,18 +77,7 @@ pub Reading is Iterator {
     }
 
     while @ready.is_empty() {
-      invariant identical(@judge.log, old @judge.log) and identical(@entries, old @entries)
-      invariant are_left(@rows, @entries, @judge.taken())
       invariant @judge.done.size - @ready.size == (old self).given()
-      invariant if in_log_order(@judge.log) {
-        judges(
-          @ready.items(),
-          @judge.log,
-          @judge.done.size - @ready.size,
-          @judge.done.size,
-          @catalog,
-        )
-      }
 
       event = next_event(edit @rows, @entries, proof_only(Position { at: @judge.taken() })) else {
         @ready = Deque.of(@judge.finish(@catalog))

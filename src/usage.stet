@@ -129,7 +129,6 @@ fn add_session(
   proof judging.no_event_is_repeated(log.all())
   proof judging.a_session_is_a_log(log.all(), session)
   for judged in log.judge_session(session, catalog) {
-    invariant identical(_rest.catalog, catalog)
     invariant if log.is_valid() { _rest.log() == events }
     invariant if log.is_valid() {
       tally.events_added()
@@ -137,25 +136,10 @@ fn add_session(
           + events[.._rest.given()].filter(event => is_held(event, held, month))
     }
 
-    invariant if log.is_valid() and has_right_verdicts(old tally, log, catalog) {
-      has_right_verdicts(tally, log, catalog)
-    }
-
     event = judged.event
     if event.month() == month and holdings.holder(held, event.address, event.date()) is not none {
       tally.add(event, judged.verdict)
     }
-  }
-
-  spec picked = events.filter(event => is_held(event, held, month))
-  prove if log.is_valid() { tally.events_added() == (old tally).events_added() + picked }
-  prove every event: Event {
-    picked.count_of(event)
-      == if event.session == session and is_held(event, held, month) {
-        log.all().count_of(event)
-      } else {
-        0
-      }
   }
 
   prove if log.is_valid() {
