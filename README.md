@@ -62,16 +62,30 @@ An admin may call them all.
 With three million events saved (1 GB on disk), one library's month of a few hundred events took 20 ms. The editors' totals read every event whatever the period, and took under 3 s.
 
 ## What's proved, and what's tested
-Proved:
-- Given a session's events and the catalog, each event gets one verdict, by the rules above.
-- Such a session is never two unique reads of one article. Unless it's a crawler's, it's one unique read of each article that it downloads.
-- Each verdict that's added to a report goes in the right column of its overall counts. The counted and excluded events add up to the report's `events`, and the articles add up to its counts.
-- No route can save two ranges that share an address on a date. Given a list of ranges, the library that's found held that address on that date, and one is found if any did.
-- The check on a librarian's routes passes only an admin, or a key whose role names that library.
+The proofs take the store's word for what its tables hold, and start from an empty data folder. They cover the requests that finish, and not that a request does.
+
+Proved of the counting:
+- Each event that's read from the log gets its own verdict, by the rules above, judged against the whole of its session. That holds for a long crawler's session too, which is never held whole.
+- A session is never two unique reads of one article. Unless it's a crawler's, it's one unique read of each article that it downloads.
+- Each version that an article lists is joined to an article that lists it, and no other version is joined to any.
+- The editors' totals have each of the period's events once, and no others.
+- A library's report has only events of that month from addresses that it held on their dates, and none twice. So another library's readers can affect it only through a session that used both networks. It has all such events, *provided that* the disk's index finds their sessions, which is only tested.
+- No event belongs to two libraries' reports, or to two months'.
+- Each figure counts just its own events, in all and in each article's row. Counted and excluded events add up to `events`, and a publication year's row adds up that year's articles.
+- When `GET /events/:id` explains an event, it gives that event's verdict. For a counted one it names the library that held the address, if any did.
+
+Proved of every route:
+- None edits or removes an event, saves one under the wrong session or time, removes a library, or saves two ranges that share an address on a date.
+
+Proved of single steps:
+- Recording an event either leaves it in the log, or refuses it because its id found a different one. It adds nothing else.
+- Given a caller's role, the check on a librarian's, the website's or an editor's routes passes an admin and that role, and nobody else. A librarian's role has to name the library.
+
+Checked on every change, as the service runs: no two events share an id, and no two articles list one version.
 
 Only tested:
-- Reading sessions from the disk and cutting a long crawler's short, picking a report's events by month and library, and which article's or year's row a count goes in. These are compared with a plain model or with examples.
-- Parsing addresses, signing in, looking up a key's role, and which role each route requires.
+- Finding an event by its id, and a library's sessions by month and address, since a proof can't see into the disk's indexes.
+- The two ends of each route: reading the request and its addresses, saving what it asked for, passing on its months, and copying the figures into the reply. The whole server is compared with a plain model, while events arrive and ranges and the catalog are corrected.
+- That a librarian's replies are the same whatever other libraries' readers do in sessions of their own, and that no reply has a session ID or a reader's address. The tests call every route, but don't compare how long replies take. NOTES.md says what can still be guessed.
+- Signing in, looking up a key's role, and which role each route requires.
 - That an acknowledged event survives crashes, power loss and a full disk, and is counted once when it's retried or posted by several callers at once.
-
-Checked on every change: no two events share an id, a version belongs to one article, and a library is never removed.

@@ -1,14 +1,17 @@
 // A service that turns a journal's access events into usage reports for libraries and editors.
 //
 // What must never happen, and what stops it:
-// - An event is lost or counted twice. event_log.stet only adds events, each under a unique id, and
-//   Tally's claims make every report add up.
+// - An event is lost or counted twice. Each has a unique id, the claims in usage.stet say which
+//   events a report has, and Tally's make it add up.
+// - A recorded event is edited or removed. `State.rules` is proved to rule that out.
 // - A double click or a crawler counts, or one session is two reads of an article. The claims in
-//   behavior.stet and verdicts.stet rule those out.
-// - Use goes to the wrong library, or to two. The claims in holdings.stet say who held an address,
-//   and `State.rules` is proved to keep ranges apart.
-// - A librarian sees another library's report. `usage.of_library` takes its library from a
-//   `Librarian`, which only access.stet can make.
+//   behavior.stet and verdicts.stet rule those out, and those in judging.stet and reading.stet
+//   carry that to the events on the disk.
+// - Use goes to the wrong library, or to two. The claims in holdings.stet and usage.stet say whose
+//   it is, and `State.rules` is proved to keep ranges apart.
+// - A librarian learns of another library's use. `usage.of_library` takes its library from a
+//   `Librarian`, which only access.stet can make, and privacy.tests looks for other leaks.
+// - A reply has a session ID or a reader's address. privacy.tests tries every route.
 
 import cores
 import settings
