@@ -54,7 +54,8 @@ def post(events):
 
 def fill():
     call("PUT", "/libraries/eth", {"name": "x" * 1000})
-    call("POST", "/libraries/eth/ranges", {"addresses": "2001:db8::/32", "from": "2026-01-01"})
+    held = {"addresses": "2001:db8::/32", "from": "2026-01-01", "through": "2026-01-30"}
+    call("POST", "/libraries/eth/ranges", held)
     versions = [longest_id(n) for n in range(100)]
     call("PUT", "/articles/long", {"title": "x" * 1000, "publication_year": 2024, "versions": versions})
     call("PUT", "/articles/knots", {"title": "Knots", "publication_year": 2025, "versions": ["v1", "v2"]})
@@ -75,6 +76,34 @@ def check():
     assert call("GET", "/events/crawl-0") == {"status": "excluded", "reason": "crawler"}
 
 
+def add_library(library, addresses, since="2020-01-01", through=None):
+    call("PUT", f"/libraries/{library}", {"name": library})
+    call("POST", f"/libraries/{library}/ranges", {"addresses": addresses, "from": since, "through": through})
+
+
+def report_times(*libraries):
+    """Returns each report's best time. They take turns, so that a busy machine slows them alike."""
+
+    def timed(library):
+        began = time.monotonic()
+        call("GET", f"/libraries/{library}/reports/2026-01")
+        return time.monotonic() - began
+
+    rounds = [[timed(library) for library in libraries] for _ in range(3)]
+    return [min(times) for times in zip(*rounds)]
+
+
+def check_other_holders():
+    """The libraries that hold ETH's network before and after it don't wait on ETH's readers."""
+    add_library("former", "2001:db8::/32", through="2025-12-31")
+    add_library("next", "2001:db8::/32", since="2026-01-31")
+    for library in ["former", "next"]:
+        assert call("GET", f"/libraries/{library}/reports/2026-01")["events"] == 0
+
+    *empty, busy = report_times("former", "next", "eth")
+    assert max(empty) < busy / 10, f"an empty report took {max(empty):.2f} s, and a busy one {busy:.2f} s"
+
+
 server = start()
 try:
     fill()
@@ -82,6 +111,7 @@ try:
     server.wait()
     server = start()
     check()
+    check_other_holders()
     server.terminate()
     assert server.wait(30) == 0, "the server didn't stop cleanly"
 finally:
