@@ -3,8 +3,9 @@ part reading
 
 import time { YearMonth }
 import server/store
-import ./addresses { Address, Range }
+import ./addresses { Address }
 import ./event { Event }
+import ./holdings { Holding, holds }
 import ./judging { Judge, in_log_order, is_judged_right, judges, session_of }
 import ./verdicts { Catalog, Judged }
 
@@ -52,26 +53,27 @@ pub fn EventLog.find(self, id: Str) -> Event? {
 pub spec fn EventLog.has_no_other_sessions(
   self,
   sessions: Set<Text>,
-  ranges: [Range],
+  held: [Holding],
   month: YearMonth,
 ) -> Bool {
   every event: Event {
     if @has(event)
         and event.month() == month
-        and any range in ranges { range.first <= event.address <= range.last } {
+        and any holding in held { holds(holding, event.address, event.date()) } {
       sessions.has(event.session)
     }
   }
 }
 
-// Returns the sessions that have an event from one of these ranges in this month.
-pub fn EventLog.sessions_from(self, ranges: [Range], month: YearMonth) -> Set<Text> {
+// Returns the sessions that have an event in this month from an address in `held`, on a date when
+// it was held.
+pub fn EventLog.sessions_from(self, held: [Holding], month: YearMonth) -> Set<Text> {
   var sessions = Set<Text>()
-  for range in ranges {
+  for holding in held {
     for row in @rows
         .all_by(it => it.origin)
-        .from((month, range.first))
-        .through((month, range.last)) {
+        .from((month, holding.range.first))
+        .through((month, holding.range.last)) {
       sessions.add(row.key().0)
     }
   }

@@ -1,6 +1,7 @@
 import addr
-import time
+import time { Date }
 import server/saved_state
+import ./addresses { Range }
 import ./samples { event_at }
 import ./state { State }
 
@@ -23,8 +24,21 @@ test "an event can be added or sent again, but not edited or removed" {
   expect not is_allowed((log, _) => { log = EventLog() })
 }
 
-// The proof that a library's report misses no event supposes this of `sessions_from`.
-test "the index finds just the sessions that used a range in a month" {
+fn holding(first: Address, last: Address, from: Str, through: Str?) -> Holding {
+  Holding {
+    library: "eth",
+    range: Range { first, last },
+    from: Date.parse(from) else panic("not a date"),
+    through: through.map(text => Date.parse(text) else panic("not a date")),
+  }
+}
+
+// The proof that a library's report misses no event supposes that `sessions_from` misses no
+// session. If it found any more, the report would spend its time on other libraries' readers.
+test "the index finds just the sessions that used a range in a month, while it was held" {
+  dates = ["2026-12-31", "2027-01-01", "2027-01-02", "2027-01-30", "2027-01-31", "2027-02-01"]
+  start = each(0..dates.size)
+  (from, through) = (dates[start], dates.get(each(start..dates.size + 1)))
   addresses = [
     "0.0.0.0", "192.0.1.255", "192.0.2.0", "192.0.2.255", "192.0.3.0", "255.255.255.255", "::",
     "::c000:200", "2001:db8::", "2001:db8::8000:0:0:0", "ffff:ffff:ffff:ffff:ffff:ffff:ffff:ffff",
@@ -45,12 +59,17 @@ test "the index finds just the sessions that used a range in a month" {
 
   for first in addresses {
     for last in addresses.filter(address => first <= address) {
-      ranges = [Range { first: addresses[2], last: addresses[2] }, Range { first, last }]
-      expected = posted.filter(
-        ((_, address, at)) => at.starts_with("2027-01")
-          and ranges.any(range => range.first <= address <= range.last)
-      )
-      expect log.sessions_from(ranges, YearMonth { year: 2027, month: 1 })
+      held = [
+        holding(first, last, from, through),
+        holding(addresses[2], addresses[2], "2026-01-01", none),
+      ]
+
+      expected = posted.filter(((_, address, at)) => {
+        is_held = first <= address <= last and from <= at[..10] <= (through else "9999-12-31")
+        at.starts_with("2027-01") and (is_held or address == addresses[2])
+      })
+
+      expect log.sessions_from(held, YearMonth { year: 2027, month: 1 })
         == Set.of(expected.map(((id, _, _)) => id))
     }
   }

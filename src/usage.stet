@@ -58,8 +58,8 @@ pub fn of_library(state: State, librarian: Librarian, month: YearMonth) -> Tally
 
   // It has all of those, unless the disk's index misses a session, which only tests can rule out.
   claim if state.events.is_valid() {
-    any EventLog.sessions_from(_, ranges, asked) returned sessions {
-      if state.events.has_no_other_sessions(sessions, ranges, asked) {
+    any EventLog.sessions_from(_, searched, asked) returned sessions {
+      if state.events.has_no_other_sessions(sessions, searched, asked) {
         every event: Event {
           if state.events.has(event) and is_credited(event, state, librarian.library, month) {
             result.events_added().count_of(event) == 1
@@ -81,7 +81,7 @@ pub fn of_library(state: State, librarian: Librarian, month: YearMonth) -> Tally
   }
 
   catalog = state.catalog()
-  sessions = state.events.sessions_from(held.map(holding => holding.range), month)
+  sessions = state.events.sessions_from(held, month)
   var tally = Tally()
   for session in sessions {
     invariant if state.events.is_valid() { has_right_verdicts(tally, state.events, catalog) }
