@@ -21,7 +21,7 @@ Build it with `stet build`, and start it with an admin's name and token:
     export ADMIN=$(head -c 24 /dev/urandom | base64)
     ADMIN_TOKENS="root:$ADMIN" tmp/main &
 
-`HOST` (127.0.0.1), `PORT` (8080) and `DATA` (the folder `data`) are optional. It speaks plain HTTP, so put it behind a proxy for TLS, and list its public names in `HOSTS`.
+`HOST` (127.0.0.1), `PORT` (8080) and `DATA` (the folder `data`) are optional. It speaks plain HTTP, so put it behind a proxy for TLS, and list its public names in `HOSTS`. If a build indexes events differently from the one before it, its first start rebuilds the index, and answers nothing for about 15 s for each million events.
 
     call() { curl -s -w '\n' -H "Authorization: Bearer $ADMIN" -X "$1" "127.0.0.1:8080$2" ${3:+--json "$3"}; }
 
@@ -84,8 +84,8 @@ Proved of single steps:
 Checked on every change, as the service runs: no two events share an id, and no two articles list one version.
 
 Only tested:
-- Finding an event by its id, and a library's sessions by month and address, since a proof can't see into the disk's indexes.
+- Finding an event by its id, and a library's sessions by date and address, since a proof can't see into the disk's indexes.
 - The two ends of each route: reading the request and its addresses, saving what it asked for, passing on its months, and copying the figures into the reply. The whole server is compared with a plain model, while events arrive and ranges and the catalog are corrected.
-- That a librarian's replies are the same whatever other libraries' readers do in sessions of their own, and that no reply has a session ID or a reader's address. The tests call every route, but don't compare how long replies take. NOTES.md says what can still be guessed.
+- That a librarian's replies are the same whatever other libraries' readers do in sessions of their own, and that no reply has a session ID or a reader's address. The tests call every route, and check that a library's report reads no session but its own readers'. Any reply can still be slower while the server is busy. NOTES.md says what can still be guessed.
 - Signing in, looking up a key's role, and which role each route requires.
 - That an acknowledged event survives crashes, power loss and a full disk, and is counted once when it's retried or posted by several callers at once.

@@ -1,7 +1,7 @@
 // Every event that the website has posted. The log only grows, so it's kept on disk.
 part reading
 
-import time { YearMonth }
+import time { Date, YearMonth }
 import server/store
 import ./addresses { Address }
 import ./event { Event }
@@ -13,12 +13,12 @@ import ./verdicts { Catalog, Judged }
 // whichever of them arrived first.
 type Key = (Text, Moment, Text)
 
-data EventIndexes { id: store.Index<Text>, origin: store.Index<(YearMonth, Address)> }
+data EventIndexes { id: store.Index<Text>, origin: store.Index<(Date, Address)> }
 
 EventIndexes is store.Indexes<Key, Event> {
   fn add_keys(edit self, _key: Key, event: Event) {
     @id.add_unique(event.id)
-    @origin.add((event.month(), event.address))
+    @origin.add((event.date(), event.address))
   }
 }
 
@@ -69,12 +69,15 @@ pub spec fn EventLog.has_no_other_sessions(
 // it was held.
 pub fn EventLog.sessions_from(self, held: [Holding], month: YearMonth) -> Set<Text> {
   var sessions = Set<Text>()
-  for holding in held {
-    for row in @rows
-        .all_by(it => it.origin)
-        .from((month, holding.range.first))
-        .through((month, holding.range.last)) {
-      sessions.add(row.key().0)
+  for date in month.first_day().through(month.last_day()) {
+    for holding in held {
+      if not holding.is_in_force(date) { continue }
+      for row in @rows
+          .all_by(it => it.origin)
+          .from((date, holding.range.first))
+          .through((date, holding.range.last)) {
+        sessions.add(row.key().0)
+      }
     }
   }
 

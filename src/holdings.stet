@@ -15,8 +15,12 @@ pub spec fn holds(holding: Holding, address: Address, date: Date) -> Bool {
 
 fn Holding.has_ended_before(self, date: Date) -> Bool { @through is some(last) and last < date }
 
+pub fn Holding.is_in_force(self, date: Date) -> Bool {
+  @from <= date and not @has_ended_before(date)
+}
+
 fn Holding.covers(self, address: Address, date: Date) -> Bool {
-  @range.first <= address <= @range.last and @from <= date and not @has_ended_before(date)
+  @range.first <= address <= @range.last and @is_in_force(date)
 }
 
 pub fn Holding.overlaps(self, other: Holding) -> Bool {
