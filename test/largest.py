@@ -35,14 +35,14 @@ def longest_id(number):
     return f"{number:04}".ljust(256, "\x01")
 
 
-def download(event_id, session, second, version):
+def download(event_id, session, second, version, address="2001:db8::1"):
     return {
         "id": event_id,
         "session": session,
         "at": time.strftime("%Y-%m-%dT%H:%M:%SZ", time.gmtime(JANUARY_2026 + second)),
         "action": "download",
         "version": version,
-        "address": "2001:db8::1",
+        "address": address,
     }
 
 
@@ -104,6 +104,20 @@ def check_other_holders():
     assert max(empty) < busy / 10, f"an empty report took {max(empty):.2f} s, and a busy one {busy:.2f} s"
 
 
+def check_long_session():
+    """A monitor that keeps its session for years is too slow to be a crawler, and costs no more
+    for each of its events than one that's a few weeks old."""
+    sizes = {"young": 10_000, "old": 400_000}
+    for number, (name, size) in enumerate(sizes.items()):
+        address = f"192.0.2.{number}"
+        add_library(name, address)
+        post([download(f"{name}-{n:06}", name, (n + 1 - size) * 300, "v1", address) for n in range(size)])
+        assert call("GET", f"/libraries/{name}/reports/2026-01")["counted"]["downloads"] == 1
+
+    young, old = (took / size for took, size in zip(report_times(*sizes), sizes.values()))
+    assert old < 4 * young, f"each event of a long session took {old / young:.1f} times as long"
+
+
 server = start()
 try:
     fill()
@@ -112,6 +126,7 @@ try:
     server = start()
     check()
     check_other_holders()
+    check_long_session()
     server.terminate()
     assert server.wait(30) == 0, "the server didn't stop cleanly"
 finally:
