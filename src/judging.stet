@@ -73,6 +73,16 @@ pub spec fn Judge.taken(self) -> Int { @done.size + @waiting.size }
 // A session is tested for crawling each time that this many more of its events are waiting.
 const test_every = 1_000
 
+fn has_just_crawled(events: [Event]) -> Bool {
+  claim if result { crawls(events) }
+
+  // It's called again and again as a session grows, so its work mustn't grow too.
+  claim before behavior.is_in_time_order(tested) { tested.size <= 2_000 }
+  claim before behavior.is_crawler(tested) { tested.size <= 2_000 }
+
+  behavior.is_in_time_order(events) and behavior.is_crawler(events)
+}
+
 // This is why the rest of a session needn't be seen once its start is a crawler's.
 pub proof fn a_crawler_stays_one(events: [Event], seen: Size) {
   require seen <= events.size
@@ -121,9 +131,7 @@ pub fn Judge.add(edit self, event: Event, catalog: Catalog) -> List<Judged> {
   }
 
   @waiting.push(event)
-  if @waiting.size % test_every == 0
-      and behavior.is_in_time_order(@waiting)
-      and behavior.is_crawler(@waiting) {
+  if @waiting.size % test_every == 0 and has_just_crawled(@waiting) {
     judged.append(@exclude_crawler(proof_only(catalog)))
   }
 
