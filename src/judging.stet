@@ -80,7 +80,9 @@ fn has_just_crawled(events: [Event]) -> Bool {
   claim before behavior.is_in_time_order(tested) { tested.size <= 2_000 }
   claim before behavior.is_crawler(tested) { tested.size <= 2_000 }
 
-  behavior.is_in_time_order(events) and behavior.is_crawler(events)
+  // Each test overlaps the one before by more events than it takes to make a crawler.
+  latest = events[max(events.size - 2 * test_every, 0)..]
+  behavior.is_in_time_order(latest) and behavior.is_crawler(latest)
 }
 
 // This is why the rest of a session needn't be seen once its start is a crawler's.

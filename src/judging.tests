@@ -34,3 +34,11 @@ test "a crawler's events don't pile up" {
     expect judge.waiting.size < 1_000
   }
 }
+
+test "a crawler is found out within 1,000 events, however late it starts" {
+  burst_at = each(959, 960, 999, 1_980, 2_980)
+  log = session("robot", burst_at + 41 + 999, burst_at)
+  var judge = Judge(proof_only(log))
+  for event in log { _ = judge.add(event, Map()) }
+  expect judge.waiting.is_empty()
+}
