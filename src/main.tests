@@ -240,13 +240,15 @@ test "the earlier of two clicks is found to the microsecond, and then by id" {
   })
 }
 
-test "an event whose id can't be in a path is still counted" {
+test "an event whose id can't be in a path is still counted and explained" {
   with_server(() => {
     website = open_journal()
     (id, escaped) = each(("..", "%2E%2E"), ("a/./b", "a%2F.%2Fb"), ("a\n", "a%0A"))
     expect post_events(website, [Click { id }]).int_at("recorded") == 1
     expect admin().get("/totals").json_at("counted") == counts(0, 1, 1, 0)
     expect website.get("/events/{escaped}").text_at("error") == "odd_path"
+    expect website.get("/events?id={escaped}").body
+      == `{"status":"counted","article":"knots","is_unique_read":true}`
   })
 }
 
