@@ -1,6 +1,7 @@
 // These tests run the real server on a simulated network, disk and clock.
 import tasks
 import server/scenarios { anonymous, kill, power_loss, start }
+import ./names { WebsiteId }
 import ./scenes {
   Click, add_library, add_range, admin, client, counts, issue_key, open_journal, post_events,
   range_form, save_article, sign_in_as, with_server,
@@ -250,6 +251,26 @@ test "an event whose id can't be in a path is still counted and explained" {
     expect website.get("/events?id={escaped}").body
       == `{"status":"counted","article":"knots","is_unique_read":true}`
   })
+}
+
+fn expect_a_stated_reason(id: Str) {
+  with_server(() => {
+    website = open_journal()
+    expect post_events(website, [Click { id, version: "draft" }]).int_at("recorded") == 1
+    expect website.get("/events?id={id.percent_encode()}").body
+      == `{"status":"excluded","reason":"unknown_version"}`
+  })
+}
+
+test "every event that's accepted can be explained" (id: WebsiteId) {
+  set_time_limit(2m)
+  expect_a_stated_reason(id)
+}
+
+test "an event can be explained even if its id means something in a URL" {
+  expect_a_stated_reason(
+    each(".", "..;", `a\..\b`, "\0", " ", "a+b", "a&id=b#c", "%2F", "é".repeat(128))
+  )
 }
 
 fn crawl(session: Str, count: Size) -> List<Click> {
