@@ -26,7 +26,7 @@ The spec is a short brief. These are the choices that most affect the numbers, f
 - Times are kept to the microsecond, and finer digits are dropped. Of two events at the same microsecond, the one whose id sorts first, byte by byte, is the earlier.
 - Every event of a session counts toward the crawler limits, including double clicks and refusals.
 - Event ids, session IDs and versions are compared exactly, and have 1 to 256 bytes.
-- An event whose id has a control character, or is `.` or `..` or has one of those between slashes, is counted like any other. But a path can't name it, so `GET /events/:id` gets 400 `odd_path`.
+- `GET /events/:id` gets 400 `odd_path` for an id that would make the path ambiguous, such as `..`, `a/./b` or one with a control character. `GET /events?id=` explains those too.
 - An IPv4 address and its mapped IPv6 form (::ffff:192.0.2.7) are the same address.
 - A range that shares an address and a date with any other, even the same library's, gets 409 `ranges_overlap`, which names the other.
 - An article has 1 to 100 versions, and one publication year for them all. Listing another article's version gets 409 `version_taken`. To join two articles, remove one, and list its versions in the other.

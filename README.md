@@ -46,7 +46,7 @@ An admin may call them all.
 | Route | Who else | What it does |
 |-|-|-|
 | `POST /events` | website | Records up to 1,000 events, all or none. `action` is `abstract_view`, `download` or `refusal`. It's safe to send an event again |
-| `GET /events/:id` | website | Says how an event was counted, or why it wasn't |
+| `GET /events/:id`, `GET /events?id=` | website | Says how an event was counted, or why it wasn't. The second form takes any id, even one that a path can't hold |
 | `GET /libraries/:library/reports/:month` | its librarians | A month's use, in all and by article |
 | `GET /totals?from=&through=` | editors | The journal's use, by article and publication year. Both months are optional |
 | `PUT`, `DELETE /articles/:article` | website | Sets an article and its whole list of versions, or removes it |
@@ -72,7 +72,7 @@ Proved of the counting:
 - A library's report has only events of that month from addresses that it held on their dates, and none twice. So another library's readers can affect it only through a session that used both networks. It has all such events, *provided that* the disk's index finds their sessions, which is only tested.
 - No event belongs to two libraries' reports, or to two months'.
 - Each figure counts just its own events, in all and in each article's row. Counted and excluded events add up to `events`, and a publication year's row adds up that year's articles.
-- When `GET /events/:id` explains an event, it gives that event's verdict. For a counted one it names the library that held the address, if any did.
+- When the service explains an event, it gives that event's verdict. For a counted one it names the library that held the address, if any did.
 
 Proved of every route:
 - None edits or removes an event, saves one under the wrong session or time, removes a library, or saves two ranges that share an address on a date.

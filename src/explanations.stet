@@ -1,4 +1,4 @@
-// The route that says what became of one event.
+// The routes that say what became of one event.
 import error
 import json { Json }
 import server/http { Request }
@@ -8,12 +8,16 @@ import ./event { Event }
 import ./event_log { EventLog }
 import ./holdings
 import ./judging { is_judged_right, session_of }
+import ./names { WebsiteId }
 import ./state { database, State }
 import ./usage
 import ./verdicts { Catalog, Judged, Reason, Use, Verdict }
 
 pub fn add_routes(edit router: http.Router<Text>) {
-  router.with(usage.long_read, group => group.read("GET /events/:id*", show))
+  router.with(usage.long_read, group => {
+    group.read("GET /events/:id*", show)
+    group.read("GET /events", show_by_query)
+  })
 }
 
 // `library` is absent if no library held the address on the event's date.
@@ -24,6 +28,13 @@ Explanation is Json { tag = :member("status") }
 
 fn show(_: Website, request: Request, id: http.WithSlashes) -> Explanation {
   database.read(request, state => explain(state, id.text))
+}
+
+data Wanted is http.Query { id: WebsiteId }
+
+// A query can hold any id, including those that a path can't, such as "..".
+fn show_by_query(_: Website, request: Request, wanted: Wanted) -> Explanation {
+  database.read(request, state => explain(state, wanted.id))
 }
 
 spec fn verdict_in(explanation: Explanation) -> Verdict {

@@ -114,6 +114,7 @@ test "an admin's replies don't depend on a session's ID, or on a reader's addres
     corrected = range_form("192.0.2.0/24", "2026-01-01", "2027-01-14")
     expect admin().put("/libraries/eth/ranges/{range}", corrected).status() == 200
     worlds.also_get(months + reader_ids.map(id => "/events/{id}"))
+    worlds.also_get(reader_ids.map(id => "/events?id={id}"))
   })
 }
 

@@ -60,6 +60,7 @@ fn set_up_customer(name: Str) -> Customer {
   _ = post_events(website, [Click { id: "{name}-event", session: name, address: "{network}.1" }])
   expect librarian.get("/libraries/{name}/reports/2027-01").int_at("events") == 1
   _ = website.get("/events/{name}-event")
+  _ = website.get("/events?id={name}-event")
   _ = admin().get("/totals?from=2027-01&through=2027-01")
   _ = issue_key("editor")
 
