@@ -86,6 +86,45 @@ test "each route keeps libraries apart" {
   access_test.run(with_server, set_up_customer, [:shared("GET /articles/*")])
 }
 
+// Who may call each route besides an admin, as README.md has it. A route that isn't listed is for
+// admins alone.
+fn roles_for(route: Str) -> List<Text> {
+  match route {
+    "GET /healthz" | "GET /articles" | "GET /articles/:article" => [
+      "website", "editor", "librarian", "other librarian",
+    ]
+    "POST /events" | "GET /events" | "GET /events/:id*" => ["website"]
+    "PUT /articles/:article" | "DELETE /articles/:article" => ["website"]
+    "GET /totals" => ["editor"]
+    "GET /libraries/:library" | "GET /libraries/:library/ranges" => ["librarian"]
+    "GET /libraries/:library/reports/:month" => ["librarian"]
+    else => []
+  }
+}
+
+test "each route admits just the roles that it's for" {
+  with_server(() => {
+    callers = [
+      ("website", sign_in_as("website")),
+      ("editor", sign_in_as("editor")),
+      ("librarian", add_library("eth")),
+      ("other librarian", add_library("mit")),
+    ]
+
+    for (method, pattern) in scenarios.served_routes() {
+      route = "{method} {pattern}"
+      path = scenarios.fill_in_path(pattern, ["eth"])[0]
+      var admitted = List<Text>()
+      for (role, caller) in callers {
+        reply = scenarios.send_unlogged(caller.new_request(method, path, ""))
+        if reply.status() != 403 { admitted.push(role) }
+      }
+
+      expect (route, admitted) == (route, roles_for(route))
+    }
+  })
+}
+
 test "no sequence of requests breaks a rule or causes a panic" (seed: request_search.Seed) {
   set_time_limit(5m)
   request_search.run(with_server, seed, set_up_customer)
