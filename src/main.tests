@@ -387,3 +387,18 @@ test "joining a correction to its article merges the reads that they've already 
     expect totals.json_at("publication_years.0.counted") == counts(0, 2, 1, 0)
   })
 }
+
+test "a misspelled period is refused, and an empty one has no limit" {
+  with_server(() => {
+    _ = post_events(open_journal(), [Click { id: "a" }])
+    cases = [("to=2026-06", "to"), ("form=2026-12", "form"), ("from=2026-01&to=", "to")]
+    for (query, name) in cases { expect_unknown_parameter(query, name) }
+    expect admin().get("/totals?from=&through=").int_at("events") == 1
+  })
+}
+
+fn expect_unknown_parameter(query: Str, name: Str) {
+  reply = admin().get("/totals?{query}")
+  expect reply.status() == 400
+  expect reply.text_at("error") == "bad_request" and reply.text_at("field") == name
+}
