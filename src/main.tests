@@ -402,3 +402,34 @@ fn expect_unknown_parameter(query: Str, name: Str) {
   expect reply.status() == 400
   expect reply.text_at("error") == "bad_request" and reply.text_at("field") == name
 }
+
+test "the totals refuse any other parameter, whatever is beside it" (
+  name: WebsiteId,
+  value: WebsiteId?,
+) {
+  set_time_limit(2m)
+  if name == "from" or name == "through" { return }
+  pair = "{name.percent_encode()}={value?.percent_encode() else ""}"
+  with_server(() => {
+    for period in ["", "through=", "from=2026-01&through=2026-06", "from=soon"] {
+      expect_unknown_parameter("{pair}&{period}", name)
+      expect_unknown_parameter("{period}&{pair}", name)
+    }
+  })
+}
+
+test "a name in the totals' query is either obeyed or refused" {
+  with_server(() => {
+    _ = post_events(open_journal(), [Click { id: "a" }])
+    for name in ["", "From", "from ", "from[]", "from.year", "?from", "a;from", "through\0"] {
+      expect_unknown_parameter("{name.percent_encode()}=2027-02", name)
+    }
+
+    expect_unknown_parameter("to", "to")
+    expect_unknown_parameter("?from=2027-02", "?from")
+    expect admin().get("/totals?%66rom=2027-02").int_at("events") == 0
+    for query in ["", "&", "from&through"] {
+      expect admin().get("/totals?{query}").int_at("events") == 1
+    }
+  })
+}
