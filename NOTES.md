@@ -37,5 +37,5 @@ These are the smaller ones:
 - An article has 1 to 100 versions, and one publication year for them all. Listing another article's version gets 409 `version_taken`. To join two articles, remove one, and list its versions in the other.
 - The ids of libraries and articles have 1 to 100 letters, digits, `-`, `_` or `.`, and don't start with `.`. Names, titles and labels have 1 to 1,000 bytes.
 - A report lists only the articles that have a counted event in it. A library's report also counts the excluded events from its addresses.
-- `GET /totals` ignores an unknown or empty parameter, so `/totals?to=2026-06` has no last month.
+- If `GET /totals` has several bad parameters, the `field` is the first unknown one. The other routes ignore a parameter that they don't know.
 - A librarian gets 403 for any other library, whether or not it exists. Editors see no library's figures.

@@ -421,9 +421,12 @@ test "the totals refuse any other parameter, whatever is beside it" (
 test "a name in the totals' query is either obeyed or refused" {
   with_server(() => {
     _ = post_events(open_journal(), [Click { id: "a" }])
-    for name in ["", "From", "from ", "from[]", "from.year", "?from", "a;from", "through\0"] {
+    for name in ["From", "from ", "from[]", "from.year", "?from", "a;from", "through\0"] {
       expect_unknown_parameter("{name.percent_encode()}=2027-02", name)
     }
+
+    // This one has no name to give as the field.
+    expect admin().get("/totals?=2027-02").text_at("error") == "bad_request"
 
     expect_unknown_parameter("to", "to")
     expect_unknown_parameter("?from=2027-02", "?from")

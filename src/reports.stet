@@ -2,6 +2,7 @@
 import error
 import json { Json }
 import time { Year, YearMonth }
+import url
 import server/http { Request }
 import server/verbs { Verbs }
 import ./access { Editor, Librarian }
@@ -105,6 +106,18 @@ fn year_rows(articles: [ArticleRow]) -> List<YearRow> {
 // The months in which the use took place. Both are included.
 data Period is http.Query { from: YearMonth?, through: YearMonth? }
 
+// The library ignores a query's unknown names, so a misspelled limit would give the totals of all
+// time.
+fn refuse_other_parameters(request: Request) {
+  (_, query) = request.target().cut('?')
+  for parameter in url.parse_query(query else return) {
+    if parameter.name is not "from" | "through" {
+      refusal = error.bad_request("isn't known; use from or through")
+      fail error.with_field(refusal, parameter.name)
+    }
+  }
+}
+
 data Totals is Json {
   events: Size,
   counted: Counts,
@@ -113,7 +126,9 @@ data Totals is Json {
   articles: List<ArticleRow>,
 }
 
-fn show_totals(editor: Editor, request: Request, period: Period) -> Totals {
+fn show_totals(editor: Editor, request: Request, query: http.Later<Period>) -> Totals {
+  refuse_other_parameters(request)
+  period = query.read()
   from = period.from else YearMonth { year: 0, month: 1 }
   through = period.through else YearMonth { year: 9999, month: 12 }
   if through < from {
