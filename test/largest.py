@@ -118,16 +118,17 @@ def check_long_session():
     assert old < 4 * young, f"each event of a long session took {old / young:.1f} times as long"
 
 
-server = start()
-try:
-    fill()
-    server.kill()
-    server.wait()
+if __name__ == "__main__":
     server = start()
-    check()
-    check_other_holders()
-    check_long_session()
-    server.terminate()
-    assert server.wait(30) == 0, "the server didn't stop cleanly"
-finally:
-    server.kill()
+    try:
+        fill()
+        server.kill()
+        server.wait()
+        server = start()
+        check()
+        check_other_holders()
+        check_long_session()
+        server.terminate()
+        assert server.wait(30) == 0, "the server didn't stop cleanly"
+    finally:
+        server.kill()

@@ -1,0 +1,49 @@
+#!/usr/bin/env python3
+"""Posts twelve years of one session to the built server, and reads the reports that have it.
+
+It takes minutes, so the gate leaves it out. Run `stet build && slow/longest_session.py tmp/main`.
+"""
+import os
+import socket
+import sys
+import tempfile
+
+sys.path.insert(0, os.path.join(os.path.dirname(__file__), "..", "test"))
+from largest import JANUARY_2026, add_library, call, download, post, start
+
+JANUARY_2014 = 1_388_534_400
+EVENTS = 2_200_000
+
+
+def free_port():
+    with socket.socket() as probe:
+        probe.bind(("127.0.0.1", 0))
+        return probe.getsockname()[1]
+
+
+def fill():
+    add_library("eth", "2001:db8::/32", since="2010-01-01")
+    call("PUT", "/articles/knots", {"title": "Knots", "publication_year": 2010, "versions": ["v1"]})
+    began = JANUARY_2014 - JANUARY_2026
+    for first in range(0, EVENTS, 1000):
+        post([download(f"{n:07}", "monitor", began + n * 180, "v1") for n in range(first, first + 1000)])
+
+
+def check():
+    for path, events in [("/totals", EVENTS), ("/libraries/eth/reports/2026-01", 14_880)]:
+        report = call("GET", path)
+        assert report["events"] == report["excluded"]["crawler"] == events, path
+    for n in [0, EVENTS - 1]:
+        assert call("GET", f"/events/{n:07}") == {"status": "excluded", "reason": "crawler"}
+
+
+with tempfile.TemporaryDirectory() as data:
+    port = free_port()
+    os.environ.update(PROGRAM=sys.argv[1], DATA=data, PORT=str(port), URL=f"http://127.0.0.1:{port}")
+    server = start()
+    try:
+        fill()
+        check()
+    finally:
+        server.kill()
+        server.wait()
