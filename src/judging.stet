@@ -62,6 +62,9 @@ pub type Judge {
     event.session == @waiting[0].session and @crawler != some(event.session)
   }
 
+  // However long a session is, no more than this much of it is held.
+  claim @waiting.size <= 5_000
+
   // Only a crawler's session is ever judged in parts.
   claim if not is_between_sessions(@log, @done.size) { @crawler == some(@log[@done.size].session) }
   claim if in_log_order(@log) and @crawler is some(session) { crawls(session_of(@log, session)) }

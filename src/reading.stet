@@ -51,6 +51,9 @@ pub type Reading {
     judges(@ready.items(), @judge.log, @judge.done.size - @ready.size, @judge.done.size, @catalog)
   }
 
+  // Every report and explanation reads through one of these, so none holds more events than this.
+  claim @ready.size + @judge.waiting.size <= 5_001
+
 // All the events that it reads, and how many of them it has given.
 pub spec fn Reading.log(self) -> [Event] { @judge.log }
 pub spec fn Reading.given(self) -> Int { @judge.done.size - @ready.size }
