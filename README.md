@@ -7,7 +7,7 @@ An event is excluded for the first of these reasons that applies, and is otherwi
 
 | Reason | When |
 |-|-|
-| `crawler` | Its session ever has more than 40 events within a minute, or more than 500 within 24 hours |
+| `crawler` | Its session ever has more than 40 events within a minute, more than 500 within 24 hours, or more than 5,000 in all |
 | `double_click` | Its session had the same action on the same version in the 30 seconds before it |
 | `unknown_version` | No article in the catalog lists its version. It's counted as soon as one does |
 

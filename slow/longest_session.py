@@ -1,7 +1,9 @@
 #!/usr/bin/env python3
 """Posts twelve years of one session to the built server, and reads the reports that have it.
 
-It takes minutes, so the gate leaves it out. Run `stet build && slow/longest_session.py tmp/main`.
+It takes over a minute, so the gate leaves it out. To run it:
+
+    stet build && slow/longest_session.py tmp/main
 """
 import os
 import socket

@@ -6,6 +6,7 @@ import ./event { Event }
 const double_click_window = 30s
 const max_events_in_a_minute = 40
 const max_events_in_a_day = 500
+pub const max_events_in_a_session = 5_000
 
 pub fn is_in_time_order(events: [Event]) -> Bool {
   claim result == in_time_order(events)
@@ -43,9 +44,10 @@ pub fn is_double_click(events: [Event], index: Size) -> Bool {
   false
 }
 
-// Whether the events from one to another, both included, are ever too many for the time they took.
+// Whether the events are too many in all, or those from one to another, both included, are ever too
+// many for the time they took.
 pub spec fn crawls(events: [Event]) -> Bool {
-  any first in 0..events.size, last in first..events.size {
+  events.size > 5_000 or any first in 0..events.size, last in first..events.size {
     (last - first + 1 > 40 and events[last].at - events[first].at <= 60s)
       or (last - first + 1 > 500 and events[last].at - events[first].at <= 24h)
   }
@@ -55,7 +57,9 @@ pub fn is_crawler(events: [Event]) -> Bool {
   proved require in_time_order(events)
   claim result == crawls(events)
 
-  exceeds_rate(events, max_events_in_a_minute, 1m) or exceeds_rate(events, max_events_in_a_day, 24h)
+  events.size > max_events_in_a_session
+    or exceeds_rate(events, max_events_in_a_minute, 1m)
+    or exceeds_rate(events, max_events_in_a_day, 24h)
 }
 
 fn exceeds_rate(events: [Event], limit: Size, window: Duration) -> Bool {

@@ -31,4 +31,10 @@ test "a crawler makes more than 40 requests in a minute, or 500 in a day" {
   expect not is_caught(steady_downloads(2_000, 172_801ms))
 }
 
+test "a crawler makes more than 5,000 requests in all, however slowly" {
+  gap = each(3m, 24h)
+  expect not is_caught(steady_downloads(5_000, gap))
+  expect is_caught(steady_downloads(5_001, gap))
+}
+
 expect not is_in_time_order([event_at(1s), event_at(0s)])

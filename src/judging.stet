@@ -62,9 +62,6 @@ pub type Judge {
     event.session == @waiting[0].session and @crawler != some(event.session)
   }
 
-  // However long a session is, no more than this much of it is held.
-  claim @waiting.size <= 5_000
-
   // Only a crawler's session is ever judged in parts.
   claim if not is_between_sessions(@log, @done.size) { @crawler == some(@log[@done.size].session) }
   claim if in_log_order(@log) and @crawler is some(session) { crawls(session_of(@log, session)) }
@@ -83,7 +80,7 @@ fn has_just_crawled(events: [Event]) -> Bool {
   claim before behavior.is_in_time_order(tested) { tested.size <= 2_000 }
   claim before behavior.is_crawler(tested) { tested.size <= 2_000 }
 
-  // Each test overlaps the one before by more events than it takes to make a crawler.
+  // Each test overlaps the one before by more events than it takes to be too fast.
   latest = events[max(events.size - 2 * test_every, 0)..]
   behavior.is_in_time_order(latest) and behavior.is_crawler(latest)
 }
@@ -124,6 +121,9 @@ pub fn Judge.add(edit self, event: Event, catalog: Catalog) -> List<Judged> {
   claim identical(@log, old @log) and @done.size == (old @done).size + result.size
   claim if in_log_order(@log) { judges(result, @log, (old @done).size, @done.size, catalog) }
 
+  // However long a session is, no more than this much of it is kept.
+  claim @waiting.size <= 5_000
+
   var judged = List<Judged>()
   if @waiting.last() is some(previous) and previous.session != event.session {
     judged = @finish(catalog)
@@ -136,7 +136,8 @@ pub fn Judge.add(edit self, event: Event, catalog: Catalog) -> List<Judged> {
   }
 
   @waiting.push(event)
-  if @waiting.size % test_every == 0 and has_just_crawled(@waiting) {
+  is_too_long = @waiting.size > behavior.max_events_in_a_session
+  if is_too_long or (@waiting.size % test_every == 0 and has_just_crawled(@waiting)) {
     judged.append(@exclude_crawler(proof_only(catalog)))
   }
 

@@ -13,7 +13,7 @@ fn session(name: Str, count: Size, burst_at: Int?) -> List<Event> {
 
 test "events get the same verdicts one at a time as in whole sessions" {
   catalog: Catalog = Map.of_pairs([("knots.v1", "knots")])
-  count = each(999, 1_000, 2_100)
+  count = each(999, 1_000, 2_100, 5_000, 5_001, 5_002)
   burst_at: Int? = each(none, 0, 959, 960, 2_050)
   sessions = [session("a", 2, none), session("b", count, burst_at), session("c", 2, none)]
 

@@ -124,7 +124,7 @@ pub fn Model.library_of(self, event: Posted) -> Library? {
 }
 
 fn is_crawler(session: [Posted]) -> Bool {
-  session.any(first => {
+  session.size > 5_000 or session.any(first => {
     session.count(event => 0s <= event.at - first.at <= 1m) > 40
       or session.count(event => 0s <= event.at - first.at <= 24h) > 500
   })

@@ -52,7 +52,7 @@ pub type Reading {
   }
 
   // Every report and explanation reads through one of these, so none holds more events than this.
-  claim @ready.size + @judge.waiting.size <= 5_001
+  claim @judge.waiting.size <= 5_000 and @ready.size + @judge.waiting.size <= 5_001
 
 // All the events that it reads, and how many of them it has given.
 pub spec fn Reading.log(self) -> [Event] { @judge.log }

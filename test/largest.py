@@ -105,14 +105,14 @@ def check_other_holders():
 
 
 def check_long_session():
-    """A monitor that keeps its session for years is too slow to be a crawler, and costs no more
+    """A monitor that keeps its session for years is a crawler, however slow, and costs no more
     for each of its events than one that's a few weeks old."""
     sizes = {"young": 10_000, "old": 400_000}
     for number, (name, size) in enumerate(sizes.items()):
         address = f"192.0.2.{number}"
         add_library(name, address)
         post([download(f"{name}-{n:06}", name, (n + 1 - size) * 300, "v1", address) for n in range(size)])
-        assert call("GET", f"/libraries/{name}/reports/2026-01")["counted"]["downloads"] == 1
+        assert call("GET", f"/libraries/{name}/reports/2026-01")["excluded"]["crawler"] == 1
 
     young, old = (took / size for took, size in zip(report_times(*sizes), sizes.values()))
     assert old < 4 * young, f"each event of a long session took {old / young:.1f} times as long"
