@@ -6,7 +6,7 @@ pub type Action = abstract_view | download | refusal
 
 pub data Event {
   id: Text,
-  session: Text,
+  session: Text,  // The website's session ID.
   at: Moment,
   action: Action,
   version: Text,

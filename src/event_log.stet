@@ -6,10 +6,10 @@ import server/store
 import ./addresses { Address }
 import ./event { Event }
 import ./holdings { Holding, holds }
-import ./judging { Judge, in_log_order, is_judged_right, judges, session_of }
+import ./judging { Judge, in_log_order, is_judged_right, judges, with_session_id }
 import ./verdicts { Catalog, Judged }
 
-// An event's session, time and id. So a session's events are together, and in the same order
+// An event's session ID, time and id. So a session's events are together, and in the same order
 // whichever of them arrived first.
 type Key = (Text, Moment, Text)
 
@@ -65,8 +65,8 @@ pub spec fn EventLog.has_no_other_sessions(
   }
 }
 
-// Returns the sessions that have an event in this month from an address in `held`, on a date when
-// it was held.
+// Returns the session IDs that have an event in this month from an address in `held`, on a date
+// when it was held.
 pub fn EventLog.sessions_from(self, held: [Holding], month: YearMonth) -> Set<Text> {
   var sessions = Set<Text>()
   for date in month.first_day().through(month.last_day()) {
@@ -92,10 +92,10 @@ pub proof fn valid_log_is_in_order(log: EventLog) {
   claim every event: Event { log.has(event) == log.all().has(event) }
 }
 
-// Gives each of one session's events, with its verdict.
-pub fn EventLog.judge_session(self, session: Str, catalog: Catalog) -> Reading {
+// Gives each event that has this session ID, with its verdict.
+pub fn EventLog.judge_sessions(self, session: Str, catalog: Catalog) -> Reading {
   claim result.given() == 0 and identical(result.catalog, catalog)
-  claim if @is_valid() { result.log() == session_of(@all(), session) }
+  claim if @is_valid() { result.log() == with_session_id(@all(), session) }
 
   spec entries = @rows.entries().filter(entry => entry.0.0 == session)
   rows = @rows.all().under(session)

@@ -7,7 +7,7 @@ import ./access { Website }
 import ./event { Event }
 import ./event_log { EventLog }
 import ./holdings
-import ./judging { is_judged_right, session_of }
+import ./judging { is_judged_right, with_session_id }
 import ./names { WebsiteId }
 import ./state { database, State }
 import ./usage
@@ -82,8 +82,8 @@ fn find_judged(log: EventLog, session: Str, id: Str, catalog: Catalog) -> Judged
   claim if log.is_valid() { is_judged_right(result, log.all(), catalog) }
 
   proof event_log.valid_log_is_in_order(log)
-  proof judging.a_session_is_a_log(log.all(), session)
-  for judged in log.judge_session(session, catalog) {
+  proof judging.an_id_is_a_log(log.all(), session)
+  for judged in log.judge_sessions(session, catalog) {
     if judged.event.id == id { return judged }
   }
 

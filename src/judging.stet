@@ -4,7 +4,7 @@ import ./behavior { crawls }
 import ./event { Event }
 import ./verdicts { Catalog, Judged, is_right }
 
-// Events are in order of session, then time, and then id.
+// Events are in order of session ID, then time, and then id.
 pub spec fn in_log_order(log: [Event]) -> Bool {
   every i in 0..log.size, j in i + 1..log.size {
     (log[i].session, log[i].at, log[i].id) < (log[j].session, log[j].at, log[j].id)
@@ -17,19 +17,19 @@ pub proof fn no_event_is_repeated(log: [Event]) {
   }
 }
 
-pub spec fn session_of(log: [Event], session: Text) -> [Event] {
+pub spec fn with_session_id(log: [Event], session: Text) -> [Event] {
   log.filter(event => event.session == session)
 }
 
-// This is why one session can be read and judged without the others.
-pub proof fn a_session_is_a_log(log: [Event], session: Text) {
-  claim if in_log_order(log) { in_log_order(session_of(log, session)) }
-  claim session_of(session_of(log, session), session) == session_of(log, session)
+// This is why one session ID's events can be read and judged without the others.
+pub proof fn an_id_is_a_log(log: [Event], session: Text) {
+  claim if in_log_order(log) { in_log_order(with_session_id(log, session)) }
+  claim with_session_id(with_session_id(log, session), session) == with_session_id(log, session)
 }
 
 // Whether an event has its own verdict, given the whole of its session in the log.
 pub spec fn is_judged_right(judged: Judged, log: [Event], catalog: Catalog) -> Bool {
-  session = session_of(log, judged.event.session)
+  session = with_session_id(log, judged.event.session)
   any index in 0..session.size {
     session[index] == judged.event and is_right(judged.verdict, session, index, catalog)
   }
@@ -64,7 +64,9 @@ pub type Judge {
 
   // Only a crawler's session is ever judged in parts.
   claim if not is_between_sessions(@log, @done.size) { @crawler == some(@log[@done.size].session) }
-  claim if in_log_order(@log) and @crawler is some(session) { crawls(session_of(@log, session)) }
+  claim if in_log_order(@log) and @crawler is some(session) {
+    crawls(with_session_id(@log, session))
+  }
 
 pub fn Judge.new(log: ProofOnly<List<Event>>) -> Judge { Judge { log } }
 
@@ -99,16 +101,18 @@ proof fn run_starts_its_session(log: [Event], start: Int, run: [Event]) {
   }
 
   require is_between_sessions(log, start)
-  claim run.is_prefix_of(session_of(log, run[0].session))
-  claim if is_between_sessions(log, start + run.size) { run == session_of(log, run[0].session) }
+  claim run.is_prefix_of(with_session_id(log, run[0].session))
+  claim if is_between_sessions(log, start + run.size) {
+    run == with_session_id(log, run[0].session)
+  }
 
   name = run[0].session
   end = start + run.size
   prove log == log[..start] + run + log[end..]
   prove every event in log[..start] { event.session != name }
-  prove session_of(log[..start], name).size == 0
-  prove session_of(run, name) == run
-  prove session_of(log, name) == run + session_of(log[end..], name)
+  prove with_session_id(log[..start], name).size == 0
+  prove with_session_id(run, name) == run
+  prove with_session_id(log, name) == run + with_session_id(log[end..], name)
   if is_between_sessions(log, end) {
     prove every event in log[end..] { event.session != name }
   }
@@ -151,12 +155,14 @@ fn Judge.exclude_crawler(edit self, catalog: ProofOnly<Catalog>) -> List<Judged>
   claim identical(@log, old @log) and @done.size == (old @done).size + result.size
   claim if in_log_order(@log) { judges(result, @log, (old @done).size, @done.size, catalog) }
 
-  prove if in_log_order(@log) { @waiting.is_prefix_of(session_of(@log, @waiting[0].session)) } by {
+  prove if in_log_order(@log) {
+    @waiting.is_prefix_of(with_session_id(@log, @waiting[0].session))
+  } by {
     run_starts_its_session(@log, @done.size, @waiting)
   }
 
   // The waiting events are the start of their session, so the whole of it is a crawler's.
-  prove if in_log_order(@log) { crawls(session_of(@log, @waiting[0].session)) }
+  prove if in_log_order(@log) { crawls(with_session_id(@log, @waiting[0].session)) }
 
   events = replace(edit @waiting, [])
   @crawler = events[0].session
@@ -172,7 +178,7 @@ pub fn Judge.finish(edit self, catalog: Catalog) -> List<Judged> {
   claim if in_log_order(@log) { judges(result, @log, (old @done).size, @done.size, catalog) }
 
   prove if in_log_order(@log) and @waiting.size > 0 {
-    @waiting == session_of(@log, @waiting[0].session)
+    @waiting == with_session_id(@log, @waiting[0].session)
   } by {
     run_starts_its_session(@log, @done.size, @waiting)
   }

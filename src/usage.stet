@@ -9,7 +9,7 @@ import ./access { Editor, Librarian }
 import ./event { Event }
 import ./event_log { EventLog }
 import ./holdings { Holding, holds }
-import ./judging { is_judged_right, session_of }
+import ./judging { is_judged_right, with_session_id }
 import ./state { State }
 import ./tally { Tally }
 import ./verdicts { Catalog }
@@ -93,7 +93,7 @@ pub fn of_library(state: State, librarian: Librarian, month: YearMonth) -> Tally
       }
     }
 
-    add_session(edit tally, state.events, catalog, session, held, month)
+    add_sessions(edit tally, state.events, catalog, session, held, month)
   }
 
   tally
@@ -103,8 +103,8 @@ spec fn is_held(event: Event, held: [Holding], month: YearMonth) -> Bool {
   event.month() == month and any holding in held { holds(holding, event.address, event.date()) }
 }
 
-// Adds a session's events that are in this month, and that came from an address in `held`.
-fn add_session(
+// Adds a session ID's events that are in this month, and that came from an address in `held`.
+fn add_sessions(
   edit tally: Tally,
   log: EventLog,
   catalog: Catalog,
@@ -124,11 +124,11 @@ fn add_session(
     has_right_verdicts(tally, log, catalog)
   }
 
-  spec events = session_of(log.all(), session)
+  spec events = with_session_id(log.all(), session)
   proof event_log.valid_log_is_in_order(log)
   proof judging.no_event_is_repeated(log.all())
-  proof judging.a_session_is_a_log(log.all(), session)
-  for judged in log.judge_session(session, catalog) {
+  proof judging.an_id_is_a_log(log.all(), session)
+  for judged in log.judge_sessions(session, catalog) {
     invariant if log.is_valid() { _rest.log() == events }
     invariant if log.is_valid() {
       tally.events_added()
