@@ -3,6 +3,8 @@
 An HTTP service that turns a mathematics journal's access events into usage reports. The website posts abstract views, downloads and refusals. Librarians get their own monthly reports, and editors get totals by article and publication year.
 
 ## How events are counted
+A *session* is one session ID's events, in time order, until one comes more than 24 hours after the one before it. That one starts a new session. Only the events' own times matter, so a late event that fills a gap joins two sessions.
+
 An event is excluded for the first of these reasons that applies, and is otherwise counted.
 
 | Reason | When |
@@ -10,6 +12,8 @@ An event is excluded for the first of these reasons that applies, and is otherwi
 | `crawler` | Its session ever has more than 40 events within a minute, more than 500 within 24 hours, or more than 5,000 in all |
 | `double_click` | Its session had the same action on the same version in the 30 seconds before it |
 | `unknown_version` | No article in the catalog lists its version. It's counted as soon as one does |
+
+The service doesn't guess at robots by address, so a robot with a new session ID for each request is counted.
 
 A session's first download of an article, in any version, is also a *unique read*. An event is credited to the library that held its address on its date, in UTC. If none did, it's only in the editors' totals.
 

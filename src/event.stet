@@ -6,7 +6,7 @@ pub type Action = abstract_view | download | refusal
 
 pub data Event {
   id: Text,
-  session: Text,  // The website's session ID.
+  session: Text,  // The website's session ID, which may cover several sessions.
   at: Moment,
   action: Action,
   version: Text,

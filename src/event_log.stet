@@ -6,7 +6,8 @@ import server/store
 import ./addresses { Address }
 import ./event { Event }
 import ./holdings { Holding, holds }
-import ./judging { Judge, in_log_order, is_judged_right, judges, with_session_id }
+import ./judging { Judge, is_judged_right, judges, with_session_id }
+import ./sessions { in_log_order }
 import ./verdicts { Catalog, Judged }
 
 // An event's session ID, time and id. So a session's events are together, and in the same order

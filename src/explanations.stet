@@ -82,7 +82,7 @@ fn find_judged(log: EventLog, session: Str, id: Str, catalog: Catalog) -> Judged
   claim if log.is_valid() { is_judged_right(result, log.all(), catalog) }
 
   proof event_log.valid_log_is_in_order(log)
-  proof judging.an_id_is_a_log(log.all(), session)
+  proof judging.an_id_is_a_log(log.all(), session, catalog)
   for judged in log.judge_sessions(session, catalog) {
     if judged.event.id == id { return judged }
   }

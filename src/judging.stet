@@ -2,14 +2,8 @@
 // One crawler can make millions of requests, and that mustn't stop the reports.
 import ./behavior { crawls }
 import ./event { Event }
+import ./sessions { in_log_order, is_between_sessions, is_session }
 import ./verdicts { Catalog, Judged, is_right }
-
-// Events are in order of session ID, then time, and then id.
-pub spec fn in_log_order(log: [Event]) -> Bool {
-  every i in 0..log.size, j in i + 1..log.size {
-    (log[i].session, log[i].at, log[i].id) < (log[j].session, log[j].at, log[j].id)
-  }
-}
 
 pub proof fn no_event_is_repeated(log: [Event]) {
   claim if in_log_order(log) {
@@ -21,17 +15,69 @@ pub spec fn with_session_id(log: [Event], session: Text) -> [Event] {
   log.filter(event => event.session == session)
 }
 
-// This is why one session ID's events can be read and judged without the others.
-pub proof fn an_id_is_a_log(log: [Event], session: Text) {
-  claim if in_log_order(log) { in_log_order(with_session_id(log, session)) }
-  claim with_session_id(with_session_id(log, session), session) == with_session_id(log, session)
-}
-
 // Whether an event has its own verdict, given the whole of its session in the log.
 pub spec fn is_judged_right(judged: Judged, log: [Event], catalog: Catalog) -> Bool {
-  session = with_session_id(log, judged.event.session)
-  any index in 0..session.size {
-    session[index] == judged.event and is_right(judged.verdict, session, index, catalog)
+  any start in 0..log.size, end in start + 1..=log.size, at in start..end {
+    is_session(log, start, end)
+      and log[at] == judged.event
+      and is_right(judged.verdict, log[start..end], at - start, catalog)
+  }
+}
+
+// A verdict on some whole sessions stands, whatever else the log has.
+proof fn other_sessions_are_ignored(
+  judged: Judged,
+  log: [Event],
+  from: Int,
+  to: Int,
+  catalog: Catalog,
+) {
+  require 0 <= from <= to <= log.size
+  require is_between_sessions(log, from), is_between_sessions(log, to)
+  claim if is_judged_right(judged, log[from..to], catalog) { is_judged_right(judged, log, catalog) }
+
+  some_of = log[from..to]
+  prove every start in 0..some_of.size, end in start + 1..=some_of.size, at in start..end {
+    if is_session(some_of, start, end)
+        and some_of[at] == judged.event
+        and is_right(judged.verdict, some_of[start..end], at - start, catalog) {
+      is_judged_right(judged, log, catalog)
+    }
+  } by {
+    prove is_session(log, from + start, from + end)
+    prove some_of[start..end] == log[from + start..from + end]
+    prove log[from + at] == judged.event
+  }
+}
+
+// This is why one session ID's events can be read and judged without the others.
+pub proof fn an_id_is_a_log(log: [Event], session: Text, catalog: Catalog) {
+  claim if in_log_order(log) { in_log_order(with_session_id(log, session)) }
+  claim if in_log_order(log) {
+    every judged: Judged {
+      if is_judged_right(judged, with_session_id(log, session), catalog) {
+        is_judged_right(judged, log, catalog)
+      }
+    }
+  }
+
+  if in_log_order(log) {
+    from = log.find_where(event => event.session >= session) else log.size
+    to = log.find_where(event => event.session > session) else log.size
+    prove from <= to
+    prove log == log[..from] + log[from..to] + log[to..]
+    prove every event in log[..from] { event.session != session }
+    prove every event in log[from..to] { event.session == session }
+    prove every event in log[to..] { event.session != session }
+    prove with_session_id(log[..from], session).size == 0
+    prove with_session_id(log[to..], session).size == 0
+    prove with_session_id(log[from..to], session) == log[from..to]
+    prove with_session_id(log, session) == log[from..to]
+    prove every judged: Judged {
+      if is_judged_right(judged, log[from..to], catalog) { is_judged_right(judged, log, catalog) }
+    } by {
+      other_sessions_are_ignored(judged, log, from, to, catalog)
+    }
   }
 }
 
@@ -42,30 +88,34 @@ pub spec fn judges(all: [Judged], log: [Event], start: Int, end: Int, catalog: C
   }
 }
 
-// Whether no session has events on both sides of this position.
-spec fn is_between_sessions(log: [Event], at: Int) -> Bool {
-  at <= 0 or at >= log.size or log[at - 1].session != log[at].session
+// Whether the event at this position is in a crawler's session.
+spec fn is_crawlers(log: [Event], at: Int) -> Bool {
+  any start in 0..=at, end in at + 1..=log.size {
+    is_session(log, start, end) and crawls(log[start..end])
+  }
 }
 
 // `waiting` is the start of a session whose verdicts may depend on events still to come. `crawler`
-// is the last session that was found out before its end. For proofs, `log` is all the events that
-// it's to be given, and `done` is those that it has judged.
+// is the last event, if its session was found out before its end. For proofs, `log` is all the
+// events that it's to be given, and `done` is those that it has judged.
 pub type Judge {
   pub readonly waiting: List<Event> = [],
-  crawler: Text? = none,
+  crawler: Event? = none,
   pub readonly log: ProofOnly<List<Event>>,
   pub readonly done: ProofOnly<List<Event>> = proof_only([]),
 }
   claim @done.size + @waiting.size <= @log.size
   claim every i in 0..@waiting.size { @waiting[i] == @log[@done.size + i] }
-  claim every event in @waiting {
-    event.session == @waiting[0].session and @crawler != some(event.session)
-  }
+  claim every at in @done.size + 1..@done.size + @waiting.size { not is_between_sessions(@log, at) }
 
   // Only a crawler's session is ever judged in parts.
-  claim if not is_between_sessions(@log, @done.size) { @crawler == some(@log[@done.size].session) }
-  claim if in_log_order(@log) and @crawler is some(session) {
-    crawls(with_session_id(@log, session))
+  claim if @crawler is some(last) {
+    @waiting.is_empty()
+      and @done.size > 0
+      and last == @log[@done.size - 1]
+      and is_crawlers(@log, @done.size - 1)
+  } else {
+    is_between_sessions(@log, @done.size)
   }
 
 pub fn Judge.new(log: ProofOnly<List<Event>>) -> Judge { Judge { log } }
@@ -93,52 +143,29 @@ pub proof fn a_crawler_stays_one(events: [Event], seen: Size) {
   claim if crawls(events[..seen]) { crawls(events) }
 }
 
-// In the log's order, a session's events are all together.
-proof fn run_starts_its_session(log: [Event], start: Int, run: [Event]) {
-  require in_log_order(log), run.size > 0, 0 <= start, start + run.size <= log.size
-  require every i in 0..run.size {
-    run[i] == log[start + i] and run[i].session == run[0].session
-  }
-
-  require is_between_sessions(log, start)
-  claim run.is_prefix_of(with_session_id(log, run[0].session))
-  claim if is_between_sessions(log, start + run.size) {
-    run == with_session_id(log, run[0].session)
-  }
-
-  name = run[0].session
-  end = start + run.size
-  prove log == log[..start] + run + log[end..]
-  prove every event in log[..start] { event.session != name }
-  prove with_session_id(log[..start], name).size == 0
-  prove with_session_id(run, name) == run
-  prove with_session_id(log, name) == run + with_session_id(log[end..], name)
-  if is_between_sessions(log, end) {
-    prove every event in log[end..] { event.session != name }
-  }
-}
-
 // Takes the log's next event, and returns those that can now be judged.
 pub fn Judge.add(edit self, event: Event, catalog: Catalog) -> List<Judged> {
   proved require @taken() < @log.size and event == @log[@taken()]
   claim result.size + @waiting.size == (old @waiting).size + 1
   claim identical(@log, old @log) and @done.size == (old @done).size + result.size
-  claim if in_log_order(@log) { judges(result, @log, (old @done).size, @done.size, catalog) }
+  claim judges(result, @log, (old @done).size, @done.size, catalog)
 
   // However long a session is, no more than this much of it is kept.
   claim @waiting.size <= 5_000
 
   var judged = List<Judged>()
-  if @waiting.last() is some(previous) and previous.session != event.session {
+  if @waiting.last() is some(previous) and not sessions.continues(previous, event) {
     judged = @finish(catalog)
   }
 
-  if @crawler is some(session) and session == event.session {
+  if @crawler is some(previous) and sessions.continues(previous, event) {
+    @crawler = event
     @done = proof_only(@done + [event])
     judged.push(Judged { event, verdict: :excluded(:crawler) })
     return judged
   }
 
+  @crawler = none
   @waiting.push(event)
   is_too_long = @waiting.size > behavior.max_events_in_a_session
   if is_too_long or (@waiting.size % test_every == 0 and has_just_crawled(@waiting)) {
@@ -153,19 +180,14 @@ fn Judge.exclude_crawler(edit self, catalog: ProofOnly<Catalog>) -> List<Judged>
   proved require crawls(@waiting)
   claim @waiting.is_empty() and result.size == (old @waiting).size
   claim identical(@log, old @log) and @done.size == (old @done).size + result.size
-  claim if in_log_order(@log) { judges(result, @log, (old @done).size, @done.size, catalog) }
-
-  prove if in_log_order(@log) {
-    @waiting.is_prefix_of(with_session_id(@log, @waiting[0].session))
-  } by {
-    run_starts_its_session(@log, @done.size, @waiting)
-  }
+  claim judges(result, @log, (old @done).size, @done.size, catalog)
 
   // The waiting events are the start of their session, so the whole of it is a crawler's.
-  prove if in_log_order(@log) { crawls(with_session_id(@log, @waiting[0].session)) }
+  spec end = sessions.end_of_session(@log, @taken() - 1)
+  prove is_session(@log, @done.size, end) and crawls(@log[@done.size..end])
 
   events = replace(edit @waiting, [])
-  @crawler = events[0].session
+  @crawler = events.last()
   @done = proof_only(@done + events)
   events.map(event => Judged { event, verdict: :excluded(:crawler) })
 }
@@ -175,13 +197,10 @@ pub fn Judge.finish(edit self, catalog: Catalog) -> List<Judged> {
   proved require @waiting.is_empty() or is_between_sessions(@log, @taken())
   claim @waiting.is_empty() and result.size == (old @waiting).size
   claim identical(@log, old @log) and @done.size == (old @done).size + result.size
-  claim if in_log_order(@log) { judges(result, @log, (old @done).size, @done.size, catalog) }
+  claim judges(result, @log, (old @done).size, @done.size, catalog)
 
-  prove if in_log_order(@log) and @waiting.size > 0 {
-    @waiting == with_session_id(@log, @waiting[0].session)
-  } by {
-    run_starts_its_session(@log, @done.size, @waiting)
-  }
+  prove @waiting == @log[@done.size..@taken()]
+  prove if @waiting.size > 0 { is_session(@log, @done.size, @taken()) }
 
   events = replace(edit @waiting, [])
   @done = proof_only(@done + events)

@@ -1,4 +1,5 @@
 import ./samples { event_at }
+import ./verdicts { Reason }
 
 // A session that's slow enough for a person, apart from a burst that may start at `burst_at`.
 fn session(name: Str, count: Size, burst_at: Int?) -> List<Event> {
@@ -24,6 +25,18 @@ test "events get the same verdicts one at a time as in whole sessions" {
   expect judged.map(it => it.event) == log
   expect judged.map(it => it.verdict)
     == sessions.flat_map(events => verdicts.judge(events, catalog))
+}
+
+test "a crawler that's found out early stays one until a day's silence, and no longer" {
+  count = each(1_000, 1_100, 5_001, 5_100)
+  (gap, reason) = each((24h, Reason.crawler), (24h + 1us, Reason.unknown_version))
+  var log = session("robot", count, if count > 5_000 { none } else { 0 })
+  log.push(Event { ..log[count - 1], at: log[count - 1].at + gap })
+
+  var judge = Judge(proof_only(log)), judged = List<Judged>()
+  for event in log { judged.append(judge.add(event, Map())) }
+  judged.append(judge.finish(Map()))
+  expect judged[count].verdict == :excluded(reason)
 }
 
 test "a crawler's events don't pile up" {

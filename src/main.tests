@@ -350,7 +350,7 @@ test "an editor sees totals by article and publication year, for any months" {
     _ = post_events(website, [
       Click { id: "a", version: "primes.v1", at: "2026-12-31T23:59:59Z" },
       Click { id: "b", version: "groups.v1" },
-      Click { id: "c", version: "knots.v1" },
+      Click { id: "c", version: "knots.v1", at: "2027-01-31T12:00:00Z" },
       Click { id: "d", version: "knots.v2", at: "2027-02-01T00:00:00Z" },
     ])
 

@@ -22,17 +22,20 @@ pub table Version | id: Str {
 }
 
 // From the midnight between January and February.
-pub table When  | offset: Duration {
-  day_before    | -86_401s
-  before_window | -31s
-  nearly_window | -30_000_001us
-  in_window     | -30s
-  last_second   | -1s
-  last_moment   | -1us
-  midnight      | 0s
-  first_moment  | 1us
-  just_after    | 30s
-  hour_after    | 1h
+pub table When    | offset: Duration {
+  two_days_before | -172_801s
+  day_before      | -86_401s
+  before_window   | -31s
+  nearly_window   | -30_000_001us
+  in_window       | -30s
+  last_second     | -1s
+  last_moment     | -1us
+  midnight        | 0s
+  first_moment    | 1us
+  just_after      | 30s
+  hour_after      | 1h
+  day_after       | 25h
+  two_days_after  | 49h + 1us
 }
 
 pub table Place  | address: Str {
@@ -147,9 +150,14 @@ fn Model.fate(self, event: Posted, session: [Posted]) -> Fate {
   if event.act.kind is :download and not was_read { :unique_read } else { :other_use }
 }
 
+fn Model.sessions(self, name: Session) -> List<List<Posted>> {
+  events = @events.filter(event => event.act.session == name)
+  starts = events.filter(event => not events.any(other => 0s < event.at - other.at <= 24h))
+  events.group_by(event => starts.count(start => start.at <= event.at)).values()
+}
+
 pub fn Model.fates(self) -> List<(Posted, Fate)> {
-  Session.all.flat_map(name => {
-    session = @events.filter(event => event.act.session == name)
+  Session.all.flat_map(name => @sessions(name)).flat_map(session => {
     if is_crawler(session) { return session.map(event => (event, Fate.crawler)) }
     session.map(event => (event, @fate(event, session)))
   })

@@ -47,9 +47,13 @@ pub type Reading {
   claim @judge.log == @entries.map(entry => entry.1)
   claim are_left(@rows, @entries, @judge.taken())
   claim @ready.size <= @judge.done.size
-  claim if in_log_order(@judge.log) {
-    judges(@ready.items(), @judge.log, @judge.done.size - @ready.size, @judge.done.size, @catalog)
-  }
+  claim judges(
+    @ready.items(),
+    @judge.log,
+    @judge.done.size - @ready.size,
+    @judge.done.size,
+    @catalog,
+  )
 
   // Every report and explanation reads through one of these, so none holds more events than this.
   claim @judge.waiting.size <= 5_000 and @ready.size + @judge.waiting.size <= 5_001
@@ -75,7 +79,7 @@ pub Reading is Iterator {
     claim identical(@log(), (old self).log()) and identical(@catalog, old @catalog)
     claim (result is none) == ((old self).given() == @log().size)
     claim @given() == (old self).given() + if result is none { 0 } else { 1 }
-    claim if in_log_order(@log()) and result is some(judged) {
+    claim if result is some(judged) {
       judged.event == @log()[@given() - 1] and is_judged_right(judged, @log(), @catalog)
     }
 

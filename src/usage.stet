@@ -127,7 +127,7 @@ fn add_sessions(
   spec events = with_session_id(log.all(), session)
   proof event_log.valid_log_is_in_order(log)
   proof judging.no_event_is_repeated(log.all())
-  proof judging.an_id_is_a_log(log.all(), session)
+  proof judging.an_id_is_a_log(log.all(), session, catalog)
   for judged in log.judge_sessions(session, catalog) {
     invariant if log.is_valid() { _rest.log() == events }
     invariant if log.is_valid() {

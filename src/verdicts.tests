@@ -14,7 +14,7 @@ test "several versions of an article are one unique read" {
     event_at(2s, version: "knots.v2"),
     event_at(3s, version: "knots.v1"),
     event_at(4s, version: "primes.v1"),
-    event_at(48h, version: "knots.v2"),
+    event_at(24h, version: "knots.v2"),
   ]
 
   expect judge(events, catalog()) == [
@@ -33,7 +33,7 @@ test "a double click on an unknown version has one reason" {
 }
 
 test "nothing in a crawler's session counts, even from long after its burst" {
-  events = steady_downloads(41, 1s) + [event_at(72h), event_at(72h)]
+  events = steady_downloads(41, 1s) + [event_at(24h), event_at(24h)]
   expect judge(events, catalog()) == List.filled(43, Verdict.excluded(:crawler))
 }
 
