@@ -3,7 +3,7 @@
 import ./behavior { crawls }
 import ./event { Event }
 import ./sessions { in_log_order, is_between_sessions, is_session }
-import ./verdicts { Catalog, Judged, is_right }
+import ./verdicts { Catalog, Judged, Verdict, is_right }
 
 pub proof fn no_event_is_repeated(log: [Event]) {
   claim if in_log_order(log) {
@@ -22,6 +22,27 @@ pub spec fn is_judged_right(judged: Judged, log: [Event], catalog: Catalog) -> B
       and log[at] == judged.event
       and is_right(judged.verdict, log[start..end], at - start, catalog)
   }
+}
+
+// Nothing outside an event's own session affects its verdict. Two logs that share the session agree
+// on it, whatever else they have under the same ID or any other.
+pub proof fn only_its_session_matters(
+  event: Event,
+  catalog: Catalog,
+  log: [Event],
+  bounds: (Int, Int),
+  verdict: Verdict,
+  other_log: [Event],
+  other_bounds: (Int, Int),
+  other_verdict: Verdict,
+) {
+  require in_log_order(log), is_session(log, bounds.0, bounds.1)
+  require in_log_order(other_log), is_session(other_log, other_bounds.0, other_bounds.1)
+  require log[bounds.0..bounds.1] == other_log[other_bounds.0..other_bounds.1]
+  require log[bounds.0..bounds.1].has(event)
+  require is_judged_right(Judged { event, verdict }, log, catalog)
+  require is_judged_right(Judged { event, verdict: other_verdict }, other_log, catalog)
+  claim verdict == other_verdict
 }
 
 // A verdict on some whole sessions stands, whatever else the log has.

@@ -12,6 +12,10 @@
 // - A librarian learns of another library's use. `usage.of_library` takes its library from a
 //   `Librarian`, which only access.stet can make, and privacy.tests looks for other leaks.
 // - A reply has a session ID or a reader's address. privacy.tests tries every route.
+// - Something outside an event's session changes its verdict. The claims in sessions.stet say what
+//   a session is, and `judging.only_its_session_matters` rules that out.
+// - A long session stops a report or an explanation. The claims on `Reading` limit how many events
+//   are held, and slow/longest_session.py tries millions.
 
 import cores
 import settings

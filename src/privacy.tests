@@ -38,6 +38,7 @@ fn others_use() -> List<Click> {
     Click { ..at_mit, id: "double", at: "2027-01-10T12:00:01Z" },
     Click { ..at_mit, id: "other-article", version: "primes.v1", action: "refusal" },
     Click { ..at_mit, id: "unknown", version: "draft" },
+    Click { ..at_mit, id: "same-id", session: "ada", at: "2027-01-09T11:59:59.999999Z" },
     Click { id: "same-address", session: "emmy", at: "2027-01-16T00:00:00Z" },
     Click { id: "at-home", session: "sofia", address: "203.0.113.1" },
   ]
@@ -51,6 +52,7 @@ test "a librarian can't tell what another library's readers do" {
     _ = post_events(website, [Click { id: "own" }])
     _ = worlds.secretly(owner: mit, outsiders: [eth], () => {
       post_crawl(website, Click { id: "robot", session: "ad", at: "2027-01-16T00:00:00Z" }, 1_000)
+      post_crawl(website, Click { id: "same-id-robot", at: "2027-01-16T00:00:00Z" }, 41)
       post_events(website, others_use())
     })
 

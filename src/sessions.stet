@@ -43,3 +43,27 @@ pub spec fn end_of_session(log: [Event], at: Int) -> Int {
 
   if is_between_sessions(log, at + 1) { at + 1 } else { end_of_session(log, at + 1) }
 }
+
+// No event is in two sessions.
+pub proof fn sessions_are_apart(log: [Event], a: (Int, Int), b: (Int, Int)) {
+  require is_session(log, a.0, a.1), is_session(log, b.0, b.1)
+  claim a == b or a.1 <= b.0 or b.1 <= a.0
+}
+
+// This says what a session is from its events' IDs and times alone.
+pub proof fn a_session_is_one_visit(log: [Event], start: Int, end: Int, event: Event) {
+  require in_log_order(log), is_session(log, start, end), log[start..end].has(event)
+
+  // It's never cut short, by midnight, a new address or anything else.
+  claim every other in log {
+    if other.session == event.session and -24h <= other.at - event.at <= 24h {
+      log[start..end].has(other)
+    }
+  }
+
+  // It never has another reader's events, or outlasts a day's silence.
+  claim every other in log[start..end] { other.session == event.session }
+  claim if any later in log[start..end] { later.at > event.at } {
+    any next in log[start..end] { 0s < next.at - event.at <= 24h }
+  }
+}
