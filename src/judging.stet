@@ -66,8 +66,6 @@ proof fn other_sessions_are_ignored(
     }
   } by {
     prove is_session(log, from + start, from + end)
-    prove some_of[start..end] == log[from + start..from + end]
-    prove log[from + at] == judged.event
   }
 }
 
@@ -82,18 +80,13 @@ pub proof fn an_id_is_a_log(log: [Event], session: Text, catalog: Catalog) {
     }
   }
 
+  // In the log's order, an ID's events are all together.
   if in_log_order(log) {
     from = log.find_where(event => event.session >= session) else log.size
     to = log.find_where(event => event.session > session) else log.size
-    prove from <= to
-    prove log == log[..from] + log[from..to] + log[to..]
-    prove every event in log[..from] { event.session != session }
-    prove every event in log[from..to] { event.session == session }
-    prove every event in log[to..] { event.session != session }
     prove with_session_id(log[..from], session).size == 0
     prove with_session_id(log[to..], session).size == 0
     prove with_session_id(log[from..to], session) == log[from..to]
-    prove with_session_id(log, session) == log[from..to]
     prove every judged: Judged {
       if is_judged_right(judged, log[from..to], catalog) { is_judged_right(judged, log, catalog) }
     } by {
@@ -220,7 +213,6 @@ pub fn Judge.finish(edit self, catalog: Catalog) -> List<Judged> {
   claim identical(@log, old @log) and @done.size == (old @done).size + result.size
   claim judges(result, @log, (old @done).size, @done.size, catalog)
 
-  prove @waiting == @log[@done.size..@taken()]
   prove if @waiting.size > 0 { is_session(@log, @done.size, @taken()) }
 
   events = replace(edit @waiting, [])
