@@ -63,13 +63,16 @@ An admin may call them all.
 
 `GET /healthz` needs no key.
 
-With three million events saved (1 GB on disk), one library's month of a few hundred events took 20 ms. The editors' totals read every event whatever the period, and took under 3 s.
+With three million events saved (1 GB on disk), one library's month of a few hundred events took 20 ms. The editors' totals read every event whatever the period, and took under 3 s. A library's report reads the whole history of each of its readers' session IDs, which took 1 s for an ID with 2,200,000 events. A report or an explanation is given up after 10 minutes, which at these speeds takes over a hundred million events.
 
 ## What's proved, and what's tested
 The proofs take the store's word for what its tables hold, and start from an empty data folder. They cover the requests that finish, and not that a request does.
 
 Proved of the counting:
 - Each event that's read from the log gets its own verdict, by the rules above, judged against the whole of its session. That holds for a long crawler's session too, which is never held whole.
+- A session has one ID's events, and no silence of more than 24 hours. Two events of one ID that are at most 24 hours apart are in the same session, and no event is in two.
+- Apart from the catalog, nothing outside an event's own session affects its verdict, even under the same ID.
+- However long a session is, reading the log keeps at most 5,001 events from one step to the next.
 - A session is never two unique reads of one article. Unless it's a crawler's, it's one unique read of each article that it downloads.
 - Each version that an article lists is joined to an article that lists it, and no other version is joined to any.
 - The editors' totals have each of the period's events once, and no others.
@@ -88,8 +91,9 @@ Proved of single steps:
 Checked on every change, as the service runs: no two events share an id, and no two articles list one version.
 
 Only tested:
+- That the built server answers with a session of 2,200,000 events saved. That's slow/longest_session.py, which the gate doesn't run.
 - Finding an event by its id, and a library's sessions by date and address, since a proof can't see into the disk's indexes.
-- The two ends of each route: reading the request and its addresses, saving what it asked for, passing on its months, and copying the figures into the reply. The whole server is compared with a plain model, while events arrive and ranges and the catalog are corrected.
-- That a librarian's replies are the same whatever other libraries' readers do in sessions of their own, and that no reply has a session ID or a reader's address. The tests call every route, and check that a library's report reads no session but its own readers'. Any reply can still be slower while the server is busy. NOTES.md says what can still be guessed.
+- The two ends of each route: reading the request and its addresses, saving what it asked for, passing on its months or refusing a misspelled one, and copying the figures into the reply. The whole server is compared with a plain model, while events arrive and ranges and the catalog are corrected.
+- That a librarian's replies are the same whatever other libraries' readers do in sessions of their own, and that no reply has a session ID or a reader's address. The tests call every route, and check that a library's report reads no session ID but its own readers'. It's still slower if such an ID has a long history elsewhere, as any reply can be while the server is busy. NOTES.md says what can still be guessed.
 - Signing in, looking up a key's role, and which role each route requires.
 - That an acknowledged event survives crashes, power loss and a full disk, and is counted once when it's retried or posted by several callers at once.
