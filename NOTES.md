@@ -7,12 +7,15 @@ None.
 1. Every event is either counted or excluded for one stated reason. None is lost, and none is counted twice, however often or late it's sent.
 2. A double click counts once, and nothing that a crawler does counts.
 3. Reading several versions of an article in one session counts as one unique read.
-4. Use is credited to the library that held the address on that date, and never to two libraries.
-5. A librarian sees only their own library's reports. Their replies don't depend on any session that never used their library's addresses.
+4. Use is credited to the library that held the address on that date, and never to two libraries. A statement keeps the credit as it stood, so after a range is corrected it may hold use that's now another library's.
+5. A librarian sees only their own library's reports and statements. Their replies don't depend on any session that never used their library's addresses.
 6. A recorded event is never edited or removed.
 7. No reply has a session ID or a reader's address.
 8. Apart from the catalog, nothing outside an event's own session affects whether it's counted, why it's excluded or whether it's a unique read. That includes other sessions under the same ID.
 9. No session, however long, stops a report or an explanation.
+10. Once acknowledged, a statement reads the same for good, names and titles included, through late events, corrections and crashes.
+11. A statement is the renewal report of one moment, even while events arrive. Each of its figures plus its change is today's.
+12. A renewal report's months agree with the monthly reports. Its months, its articles and its publication years each add up to its `counted`.
 
 ## Other rules
 The owner has decided these:
@@ -22,7 +25,7 @@ The owner has decided these:
 - A read is a download. Abstract views and refusals are counted, but aren't reads.
 - Dates and months are in UTC. A leap second, 23:59:60, is read as the first second of the next day.
 - A session that uses two libraries' networks is judged whole. So its events at one library can turn those at the other into a double click, a crawler's or a download that isn't a unique read.
-- No month is final. A late event, a corrected address range or a newly joined version changes the reports of the months that it touches.
+- No month is final. A late event, a corrected address range or a newly joined version changes the reports of the months that it touches. Only statements stand still.
 - Session IDs and addresses are kept for good. The admin and the website are the journal's own, so it's acceptable that they can guess at one: the website by sending an event again, and an admin by giving a library a range of one address.
 - A key lasts until it's revoked, even if the admin who issued it has left. A report that had begun by then is still sent.
 
@@ -35,7 +38,12 @@ These are the smaller ones:
 - An IPv4 address and its mapped IPv6 form (::ffff:192.0.2.7) are the same address.
 - A range that shares an address and a date with any other, even the same library's, gets 409 `ranges_overlap`, which names the other.
 - An article has 1 to 100 versions, and one publication year for them all. Listing another article's version gets 409 `version_taken`. To join two articles, remove one, and list its versions in the other.
-- The ids of libraries and articles have 1 to 100 letters, digits, `-`, `_` or `.`, and don't start with `.`. Names, titles and labels have 1 to 1,000 bytes.
+- The ids of libraries, articles and statements have 1 to 100 letters, digits, `-`, `_` or `.`, and don't start with `.`. A path with any other gets 404. Names, titles and labels have 1 to 1,000 bytes.
 - A report lists only the articles that have a counted event in it. A library's report also counts the excluded events from its addresses.
-- If `GET /totals` has several bad parameters, the `field` is the first unknown one. The other routes ignore a parameter that they don't know.
+- If a request for the totals, a renewal report or statements has several bad parameters, the `field` is the first unknown one. The other routes ignore a parameter that they don't know.
+- An empty `format` gets 400. So does any `format` on a statement's `PUT`, its changes or the list, which take no parameters.
+- For a library that isn't registered, the renewal report and the statements' routes give an admin 404, even if the request is bad too.
+- A statement's `PUT` checks the period first, then whether the id is in use, and last the limit of 500. So a full library can still send an id again.
+- A statement's `issued_at` is when its figures were read. An event that arrives while it's being worked out is among its changes. It isn't saved if its librarian's key is revoked meanwhile.
+- A statement's changes have the library's present name, and no `id` or `issued_at`. Correcting the year of an article that was used is a change, since it moves figures between publication years.
 - A librarian gets 403 for any other library, whether or not it exists. Editors see no library's figures.
