@@ -1,12 +1,13 @@
 // Every event that the website has posted. The log only grows, so it's kept on disk.
 part reading
 
-import time { Date, YearMonth }
+import time { Date }
 import server/store
 import ./addresses { Address }
 import ./event { Event }
 import ./holdings { Holding, holds }
 import ./judging { Judge, is_judged_right, judges, with_session_id }
+import ./periods { Period }
 import ./sessions { in_log_order }
 import ./verdicts { Catalog, Judged }
 
@@ -55,22 +56,22 @@ pub spec fn EventLog.has_no_other_sessions(
   self,
   sessions: Set<Text>,
   held: [Holding],
-  month: YearMonth,
+  period: Period,
 ) -> Bool {
   every event: Event {
     if @has(event)
-        and event.month() == month
+        and period.from <= event.month() <= period.through
         and any holding in held { holds(holding, event.address, event.date()) } {
       sessions.has(event.session)
     }
   }
 }
 
-// Returns the session IDs that have an event in this month from an address in `held`, on a date
+// Returns the session IDs that have an event in this period from an address in `held`, on a date
 // when it was held.
-pub fn EventLog.sessions_from(self, held: [Holding], month: YearMonth) -> Set<Text> {
+pub fn EventLog.sessions_from(self, held: [Holding], period: Period) -> Set<Text> {
   var sessions = Set<Text>()
-  for date in month.first_day().through(month.last_day()) {
+  for date in period.from.first_day().through(period.through.last_day()) {
     for holding in held {
       if not holding.is_in_force(date) { continue }
       for row in @rows

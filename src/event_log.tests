@@ -1,5 +1,5 @@
 import addr
-import time { Date }
+import time { Date, YearMonth }
 import server/saved_state
 import ./addresses { Range }
 import ./samples { event_at }
@@ -33,6 +33,8 @@ fn holding(first: Address, last: Address, from: Str, through: Str?) -> Holding {
   }
 }
 
+fn month(text: Str) -> YearMonth { YearMonth.parse(text) else panic("not a month") }
+
 // The proof that a library's report misses no event supposes that `sessions_from` misses no
 // session. If it found any more, the report would spend its time on other libraries' readers.
 test "the index finds just the sessions that used a range in a month, while it was held" {
@@ -64,13 +66,20 @@ test "the index finds just the sessions that used a range in a month, while it w
         holding(addresses[2], addresses[2], "2026-01-01", none),
       ]
 
-      expected = posted.filter(((_, address, at)) => {
+      own = posted.filter(((_, address, at)) => {
         is_held = first <= address <= last and from <= at[..10] <= (through else "9999-12-31")
-        at.starts_with("2027-01") and (is_held or address == addresses[2])
+        is_held or address == addresses[2]
       })
 
-      expect log.sessions_from(held, YearMonth { year: 2027, month: 1 })
-        == Set.of(expected.map(((id, _, _)) => id))
+      for (earliest, latest) in [
+        ("2027-01", "2027-01"),
+        ("2026-02", "2027-02"),
+        ("2026-01", "2026-12"),
+      ] {
+        expected = own.filter(((_, _, at)) => earliest <= at[..7] <= latest)
+        expect log.sessions_from(held, Period { from: month(earliest), through: month(latest) })
+          == Set.of(expected.map(((id, _, _)) => id))
+      }
     }
   }
 }

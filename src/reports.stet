@@ -6,6 +6,7 @@ import url
 import server/http { Request }
 import server/verbs { Verbs }
 import ./access { Editor, Librarian }
+import ./periods { Period }
 import ./state { database, State }
 import ./tally { Counts, Exclusions, Tally }
 import ./usage
@@ -54,7 +55,7 @@ data LibraryReport is Json {
 fn show_library_report(librarian: Librarian, request: Request, month: YearMonth) -> LibraryReport {
   database.read(request, state => {
     library = error.found(state.libraries.get(librarian.library))
-    tally = usage.of_library(state, librarian, month)
+    tally = usage.of_library(state, librarian, Period { from: month, through: month })
     LibraryReport {
       library: librarian.library,
       library_name: library.name,
@@ -104,7 +105,7 @@ fn year_rows(articles: [ArticleRow]) -> List<YearRow> {
 }
 
 // The months in which the use took place. Both are included.
-data Period is http.Query { from: YearMonth?, through: YearMonth? }
+data TotalsQuery is http.Query { from: YearMonth?, through: YearMonth? }
 
 // The library ignores a query's unknown names, so a misspelled limit would give the totals of all
 // time.
@@ -126,7 +127,7 @@ data Totals is Json {
   articles: List<ArticleRow>,
 }
 
-fn show_totals(editor: Editor, request: Request, query: http.Later<Period>) -> Totals {
+fn show_totals(editor: Editor, request: Request, query: http.Later<TotalsQuery>) -> Totals {
   refuse_other_parameters(request)
   period = query.read()
   from = period.from else YearMonth { year: 0, month: 1 }

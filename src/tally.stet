@@ -1,7 +1,8 @@
-// Adds up verdicts, in all and for each article.
+// Adds up verdicts, in all, for each article and for each month.
 import json { Json }
+import time { YearMonth }
 import ./event { Action, Event }
-import ./verdicts { Judged, Verdict }
+import ./verdicts { Judged, Reason, Verdict }
 
 // A unique read is one of the downloads, and not an event of its own.
 pub data Counts is Json {
@@ -12,6 +13,12 @@ pub data Counts is Json {
 }
 
 pub data Exclusions is Json { crawler: Size = 0, double_click: Size = 0, unknown_version: Size = 0 }
+
+pub data Figures {
+  events: Size = 0,
+  counted: Counts = Counts {},
+  excluded: Exclusions = Exclusions {},
+}
 
 fn counts_of(action: Action, is_unique_read: Bool) -> Counts {
   match action {
@@ -26,6 +33,14 @@ pub fn Counts.add(edit self, more: Counts) {
   @downloads += more.downloads
   @unique_reads += more.unique_reads
   @refusals += more.refusals
+}
+
+fn Exclusions.add(edit self, reason: Reason) {
+  match reason {
+    :crawler => @crawler += 1
+    :double_click => @double_click += 1
+    :unknown_version => @unknown_version += 1
+  }
 }
 
 spec fn is_use(judged: Judged, action: Action) -> Bool {
@@ -47,11 +62,25 @@ spec fn are_counts_of(counts: Counts, all: [Judged]) -> Bool {
     and counts.refusals == all.count(judged => is_use(judged, :refusal))
 }
 
+pub spec fn are_figures_of(figures: Figures, all: [Judged]) -> Bool {
+  figures.events == all.size
+    and are_counts_of(figures.counted, all)
+    and figures.excluded.crawler == all.count(it => it.verdict is :excluded(:crawler))
+    and figures.excluded.double_click == all.count(it => it.verdict is :excluded(:double_click))
+    and figures.excluded.unknown_version
+      == all.count(it => it.verdict is :excluded(:unknown_version))
+}
+
+pub spec fn in_month(all: [Judged], month: YearMonth) -> [Judged] {
+  all.filter(judged => time.date(judged.event.at).year_month() == month)
+}
+
 pub type Tally {
   pub readonly events: Size = 0,
   pub readonly counted: Counts = Counts {},
   pub readonly excluded: Exclusions = Exclusions {},
   pub readonly by_article: Map<Text, Counts> = Map(),
+  pub readonly by_month: Map<YearMonth, Figures> = Map(),
   pub readonly added: ProofOnly<List<Judged>> = proof_only([]),
 }
   // Each figure counts just the events that belong in it. So a claim about which events were added
@@ -72,6 +101,11 @@ pub type Tally {
     }
   }
 
+  // A month's figures count its own events alone.
+  claim every month: YearMonth {
+    are_figures_of(@by_month.get(month) else Figures {}, in_month(@added, month))
+  }
+
   // Every event is either counted or excluded for one reason.
   claim @events
     == @counted.abstract_views
@@ -87,6 +121,12 @@ pub type Tally {
   claim @counted.downloads == @by_article.values().sum(counts => counts.downloads)
   claim @counted.unique_reads == @by_article.values().sum(counts => counts.unique_reads)
   claim @counted.refusals == @by_article.values().sum(counts => counts.refusals)
+
+  // So do the months.
+  claim @counted.abstract_views == @by_month.values().sum(month => month.counted.abstract_views)
+  claim @counted.downloads == @by_month.values().sum(month => month.counted.downloads)
+  claim @counted.unique_reads == @by_month.values().sum(month => month.counted.unique_reads)
+  claim @counted.refusals == @by_month.values().sum(month => month.counted.refusals)
 
 pub fn Tally.new() -> Tally { Tally {} }
 
@@ -115,13 +155,17 @@ pub fn Tally.add(edit self, event: Event, verdict: Verdict) {
 
   @added = proof_only(@added + [Judged { event, verdict }])
   @events += 1
+  edit month = @by_month.get_or_insert(event.month(), Figures {})
+  month.events += 1
   match verdict {
-    :excluded(:crawler) => @excluded.crawler += 1
-    :excluded(:double_click) => @excluded.double_click += 1
-    :excluded(:unknown_version) => @excluded.unknown_version += 1
+    :excluded(reason) => {
+      @excluded.add(reason)
+      month.excluded.add(reason)
+    }
     :counted(use) => {
       more = counts_of(event.action, use.is_unique_read)
       @counted.add(more)
+      month.counted.add(more)
       @by_article.get_or_insert(use.article, Counts {}).add(more)
     }
   }

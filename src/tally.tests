@@ -18,3 +18,18 @@ test "each verdict goes in one column, and under its own article" {
     ("primes", Counts { refusals: 1 }),
   ])
 }
+
+test "each verdict goes under its own month" {
+  var tally = Tally()
+  tally.add(event_at(744h - 1us), :counted(Use { article: "knots", is_unique_read: true }))
+  tally.add(event_at(744h), :excluded(:double_click))
+  tally.add(event_at(0s), :excluded(:crawler))
+
+  read = Counts { downloads: 1, unique_reads: 1 }
+  january = Figures { events: 2, counted: read, excluded: Exclusions { crawler: 1 } }
+  february = Figures { events: 1, excluded: Exclusions { double_click: 1 } }
+  expect tally.by_month == Map.of_pairs([
+    (YearMonth { year: 1970, month: 1 }, january),
+    (YearMonth { year: 1970, month: 2 }, february),
+  ])
+}

@@ -10,12 +10,13 @@ import ./event { Event }
 import ./event_log { EventLog }
 import ./holdings { Holding, holds }
 import ./judging { is_judged_right, with_session_id }
+import ./periods { Period }
 import ./state { State }
 import ./tally { Tally }
 import ./verdicts { Catalog }
 
 // The limits for a route that judges sessions, which may read years of events. A library's report
-// also holds the ID of each of its sessions in the month.
+// also holds the ID of each of its sessions in the period.
 pub const long_read = http.Options { time_limit: 10m, slow: :finish, memory: 1 << 30 }
 
 // Whether each event in the tally has the verdict that its whole session in the log gives it.
@@ -43,12 +44,19 @@ pub proof fn use_is_credited_once(
   claim if is_credited(event, state, a.0, a.1) and is_credited(event, state, b.0, b.1) { a == b }
 }
 
-pub fn of_library(state: State, librarian: Librarian, month: YearMonth) -> Tally {
+// Whether an event belongs in this library's report of one of the period's months.
+spec fn is_credited_in(event: Event, state: State, library: Text, period: Period) -> Bool {
+  month = time.date(event.at).year_month()
+  period.from <= month <= period.through and is_credited(event, state, library, month)
+}
+
+// A session ID's events are read once, however many of the period's months they're in.
+pub fn of_library(state: State, librarian: Librarian, period: Period) -> Tally {
   // It has no event twice, and none that isn't the library's own.
   claim if state.events.is_valid() {
     every event: Event {
       result.events_added().count_of(event)
-        <= if state.events.has(event) and is_credited(event, state, librarian.library, month) {
+        <= if state.events.has(event) and is_credited_in(event, state, librarian.library, period) {
           1
         } else {
           0
@@ -61,7 +69,7 @@ pub fn of_library(state: State, librarian: Librarian, month: YearMonth) -> Tally
     any EventLog.sessions_from(_, searched, asked) returned sessions {
       if state.events.has_no_other_sessions(sessions, searched, asked) {
         every event: Event {
-          if state.events.has(event) and is_credited(event, state, librarian.library, month) {
+          if state.events.has(event) and is_credited_in(event, state, librarian.library, period) {
             result.events_added().count_of(event) == 1
           }
         }
@@ -77,11 +85,11 @@ pub fn of_library(state: State, librarian: Librarian, month: YearMonth) -> Tally
 
   held = state.holdings.all_with_key(it => it.library, librarian.library).values()
   prove every event: Event {
-    is_held(event, held, month) == is_credited(event, state, librarian.library, month)
+    is_held(event, held, period) == is_credited_in(event, state, librarian.library, period)
   }
 
   catalog = state.catalog()
-  sessions = state.events.sessions_from(held, month)
+  sessions = state.events.sessions_from(held, period)
   var tally = Tally()
   for session in sessions {
     invariant if state.events.is_valid() { has_right_verdicts(tally, state.events, catalog) }
@@ -89,32 +97,37 @@ pub fn of_library(state: State, librarian: Librarian, month: YearMonth) -> Tally
       every event: Event {
         is_done = sessions.has(event.session) and not _rest.has(event.session)
         tally.events_added().count_of(event)
-          == if is_done and state.events.has(event) and is_held(event, held, month) { 1 } else { 0 }
+          == if is_done and state.events.has(event) and is_held(event, held, period) {
+            1
+          } else {
+            0
+          }
       }
     }
 
-    add_sessions(edit tally, state.events, catalog, session, held, month)
+    add_sessions(edit tally, state.events, catalog, session, held, period)
   }
 
   tally
 }
 
-spec fn is_held(event: Event, held: [Holding], month: YearMonth) -> Bool {
-  event.month() == month and any holding in held { holds(holding, event.address, event.date()) }
+spec fn is_held(event: Event, held: [Holding], period: Period) -> Bool {
+  period.from <= event.month() <= period.through
+    and any holding in held { holds(holding, event.address, event.date()) }
 }
 
-// Adds a session ID's events that are in this month, and that came from an address in `held`.
+// Adds a session ID's events that are in this period, and that came from an address in `held`.
 fn add_sessions(
   edit tally: Tally,
   log: EventLog,
   catalog: Catalog,
   session: Str,
   held: [Holding],
-  month: YearMonth,
+  period: Period,
 ) {
   claim if log.is_valid() {
     every event: Event {
-      is_new = event.session == session and log.has(event) and is_held(event, held, month)
+      is_new = event.session == session and log.has(event) and is_held(event, held, period)
       tally.events_added().count_of(event)
         == (old tally).events_added().count_of(event) + if is_new { 1 } else { 0 }
     }
@@ -133,11 +146,12 @@ fn add_sessions(
     invariant if log.is_valid() {
       tally.events_added()
         == (old tally).events_added()
-          + events[.._rest.given()].filter(event => is_held(event, held, month))
+          + events[.._rest.given()].filter(event => is_held(event, held, period))
     }
 
     event = judged.event
-    if event.month() == month and holdings.holder(held, event.address, event.date()) is not none {
+    if period.from <= event.month() <= period.through
+        and holdings.holder(held, event.address, event.date()) is not none {
       tally.add(event, judged.verdict)
     }
   }
