@@ -31,6 +31,7 @@ import ./explanations
 import ./intake
 import ./libraries
 import ./ranges
+import ./renewals
 import ./reports
 import ./state { database }
 
@@ -41,6 +42,7 @@ fn add_routes(edit router: http.Router<Text>) {
   intake.add_routes(edit router)
   libraries.add_routes(edit router)
   ranges.add_routes(edit router)
+  renewals.add_routes(edit router)
   reports.add_routes(edit router)
   router.health("/healthz", () => true)
 }

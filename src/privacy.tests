@@ -19,7 +19,8 @@ fn add_ranges() {
 
 const months: List<Text> = [
   "/libraries/eth/reports/2027-01", "/libraries/mit/reports/2027-01",
-  "/libraries/eth/reports/2027-02",
+  "/libraries/eth/reports/2027-02", "/libraries/eth/usage?from=2026-12&through=2027-02",
+  "/libraries/mit/usage?from=2026-12&through=2027-02",
 ]
 
 // This isn't logged, or the outsiders would try each of its ids in every route.
@@ -127,6 +128,7 @@ test "no role's replies have a session ID or a reader's address" {
     var replies: List<Reply> = [post_readers(website, 171)]
     for caller in [admin(), website, sign_in_as("editor"), eth, mit] {
       replies.push(post_events(caller, [Click { id: "read" }]))
+      for path in months { replies.push(caller.get(path)) }
       for (method, pattern) in scenarios.served_routes() {
         if method != "GET" { continue }
         for path in scenarios.fill_in_path(pattern, reader_ids + ["eth", "knots", "2027-01"]) {

@@ -2,11 +2,11 @@
 import error
 import json { Json }
 import time { Year, YearMonth }
-import url
 import server/http { Request }
 import server/verbs { Verbs }
 import ./access { Editor, Librarian }
 import ./periods { Period }
+import ./queries { refuse_other_parameters }
 import ./state { database, State }
 import ./tally { Counts, Exclusions, Tally }
 import ./usage
@@ -18,10 +18,10 @@ pub fn add_routes(edit router: http.Router<Text>) {
   })
 }
 
-data ArticleRow is Json { id: Text, title: Text, publication_year: Year, counted: Counts }
+pub data ArticleRow is Json { id: Text, title: Text, publication_year: Year, counted: Counts }
 
 // Returns a row for each article that was used, in order of id.
-fn article_rows(state: State, tally: Tally) -> List<ArticleRow> {
+pub fn article_rows(state: State, tally: Tally) -> List<ArticleRow> {
   claim result.size == tally.by_article.size
   claim every id, _ in tally.by_article {
     any row in result { row.id == id }
@@ -68,7 +68,7 @@ fn show_library_report(librarian: Librarian, request: Request, month: YearMonth)
   })
 }
 
-data YearRow is Json { publication_year: Year, counted: Counts }
+pub data YearRow is Json { publication_year: Year, counted: Counts }
 
 spec fn is_total_of(total: Counts, articles: [ArticleRow], year: Year) -> Bool {
   published = articles.filter(article => article.publication_year == year)
@@ -78,7 +78,7 @@ spec fn is_total_of(total: Counts, articles: [ArticleRow], year: Year) -> Bool {
     and total.refusals == published.sum(article => article.counted.refusals)
 }
 
-fn year_rows(articles: [ArticleRow]) -> List<YearRow> {
+pub fn year_rows(articles: [ArticleRow]) -> List<YearRow> {
   // Each article's year has one row, which adds up the articles of that year.
   claim every article in articles {
     any row in result { row.publication_year == article.publication_year }
@@ -107,18 +107,6 @@ fn year_rows(articles: [ArticleRow]) -> List<YearRow> {
 // The months in which the use took place. Both are included.
 data TotalsQuery is http.Query { from: YearMonth?, through: YearMonth? }
 
-// The library ignores a query's unknown names, so a misspelled limit would give the totals of all
-// time.
-fn refuse_other_parameters(request: Request) {
-  (_, query) = request.target().cut('?')
-  for parameter in url.parse_query(query else return) {
-    if parameter.name is not "from" | "through" {
-      refusal = error.bad_request("isn't known; use from or through")
-      fail error.with_field(refusal, parameter.name)
-    }
-  }
-}
-
 data Totals is Json {
   events: Size,
   counted: Counts,
@@ -128,7 +116,7 @@ data Totals is Json {
 }
 
 fn show_totals(editor: Editor, request: Request, query: http.Later<TotalsQuery>) -> Totals {
-  refuse_other_parameters(request)
+  refuse_other_parameters(request, ["from", "through"], "use from or through")
   period = query.read()
   from = period.from else YearMonth { year: 0, month: 1 }
   through = period.through else YearMonth { year: 9999, month: 12 }

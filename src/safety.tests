@@ -59,6 +59,7 @@ fn set_up_customer(name: Str) -> Customer {
   _ = add_range(name, "{network}.0/24", "2027-01-01")
   _ = post_events(website, [Click { id: "{name}-event", session: name, address: "{network}.1" }])
   expect librarian.get("/libraries/{name}/reports/2027-01").int_at("events") == 1
+  _ = librarian.get("/libraries/{name}/usage?from=2027-01&through=2027-02")
   _ = website.get("/events/{name}-event")
   _ = website.get("/events?id={name}-event")
   _ = admin().get("/totals?from=2027-01&through=2027-01")
@@ -97,7 +98,7 @@ fn roles_for(route: Str) -> List<Text> {
     "PUT /articles/:article" | "DELETE /articles/:article" => ["website"]
     "GET /totals" => ["editor"]
     "GET /libraries/:library" | "GET /libraries/:library/ranges" => ["librarian"]
-    "GET /libraries/:library/reports/:month" => ["librarian"]
+    "GET /libraries/:library/reports/:month" | "GET /libraries/:library/usage" => ["librarian"]
     else => []
   }
 }

@@ -2,7 +2,7 @@
 import json
 import random
 import time
-import server/scenarios { TestClient }
+import server/scenarios { Reply, TestClient }
 import ./model {
   Act, Article, Day, Edition, Fate, Hold, Kind, Library, Model, Network, Place, Posted, Session,
   Version, When,
@@ -42,14 +42,19 @@ fn counted(judged: [(Posted, Fate)]) -> Text {
   )
 }
 
+// `row` is the path to the figures in the reply, such as "months.0.".
+fn check_figures(report: Reply, row: Str, judged: [(Posted, Fate)]) {
+  expect report.int_at("{row}events") == judged.size
+  expect report.json_at("{row}counted") == counted(judged)
+  for reason in [Fate.crawler, :double_click, :unknown_version] {
+    expect report.int_at("{row}excluded.{reason.name}")
+      == judged.count(((_, fate)) => fate == reason)
+  }
+}
+
 fn check_report(path: Str, model: Model, judged: [(Posted, Fate)]) {
   report = admin().get(path)
-  expect report.int_at("events") == judged.size
-  expect report.json_at("counted") == counted(judged)
-  for reason in [Fate.crawler, :double_click, :unknown_version] {
-    expect report.int_at("excluded.{reason.name}") == judged.count(((_, fate)) => fate == reason)
-  }
-
+  check_figures(report, "", judged)
   var row = 0
   for article in Article.all {
     expected = counted(judged.filter(((event, _)) => model.article_of(event) == article))
@@ -84,6 +89,19 @@ fn check_totals(path: Str, model: Model, judged: [(Posted, Fate)]) {
   expect totals.int_at("publication_years.size") == row
 }
 
+fn check_renewal_report(library: Library, model: Model, judged: [(Posted, Fate)]) {
+  path = "/libraries/{library.name}/usage?from=2026-12&through=2027-02"
+  own = judged.filter(((event, _)) => model.library_of(event) == library)
+  check_totals(path, model, own)
+
+  report = admin().get(path)
+  expect report.int_at("months.size") == 3
+  for row, month in ["2026-12", "2027-01", "2027-02"] {
+    expect report.text_at("months.{row}.month") == month
+    check_figures(report, "months.{row}.", own.filter(((event, _)) => event.month() == month))
+  }
+}
+
 fn explanation(model: Model, event: Posted, fate: Fate) -> Text {
   if fate is not :unique_read | :other_use {
     return json.object().put("status", "excluded").put("reason", fate.name).finish()
@@ -100,6 +118,7 @@ fn explanation(model: Model, event: Posted, fate: Fate) -> Text {
 fn check_every_reply(model: Model) {
   judged = model.fates()
   check_totals("/totals", model, judged)
+  for library in Library.all { check_renewal_report(library, model, judged) }
   for month in ["2027-01", "2027-02"] {
     in_month = judged.filter(((event, _)) => event.month() == month)
     check_totals("/totals?from={month}&through={month}", model, in_month)

@@ -1,0 +1,67 @@
+// The journal that the tests of renewal reports and statements start from.
+import json
+import server/scenarios { Reply, TestClient }
+import ./scenes { Click, add_range, admin, post_events, sign_in_as, with_server }
+
+pub data Journal { website: TestClient, eth: TestClient, mit: TestClient }
+
+pub fn publish(id: Str, title: Str, year: Int, versions: [Text]) {
+  form = json.object().put("title", title).put("publication_year", year).put("versions", versions)
+  expect admin().put("/articles/{id}", form.finish()).status() is 200 | 201
+}
+
+fn register(id: Str, name: Str, addresses: Str) -> TestClient {
+  expect admin().put("/libraries/{id}", json.object().put("name", name).finish()).status() == 201
+  expect add_range(id, addresses, "2010-01-01").status() == 201
+  sign_in_as("librarian", id)
+}
+
+// `at` is a time in 2026, such as "02-10T09:00:00".
+pub fn download(session: Str, version: Str, at: Str) -> Click {
+  Click { id: "{session}-{at}", session, version, at: "2026-{at}Z" }
+}
+
+pub fn with_journal(scene: fn(Journal)) {
+  with_server(() => {
+    journal = Journal {
+      website: sign_in_as("website"),
+      eth: register("eth", "ETH Library", "192.0.2.0/24"),
+      mit: register("mit", "MIT Libraries", "198.51.100.0/24"),
+    }
+
+    publish("k", "On knots", 2025, ["k.v1", "k.v2"])
+    publish("p", "Primes", 1999, ["p.v1"])
+    reply = post_events(journal.website, [
+      download("a", "k.v1", "01-31T23:59:50"),
+      download("a", "k.v1", "02-01T00:00:10"),
+      download("a", "k.v2", "02-01T00:05:00"),
+      Click { ..download("b", "p.v1", "02-10T09:00:00"), action: "abstract_view" },
+      download("b", "p.v1", "02-10T09:01:00"),
+      download("c", "x.v1", "02-20T09:00:00"),
+      Click { ..download("d", "k.v1", "02-11T09:00:00"), address: "198.51.100.7" },
+    ])
+
+    expect reply.int_at("recorded") == 7
+    scene(journal)
+  })
+}
+
+pub const first_quarter = "/libraries/eth/usage?from=2026-01&through=2026-03"
+
+pub fn exclusions(crawler: Int, double_click: Int, unknown_version: Int) -> Text {
+  json.object()
+    .put("crawler", crawler)
+    .put("double_click", double_click)
+    .put("unknown_version", unknown_version)
+    .finish()
+}
+
+// Returns one field of each row in one of a reply's lists.
+pub fn column(reply: Reply, list: Str, field: Str) -> List<Text> {
+  List.filled_by(reply.int_at("{list}.size"), n => reply.text_at("{list}.{n}.{field}"))
+}
+
+pub fn expect_bad_field(reply: Reply, field: Str) {
+  expect reply.status() == 400
+  expect reply.text_at("error") == "bad_request" and reply.text_at("field") == field
+}

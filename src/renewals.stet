@@ -1,0 +1,76 @@
+// The renewal report, which is a library's use over several months.
+import error
+import json { Json }
+import time { YearMonth }
+import server/http { Request, Response }
+import server/verbs { Verbs }
+import ./access { Librarian }
+import ./periods { Period }
+import ./queries { refuse_other_parameters }
+import ./reports { ArticleRow, YearRow, article_rows, year_rows }
+import ./state { database, State }
+import ./tally { Counts, Exclusions, Figures, Tally }
+import ./usage
+
+pub fn add_routes(edit router: http.Router<Text>) {
+  router.with(usage.long_read, group => group.read("GET /libraries/:library/usage", show))
+}
+
+pub data MonthRow is Json { month: YearMonth, events: Size, counted: Counts, excluded: Exclusions }
+
+// Returns a row for each month in order, even one with no events.
+fn month_rows(tally: Tally, period: Period) -> List<MonthRow> {
+  period.from.through(period.through).map(month => {
+    Figures { events, counted, excluded } = (tally.by_month.get(month) else Figures {})
+    MonthRow { month, events, counted, excluded }
+  })
+}
+
+pub data RenewalReport is Json {
+  library: Text,
+  library_name: Text,
+  from: YearMonth,
+  through: YearMonth,
+  events: Size,
+  counted: Counts,
+  excluded: Exclusions,
+  months: List<MonthRow>,
+  publication_years: List<YearRow>,
+  articles: List<ArticleRow>,
+}
+
+pub fn report(state: State, librarian: Librarian, period: Period) -> RenewalReport {
+  library = error.found(state.libraries.get(librarian.library))
+  tally = usage.of_library(state, librarian, period)
+  articles = article_rows(state, tally)
+  RenewalReport {
+    library: librarian.library,
+    library_name: library.name,
+    from: period.from,
+    through: period.through,
+    events: tally.events,
+    counted: tally.counted,
+    excluded: tally.excluded,
+    months: month_rows(tally, period),
+    publication_years: year_rows(articles),
+    articles,
+  }
+}
+
+// Only an admin gets this far with a library that isn't registered.
+pub fn refuse_unknown_library(librarian: Librarian) {
+  if not database.state().libraries.has(librarian.library) { fail error.not_found() }
+}
+
+fn month_in(request: Request, name: Str) -> YearMonth {
+  month = YearMonth.parse(queries.parameter(request, name) else "")
+  error.check_field(name, month, "must be a month, such as 2026-01")
+}
+
+fn show(librarian: Librarian, request: Request) -> Response {
+  refuse_unknown_library(librarian)
+  refuse_other_parameters(request, ["from", "through"], "use from or through")
+  period = Period { from: month_in(request, "from"), through: month_in(request, "through") }
+  period.check()
+  database.read(request, state => http.json_of(200, report(state, librarian, period)))
+}
