@@ -52,7 +52,7 @@ An admin may call them all.
 | `POST /events` | website | Records up to 1,000 events, all or none. `action` is `abstract_view`, `download` or `refusal`. It's safe to send an event again |
 | `GET /events/:id`, `GET /events?id=` | website | Says how an event was counted, or why it wasn't. The second form takes any id, even one that a path can't hold |
 | `GET /libraries/:library/reports/:month` | its librarians | A month's use, in all and by article |
-| `GET /libraries/:library/usage?from=&through=` | its librarians | The renewal report: the use of 1 to 36 months, in all and by month, publication year and article |
+| `GET /libraries/:library/usage?from=&through=` | its librarians | The renewal report: the use of 1 to 36 months, in all and by month, publication year and article. `format=csv` gives its articles for a spreadsheet |
 | `GET /totals?from=&through=` | editors | The journal's use, by article and publication year. A month that's left out or empty is no limit. Any other parameter gets 400, with its name as the `field` |
 | `PUT`, `DELETE /articles/:article` | website | Sets an article and its whole list of versions, or removes it |
 | `GET /articles`, `GET /articles/:article` | any key | The catalog. For more of the list, pass its `next` as `?cursor=` |

@@ -21,6 +21,7 @@ const months: List<Text> = [
   "/libraries/eth/reports/2027-01", "/libraries/mit/reports/2027-01",
   "/libraries/eth/reports/2027-02", "/libraries/eth/usage?from=2026-12&through=2027-02",
   "/libraries/mit/usage?from=2026-12&through=2027-02",
+  "/libraries/eth/usage?from=2026-12&through=2027-02&format=csv",
 ]
 
 // This isn't logged, or the outsiders would try each of its ids in every route.

@@ -8,6 +8,7 @@ import ./access { Librarian }
 import ./periods { Period }
 import ./queries { refuse_other_parameters }
 import ./reports { ArticleRow, YearRow, article_rows, year_rows }
+import ./spreadsheet
 import ./state { database, State }
 import ./tally { Counts, Exclusions, Figures, Tally }
 import ./usage
@@ -62,6 +63,17 @@ pub fn refuse_unknown_library(librarian: Librarian) {
   if not database.state().libraries.has(librarian.library) { fail error.not_found() }
 }
 
+pub type Format = json | csv
+
+pub fn format_in(request: Request) -> Format {
+  format = Format.from_name(queries.parameter(request, "format") else return :json)
+  error.check_field("format", format, "must be json or csv")
+}
+
+pub fn RenewalReport.as_csv(self) -> Response {
+  http.bytes(200, "text/csv; charset=utf-8", spreadsheet.of_articles(@articles).into_bytes())
+}
+
 fn month_in(request: Request, name: Str) -> YearMonth {
   month = YearMonth.parse(queries.parameter(request, name) else "")
   error.check_field(name, month, "must be a month, such as 2026-01")
@@ -69,8 +81,15 @@ fn month_in(request: Request, name: Str) -> YearMonth {
 
 fn show(librarian: Librarian, request: Request) -> Response {
   refuse_unknown_library(librarian)
-  refuse_other_parameters(request, ["from", "through"], "use from or through")
+  refuse_other_parameters(request, ["from", "through", "format"], "use from, through or format")
   period = Period { from: month_in(request, "from"), through: month_in(request, "through") }
   period.check()
-  database.read(request, state => http.json_of(200, report(state, librarian, period)))
+  format = format_in(request)
+  database.read(request, state => {
+    today = report(state, librarian, period)
+    match format {
+      :json => http.json_of(200, today)
+      :csv => today.as_csv()
+    }
+  })
 }

@@ -1,5 +1,7 @@
 import server/scenarios
-import ./renewal_scenes { column, exclusions, expect_bad_field, first_quarter, with_journal }
+import ./renewal_scenes {
+  column, exclusions, expect_bad_field, first_quarter, publish, with_journal,
+}
 import ./scenes { admin, counts }
 
 with scenarios
@@ -57,10 +59,29 @@ test "a renewal report's refusal names the parameter that's wrong" {
       ("from=2026-01-01&through=2026-03", "from"),
       ("from=2026-01&from=2026-02&through=2026-03", "from"),
       ("from=2026-01&through=2026-03&to=", "to"),
+      ("from=2026-01&through=2026-03&format=xml", "format"),
+      ("from=2026-01&through=2026-03&format=CSV", "format"),
+      ("from=2026-01&through=2026-03&format=", "format"),
       ("from=soon&form=2026-01&to=", "form"),
     ] {
       expect_bad_field(journal.eth.get("/libraries/eth/usage?{query}"), field)
       expect admin().get("/libraries/nowhere/usage?{query}").status() == 404
     }
+  })
+}
+
+test "a renewal report's articles can be had as CSV" {
+  with_journal(journal => {
+    title = `-1, "almost" prime`
+    publish("p", title, 1999, ["p.v1"])
+    header = "article,title,publication_year,abstract_views,downloads,unique_reads,refusals\r\n"
+    sheet = journal.eth.get("{first_quarter}&format=csv")
+    expect sheet.header("content-type") == "text/csv; charset=utf-8"
+    expect sheet.body
+      == header + "k,On knots,2025,0,2,1,0\r\n" + `p,"'-1, ""almost"" prime",1999,1,1,1,0` + "\r\n"
+
+    expect journal.eth.get("/libraries/eth/usage?from=2026-03&through=2026-03&format=csv").body
+      == header
+    expect journal.eth.get("{first_quarter}&format=json").text_at("articles.1.title") == title
   })
 }

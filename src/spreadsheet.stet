@@ -1,0 +1,24 @@
+// Writes a report's articles as CSV. The csv library marks and quotes more fields than our format
+// does, so it isn't used.
+import ./reports { ArticleRow }
+
+const header = "article,title,publication_year,abstract_views,downloads,unique_reads,refusals\r\n"
+
+pub fn of_articles(articles: [ArticleRow]) -> Text {
+  var sheet: Text = header
+  for row in articles {
+    counted = row.counted
+    sheet.add("{field(row.id)},{field(row.title)},{row.publication_year},")
+    sheet.add("{counted.abstract_views},{counted.downloads},{counted.unique_reads},")
+    sheet.add("{counted.refusals}\r\n")
+  }
+
+  sheet
+}
+
+fn field(text: Str) -> Text {
+  is_formula = text.bytes.first() is some('=' | '+' | '-' | '@' | '\t' | '\r')
+  marked = if is_formula { "'{text}" } else { "{text}" }
+  if not marked.bytes.any(c => c is ',' | '"' | '\r' | '\n') { return marked }
+  "\"{marked.replace("\"", "\"\"")}\""
+}
