@@ -44,7 +44,7 @@ fn may_see_library(who: Identity, library: Str) -> Bool {
 }
 
 // Someone who may see the library that the path names. Others get 403 whether or not it exists.
-pub check Librarian { pub readonly library: Text }
+pub check Librarian { pub readonly library: Text, pub readonly caller: SignedIn<Text> }
 
 data InLibrary { library: Text }
 
@@ -57,7 +57,7 @@ pub Librarian is verbs.Caller<Text> {
     }
 
     if not may_see_library(identify(by), given.library) { fail error.forbidden() }
-    Librarian { library: given.library }
+    Librarian { library: given.library, caller: by }
   }
 }
 

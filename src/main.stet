@@ -34,6 +34,7 @@ import ./ranges
 import ./renewals
 import ./reports
 import ./state { database }
+import ./statements
 
 fn add_routes(edit router: http.Router<Text>) {
   api_keys.add_routes(edit router)
@@ -44,6 +45,7 @@ fn add_routes(edit router: http.Router<Text>) {
   ranges.add_routes(edit router)
   renewals.add_routes(edit router)
   reports.add_routes(edit router)
+  statements.add_routes(edit router)
   router.health("/healthz", () => true)
 }
 
@@ -54,9 +56,13 @@ pub fn main() {
   admins = config.tokens_from_env("ADMIN_TOKENS")
   http_config = http.Config { max_body: 256 << 10, staff_role: access.admin_rank }
 
+  // A statement is saved in one change, however many articles it has. Any other change is limited
+  // by the size of its request.
+  store_options = saved_state.Options { max_change_bytes: system.no_limit }
+
   // Check the settings first, since opening the data may upgrade it, and that can't be undone.
   http_config.validate(host)
-  with saved_state.Store = saved_state_disk.open(database) {
+  with saved_state.Store = saved_state_disk.open(database, store_options) {
     cores.each(config.core_count(port), _ => {
       http.serve(
         host,

@@ -6,6 +6,7 @@ pub type Slug = Text
 
 pub type LibraryId = Slug
 pub type ArticleId = Slug
+pub type StatementId = Slug
 
 // The website's own name for something, such as a DOI for a version. It's compared exactly.
 pub type WebsiteId = Text where 1 <= it.size <= 256

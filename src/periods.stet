@@ -1,9 +1,10 @@
 // The months that a library's report covers.
 import error
+import json { Json }
 import time { YearMonth }
 
 // Both months are included.
-pub data Period { from: YearMonth, through: YearMonth }
+pub data Period is Json { from: YearMonth, through: YearMonth }
 
 const max_months = 36
 

@@ -24,6 +24,12 @@ const months: List<Text> = [
   "/libraries/eth/usage?from=2026-12&through=2027-02&format=csv",
 ]
 
+const statement = "/libraries/eth/statements/renewal"
+
+fn issue_statement(caller: TestClient) -> Reply {
+  caller.put(statement, `{"from":"2027-01","through":"2027-02"}`)
+}
+
 // This isn't logged, or the outsiders would try each of its ids in every route.
 fn post_crawl(website: TestClient, click: Click, count: Size) {
   clicks = List.filled_by(count, n => Click { ..click, id: "{click.id}-{n}" })
@@ -61,7 +67,8 @@ test "a librarian can't tell what another library's readers do" {
     // A new range's id mustn't count what was saved before it.
     _ = add_range("eth", "2001:db8::/32", "2026-01-01")
     expect eth.get("/libraries/eth/reports/2027-01").json_at("counted") == counts(0, 1, 1, 0)
-    worlds.also_get(months)
+    expect issue_statement(eth).status() == 201
+    worlds.also_get(months + ["{statement}?format=csv"])
   })
 }
 
@@ -114,11 +121,12 @@ test "an admin's replies don't depend on a session's ID, or on a reader's addres
     _ = post_events(website, [Click { id: "read", session: "secret-171", address: "192.0.2.171" }])
     expect post_events(admin(), [Click { id: "read" }]).text_at("error") == "id_taken"
 
+    expect issue_statement(admin()).status() == 201
     range = admin().get("/libraries/eth/ranges").text_at("ranges.0.id")
     corrected = range_form("192.0.2.0/24", "2026-01-01", "2027-01-14")
     expect admin().put("/libraries/eth/ranges/{range}", corrected).status() == 200
     worlds.also_get(months + reader_ids.map(id => "/events/{id}"))
-    worlds.also_get(reader_ids.map(id => "/events?id={id}"))
+    worlds.also_get(reader_ids.map(id => "/events?id={id}") + ["{statement}?format=csv"])
   })
 }
 
@@ -129,10 +137,14 @@ test "no role's replies have a session ID or a reader's address" {
     var replies: List<Reply> = [post_readers(website, 171)]
     for caller in [admin(), website, sign_in_as("editor"), eth, mit] {
       replies.push(post_events(caller, [Click { id: "read" }]))
-      for path in months { replies.push(caller.get(path)) }
+      replies.push(issue_statement(caller))
+      for path in months + ["{statement}?format=csv"] { replies.push(caller.get(path)) }
       for (method, pattern) in scenarios.served_routes() {
         if method != "GET" { continue }
-        for path in scenarios.fill_in_path(pattern, reader_ids + ["eth", "knots", "2027-01"]) {
+        for path in scenarios.fill_in_path(
+          pattern,
+          reader_ids + ["eth", "knots", "2027-01", "renewal"],
+        ) {
           replies.push(caller.get(path))
         }
       }

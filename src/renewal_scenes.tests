@@ -1,7 +1,7 @@
 // The journal that the tests of renewal reports and statements start from.
 import json
 import server/scenarios { Reply, TestClient }
-import ./scenes { Click, add_range, admin, post_events, sign_in_as, with_server }
+import ./scenes { Click, add_range, admin, post_events, range_form, sign_in_as, with_server }
 
 pub data Journal { website: TestClient, eth: TestClient, mit: TestClient }
 
@@ -64,4 +64,34 @@ pub fn column(reply: Reply, list: Str, field: Str) -> List<Text> {
 pub fn expect_bad_field(reply: Reply, field: Str) {
   expect reply.status() == 400
   expect reply.text_at("error") == "bad_request" and reply.text_at("field") == field
+}
+
+pub const q1 = "/libraries/eth/statements/q1"
+
+pub fn period(from: Str, through: Str) -> Text {
+  json.object().put("from", from).put("through", through).finish()
+}
+
+// Puts a statement of the first quarter.
+pub fn issue(caller: TestClient, path: Str = q1) -> Reply {
+  caller.put(path, period("2026-01", "2026-03"))
+}
+
+// This comes 10 seconds before what was session a's first click.
+pub fn post_late_click(journal: Journal) -> Reply {
+  post_events(journal.website, [download("a", "k.v1", "01-31T23:59:40")])
+}
+
+// Renames ETH, and joins the article p to k under a new title.
+pub fn rename_and_join() {
+  expect admin().put("/libraries/eth", `{"name":"ETH Zürich"}`).status() == 200
+  expect admin().delete("/articles/p").status() == 204
+  publish("k", "Knots", 2025, ["k.v1", "k.v2", "p.v1"])
+}
+
+pub fn give_february_to_mit() {
+  range = admin().get("/libraries/eth/ranges").text_at("ranges.0.id")
+  ended = range_form("192.0.2.0/24", "2010-01-01", "2026-01-31")
+  expect admin().put("/libraries/eth/ranges/{range}", ended).status() == 200
+  expect add_range("mit", "192.0.2.0/24", "2026-02-01").status() == 201
 }

@@ -60,6 +60,8 @@ fn set_up_customer(name: Str) -> Customer {
   _ = post_events(website, [Click { id: "{name}-event", session: name, address: "{network}.1" }])
   expect librarian.get("/libraries/{name}/reports/2027-01").int_at("events") == 1
   _ = librarian.get("/libraries/{name}/usage?from=2027-01&through=2027-02")
+  statement = "/libraries/{name}/statements/{name}-renewal"
+  expect librarian.put(statement, `{"from":"2027-01","through":"2027-02"}`).status() == 201
   _ = website.get("/events/{name}-event")
   _ = website.get("/events?id={name}-event")
   _ = admin().get("/totals?from=2027-01&through=2027-01")
@@ -75,7 +77,8 @@ fn set_up_customer(name: Str) -> Customer {
       "/events/*",
       "/totals",
       "GET /libraries",
-      "PUT POST DELETE /libraries/*",
+      "PUT /libraries/:library",
+      "PUT POST DELETE /libraries/:library/ranges/*",
       "PUT DELETE /articles/*",
     ],
     leavers: [(client("{name} spare", spare.text_at("token")), revoke)],
@@ -99,6 +102,10 @@ fn roles_for(route: Str) -> List<Text> {
     "GET /totals" => ["editor"]
     "GET /libraries/:library" | "GET /libraries/:library/ranges" => ["librarian"]
     "GET /libraries/:library/reports/:month" | "GET /libraries/:library/usage" => ["librarian"]
+    "GET /libraries/:library/statements" => ["librarian"]
+    "GET /libraries/:library/statements/:id" | "PUT /libraries/:library/statements/:id" => [
+      "librarian",
+    ]
     else => []
   }
 }

@@ -3,6 +3,7 @@ import error
 import time { Year }
 import server/saved_state { Tx }
 import server/store
+import ./archive { Archive }
 import ./event_log { EventLog }
 import ./holdings { Holding }
 import ./names { Label, WebsiteId }
@@ -44,6 +45,7 @@ pub type State {
   pub holdings: store.Table<Text, Holding, store.InMemory, HoldingIndexes> = store.Table(),
   pub articles: store.Table<Text, Article, store.InMemory, ArticleIndexes> = store.Table(),
   pub events: EventLog = EventLog(),
+  pub archive: Archive = Archive(),
 }
 
 pub State is store.Tables
@@ -114,7 +116,7 @@ pub State is saved_state.Stored {
 
   fn rules(before: State, after: State, edit tx: Tx) {
     // A new table won't compile until it's listed here. Give it a rule, or write `name: _`.
-    State { libraries, keys: _, holdings, articles: _, events } = after
+    State { libraries, keys: _, holdings, articles: _, events, archive } = after
 
     // Otherwise its id could pass to another library, along with all that refers to it.
     libraries_stay = libraries.all_changes(before.libraries, (id, _, _) => libraries.has(id))
@@ -130,6 +132,10 @@ pub State is saved_state.Stored {
     events_stay =
       tx.keeps_rule("an event is never edited or removed", events.only_adds_to(before.events))
     proved require events_stay
+
+    statements_stay =
+      tx.keeps_rule("a statement is never edited or removed", archive.only_adds_to(before.archive))
+    proved require statements_stay
 
     if not tx.skips_proof {
       proved require if before.has_no_overlaps() { after.has_no_overlaps() }

@@ -1,0 +1,97 @@
+// The routes for statements. A statement is a renewal report that's saved as it stood.
+import error
+import format { Flat }
+import json { Json }
+import time { YearMonth }
+import server/http { Request, Response }
+import server/verbs { Verbs }
+import ./access { Librarian }
+import ./archive { Statement }
+import ./names { StatementId }
+import ./periods { Period }
+import ./queries { refuse_other_parameters }
+import ./renewals { RenewalReport, refuse_unknown_library }
+import ./state { database }
+import ./usage
+
+pub fn add_routes(edit router: http.Router<Text>) {
+  router.read("GET /libraries/:library/statements", list)
+  router.with(usage.long_read, group => {
+    group.write("PUT /libraries/:library/statements/:id", save)
+    group.read("GET /libraries/:library/statements/:id", show)
+  })
+}
+
+fn refuse_any_parameter(request: Request) {
+  refuse_other_parameters(request, [], "this route takes no parameters")
+}
+
+data SummaryView is Json { id: Text, from: YearMonth, through: YearMonth, issued_at: Moment }
+data StatementList is Json { statements: List<SummaryView> }
+
+fn list(librarian: Librarian, request: Request) -> StatementList {
+  refuse_unknown_library(librarian)
+  refuse_any_parameter(request)
+  rows = database.read(request, state => state.archive.list(librarian.library))
+  StatementList {
+    statements: rows.map(((key, summary)) => {
+      Period { from, through } = summary.period
+      SummaryView { id: key.1, from, through, issued_at: summary.issued_at }
+    }),
+  }
+}
+
+data StatementView is Json { id: Text, issued_at: Moment, report: Flat<RenewalReport> }
+
+fn view(id: Str, take statement: Statement) -> StatementView {
+  Statement { issued_at, report } = take statement
+  StatementView { id, issued_at, report: Flat(report) }
+}
+
+fn send_saved(librarian: Librarian, request: Request, id: Str, form: renewals.Format) -> Response {
+  database.read(request, state => {
+    statement = error.found(state.archive.get((librarian.library, id)))
+    match form {
+      :json => http.json_of(200, view(id, statement))
+      :csv => statement.report.as_csv()
+    }
+  })
+}
+
+fn show(librarian: Librarian, request: Request, id: StatementId) -> Response {
+  refuse_unknown_library(librarian)
+  refuse_other_parameters(request, ["format"], "use format")
+  send_saved(librarian, request, id, renewals.format_in(request))
+}
+
+// The report may take minutes, so it's worked out before the change, which other writers wait for.
+// The id already makes this safe to repeat, so it needs no idempotency key.
+fn save(
+  librarian: Librarian,
+  request: Request,
+  id: StatementId,
+  form: http.Later<Period>,
+) -> Response {
+  refuse_unknown_library(librarian)
+  refuse_any_parameter(request)
+  period = form.read()
+  period.check()
+  issued_at = Clock.now()
+  if period.through >= time.date(issued_at).year_month() {
+    fail error.with_field(error.bad_request("must be a month that has ended"), "through")
+  }
+
+  if database.state().archive.is_new((librarian.library, id), period) {
+    (statement, created) = database.read(request, state => {
+      draft = Statement { issued_at, report: renewals.report(state, librarian, period) }
+      (draft, http.json_of(201, view(id, draft)))
+    })
+
+    // Another request may have taken the id, or the library's last place, in the meantime.
+    if database.change(librarian.caller, (state, _) => state.archive.add(id, statement)) {
+      return created
+    }
+  }
+
+  send_saved(librarian, request, id, :json)
+}
