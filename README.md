@@ -55,6 +55,7 @@ An admin may call them all.
 | `GET /libraries/:library/usage?from=&through=` | its librarians | The renewal report: the use of 1 to 36 months, in all and by month, publication year and article. `format=csv` gives its articles for a spreadsheet |
 | `PUT`, `GET /libraries/:library/statements/:id` | its librarians | Saves the renewal report for `from` and `through` as a statement, once its last month has ended, or gives the saved one. It's safe to put one again. The `GET` takes `format=csv` too |
 | `GET /libraries/:library/statements` | its librarians | Lists a library's statements. It may have 500, and none can be edited or removed |
+| `GET /libraries/:library/statements/:id/changes` | its librarians | Today's figures minus the statement's, in the rows where they differ, and whether any has `changed` |
 | `GET /totals?from=&through=` | editors | The journal's use, by article and publication year. A month that's left out or empty is no limit. Any other parameter gets 400, with its name as the `field` |
 | `PUT`, `DELETE /articles/:article` | website | Sets an article and its whole list of versions, or removes it |
 | `GET /articles`, `GET /articles/:article` | any key | The catalog. For more of the list, pass its `next` as `?cursor=` |

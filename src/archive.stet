@@ -67,7 +67,7 @@ pub fn Archive.is_new(self, key: Key, period: Period) -> Bool {
 // Returns false, and keeps the first, if this statement has been issued already.
 pub fn Archive.add(edit self, id: Str, take statement: Statement) -> Bool {
   key: Key = (statement.report.library, id)
-  period = Period { from: statement.report.from, through: statement.report.through }
+  period = statement.report.period()
   if not @is_new(key, period) { return false }
   @summaries.insert(key, Summary { period, issued_at: statement.issued_at })
   for position, row in replace(edit statement.report.articles, []) {

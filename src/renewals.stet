@@ -40,6 +40,8 @@ pub data RenewalReport is Json {
   articles: List<ArticleRow>,
 }
 
+pub fn RenewalReport.period(self) -> Period { Period { from: @from, through: @through } }
+
 pub fn report(state: State, librarian: Librarian, period: Period) -> RenewalReport {
   library = error.found(state.libraries.get(librarian.library))
   tally = usage.of_library(state, librarian, period)

@@ -102,6 +102,7 @@ fn roles_for(route: Str) -> List<Text> {
     "GET /totals" => ["editor"]
     "GET /libraries/:library" | "GET /libraries/:library/ranges" => ["librarian"]
     "GET /libraries/:library/reports/:month" | "GET /libraries/:library/usage" => ["librarian"]
+    "GET /libraries/:library/statements/:id/changes" => ["librarian"]
     "GET /libraries/:library/statements" => ["librarian"]
     "GET /libraries/:library/statements/:id" | "PUT /libraries/:library/statements/:id" => [
       "librarian",

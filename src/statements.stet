@@ -7,6 +7,7 @@ import server/http { Request, Response }
 import server/verbs { Verbs }
 import ./access { Librarian }
 import ./archive { Statement }
+import ./changes
 import ./names { StatementId }
 import ./periods { Period }
 import ./queries { refuse_other_parameters }
@@ -19,6 +20,7 @@ pub fn add_routes(edit router: http.Router<Text>) {
   router.with(usage.long_read, group => {
     group.write("PUT /libraries/:library/statements/:id", save)
     group.read("GET /libraries/:library/statements/:id", show)
+    group.read("GET /libraries/:library/statements/:id/changes", show_changes)
   })
 }
 
@@ -62,6 +64,16 @@ fn show(librarian: Librarian, request: Request, id: StatementId) -> Response {
   refuse_unknown_library(librarian)
   refuse_other_parameters(request, ["format"], "use format")
   send_saved(librarian, request, id, renewals.format_in(request))
+}
+
+fn show_changes(librarian: Librarian, request: Request, id: StatementId) -> Response {
+  refuse_unknown_library(librarian)
+  refuse_any_parameter(request)
+  database.read(request, state => {
+    issued = error.found(state.archive.get((librarian.library, id))).report
+    today = renewals.report(state, librarian, issued.period())
+    http.json_of(200, changes.between(today, issued))
+  })
 }
 
 // The report may take minutes, so it's worked out before the change, which other writers wait for.

@@ -3,7 +3,7 @@ import ./renewal_scenes {
   column, expect_bad_field, first_quarter, give_february_to_mit, issue, period, post_late_click, q1,
   rename_and_join, with_journal,
 }
-import ./scenes { admin, counts }
+import ./scenes { admin, counts, sign_in_as }
 
 with scenarios
 
@@ -62,6 +62,22 @@ test "each library has its own ids, and a statement keeps use that has since gon
     expect journal.eth.get(q1).int_at("events") == 6
     for library in ["eth", "mit"] {
       expect column(admin().get("/libraries/{library}/statements"), "statements", "id") == ["q1"]
+    }
+  })
+}
+
+test "no other role can use a library's renewal report or statements, or tell which exist" {
+  with_journal(journal => {
+    _ = issue(journal.eth)
+    for outsider in [journal.mit, journal.website, sign_in_as("editor")] {
+      for path in [first_quarter, "/libraries/eth/statements"] {
+        expect outsider.get(path).status() == 403
+      }
+
+      for path in [q1, "/libraries/eth/statements/q2"] {
+        replies = [outsider.get(path), outsider.get("{path}/changes"), issue(outsider, path)]
+        expect replies.all(reply => reply.status() == 403)
+      }
     }
   })
 }

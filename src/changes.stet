@@ -1,0 +1,122 @@
+// What has changed since a statement was issued. Each figure is today's minus the statement's, so
+// these records mirror a renewal report's, with figures that may be negative.
+import json { Json }
+import time { Year, YearMonth }
+import ./renewals { MonthRow, RenewalReport }
+import ./reports { ArticleRow, YearRow }
+import ./tally { Counts, Exclusions }
+
+data CountsChange is Json { abstract_views: Int, downloads: Int, unique_reads: Int, refusals: Int }
+data ExclusionsChange is Json { crawler: Int, double_click: Int, unknown_version: Int }
+
+fn counts_change(today: Counts, issued: Counts) -> CountsChange {
+  CountsChange {
+    abstract_views: today.abstract_views - issued.abstract_views,
+    downloads: today.downloads - issued.downloads,
+    unique_reads: today.unique_reads - issued.unique_reads,
+    refusals: today.refusals - issued.refusals,
+  }
+}
+
+fn exclusions_change(today: Exclusions, issued: Exclusions) -> ExclusionsChange {
+  ExclusionsChange {
+    crawler: today.crawler - issued.crawler,
+    double_click: today.double_click - issued.double_click,
+    unknown_version: today.unknown_version - issued.unknown_version,
+  }
+}
+
+data MonthChange is Json {
+  month: YearMonth,
+  events: Int,
+  counted: CountsChange,
+  excluded: ExclusionsChange,
+}
+
+// Both reports have a row for each month of the same period.
+fn month_changes(today: [MonthRow], issued: [MonthRow]) -> List<MonthChange> {
+  require today.size == issued.size
+
+  var rows = List<MonthChange>()
+  for at, now in today {
+    then = issued[at]
+    if now == then { continue }
+    rows.push(MonthChange {
+      month: now.month,
+      events: now.events - then.events,
+      counted: counts_change(now.counted, then.counted),
+      excluded: exclusions_change(now.excluded, then.excluded),
+    })
+  }
+
+  rows
+}
+
+// Returns the change under each key whose counts differ, in order of key. A key that one side lacks
+// counts as zeros there.
+fn differences<K: Key + Ordered + Copy + Owned>(
+  today: Map<K, Counts>,
+  issued: Map<K, Counts>,
+) -> List<(K, CountsChange)> {
+  keys = today.keys() + issued.keys().filter(key => not today.has(key))
+  keys.sorted().filter_map(key => {
+    (now, then) = (today.get(key) else Counts {}, issued.get(key) else Counts {})
+    if now == then { none } else { (key, counts_change(now, then)) }
+  })
+}
+
+data YearChange is Json { publication_year: Year, counted: CountsChange }
+
+fn year_changes(today: [YearRow], issued: [YearRow]) -> List<YearChange> {
+  now = Map.of(today, row => (row.publication_year, row.counted))
+  then = Map.of(issued, row => (row.publication_year, row.counted))
+  differences(now, then)
+    .map(((publication_year, counted)) => YearChange { publication_year, counted })
+}
+
+data ArticleChange is Json { id: Text, title: Text, publication_year: Year, counted: CountsChange }
+
+fn article_changes(today: [ArticleRow], issued: [ArticleRow]) -> List<ArticleChange> {
+  // Today's come last, and so take the place of the statement's.
+  labels = Map.of(issued + today, row => (row.id, (row.title, row.publication_year)))
+  now = Map.of(today, row => (row.id, row.counted))
+  then = Map.of(issued, row => (row.id, row.counted))
+  differences(now, then).map(((id, counted)) => {
+    (title, publication_year) = labels[id]
+    ArticleChange { id, title, publication_year, counted }
+  })
+}
+
+pub data Changes is Json {
+  library: Text,
+  library_name: Text,
+  from: YearMonth,
+  through: YearMonth,
+  changed: Bool,
+  events: Int,
+  counted: CountsChange,
+  excluded: ExclusionsChange,
+  months: List<MonthChange>,
+  publication_years: List<YearChange>,
+  articles: List<ArticleChange>,
+}
+
+pub fn between(today: RenewalReport, issued: RenewalReport) -> Changes {
+  months = month_changes(today.months, issued.months)
+  publication_years = year_changes(today.publication_years, issued.publication_years)
+  articles = article_changes(today.articles, issued.articles)
+  Changes {
+    library: today.library,
+    library_name: today.library_name,
+    from: today.from,
+    through: today.through,
+    // The whole period's figures add up its months', so they can't change unless a month's do.
+    changed: not (months.is_empty() and publication_years.is_empty() and articles.is_empty()),
+    events: today.events - issued.events,
+    counted: counts_change(today.counted, issued.counted),
+    excluded: exclusions_change(today.excluded, issued.excluded),
+    months,
+    publication_years,
+    articles,
+  }
+}
