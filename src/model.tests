@@ -83,10 +83,14 @@ fn Hold.covers(self, place: Place, at: Duration) -> Bool {
 
 pub data Edition { year: Year, versions: [Version; 2] }
 
+// A statement, and the reply that it has to give from now on.
+pub data Issued { library: Library, path: Text, body: Text }
+
 pub data Model {
   events: List<Posted> = [],
   catalog: Map<Article, Edition> = Map(),
   holds: Map<Text, Hold> = Map(),
+  statements: List<Issued> = [],
 }
 
 // Returns the status with which the service should refuse to save this range under this id.

@@ -4,8 +4,8 @@ import random
 import time
 import server/scenarios { Reply, TestClient }
 import ./model {
-  Act, Article, Day, Edition, Fate, Hold, Kind, Library, Model, Network, Place, Posted, Session,
-  Version, When,
+  Act, Article, Day, Edition, Fate, Hold, Issued, Kind, Library, Model, Network, Place, Posted,
+  Session, Version, When,
 }
 import ./scenes {
   Click, add_library, admin, counts, post_events, range_form, save_article, sign_in_as, with_server,
@@ -25,6 +25,7 @@ type Step =
   | remove_range(u8)
   | publish(Article, Edition)
   | withdraw(Article)
+  | issue(Library)
   | check
 
 // Trawls are few, since they're slow to model.
@@ -89,8 +90,11 @@ fn check_totals(path: Str, model: Model, judged: [(Posted, Fate)]) {
   expect totals.int_at("publication_years.size") == row
 }
 
-fn check_renewal_report(library: Library, model: Model, judged: [(Posted, Fate)]) {
-  path = "/libraries/{library.name}/usage?from=2026-12&through=2027-02"
+fn renewal_path(library: Library) -> Text {
+  "/libraries/{library.name}/usage?from=2026-12&through=2027-02"
+}
+
+fn check_renewal_report(path: Str, library: Library, model: Model, judged: [(Posted, Fate)]) {
   own = judged.filter(((event, _)) => model.library_of(event) == library)
   check_totals(path, model, own)
 
@@ -99,6 +103,52 @@ fn check_renewal_report(library: Library, model: Model, judged: [(Posted, Fate)]
   for row, month in ["2026-12", "2027-01", "2027-02"] {
     expect report.text_at("months.{row}.month") == month
     check_figures(report, "months.{row}.", own.filter(((event, _)) => event.month() == month))
+  }
+}
+
+const count_names: List<Text> = [
+  "counted.abstract_views", "counted.downloads", "counted.unique_reads", "counted.refusals",
+]
+
+const other_names: List<Text> = [
+  "events", "excluded.crawler", "excluded.double_click", "excluded.unknown_version",
+]
+
+// Returns each figure in a report under its row's key and its name. The whole period's key is "".
+fn figures(report: Reply) -> Map<(Text, Text), Int> {
+  var found = Map<(Text, Text), Int>()
+  for name in count_names + other_names { found[("", name)] = report.int_at(name) }
+  for (list, key) in [
+    ("months", "month"),
+    ("publication_years", "publication_year"),
+    ("articles", "id"),
+  ] {
+    for row in 0..report.int_at("{list}.size") {
+      for name in if list == "months" { count_names + other_names } else { count_names } {
+        place: (Text, Text) = (report.text_at("{list}.{row}.{key}"), name)
+        expect not found.has(place)
+        found[place] = report.int_at("{list}.{row}.{name}")
+      }
+    }
+  }
+
+  found
+}
+
+// The statement was compared with the model when it was issued, and today's report just now.
+fn check_statement(statement: Issued) {
+  (saved, changes) = (admin().get(statement.path), admin().get("{statement.path}/changes"))
+  expect saved.body == statement.body
+
+  (then, change, now) =
+    (figures(saved), figures(changes), figures(admin().get(renewal_path(statement.library))))
+  for place in then.keys() + change.keys() + now.keys() {
+    expect (then.get(place) else 0) + (change.get(place) else 0) == (now.get(place) else 0)
+  }
+
+  expect changes.json_at("changed") == "{change.any((_, figure) => figure != 0)}"
+  for (row, _), _ in change {
+    expect row == "" or change.any((place, figure) => place.0 == row and figure != 0)
   }
 }
 
@@ -118,7 +168,11 @@ fn explanation(model: Model, event: Posted, fate: Fate) -> Text {
 fn check_every_reply(model: Model) {
   judged = model.fates()
   check_totals("/totals", model, judged)
-  for library in Library.all { check_renewal_report(library, model, judged) }
+  for library in Library.all {
+    check_renewal_report(renewal_path(library), library, model, judged)
+  }
+
+  for statement in model.statements { check_statement(statement) }
   for month in ["2027-01", "2027-02"] {
     in_month = judged.filter(((event, _)) => event.month() == month)
     check_totals("/totals?from={month}&through={month}", model, in_month)
@@ -207,6 +261,13 @@ fn take_step(edit model: Model, website: TestClient, step: Step) {
         == if model.catalog.has(article) { 204 } else { 404 }
       _ = model.catalog.swap_remove(article)
     }
+    :issue(library) => {
+      path = "/libraries/{library.name}/statements/s{model.statements.size}"
+      reply = admin().put(path, `{"from":"2026-12","through":"2027-02"}`)
+      expect reply.status() == 201
+      check_renewal_report(path, library, model, model.fates())
+      model.statements.push(Issued { library, path, body: reply.body })
+    }
     :check => check_every_reply(model)
   }
 }
@@ -294,8 +355,12 @@ test "a busy journal's reports agree with a plain model, as its ranges and catal
     steps.push(if n == 50 { :burst(act) } else { :once(act) })
   }
 
-  for _ in 0..10 {
+  for round in 0..10 {
     steps.push(:check)
+    if round % 3 == 0 {
+      for library in Library.all { steps.push(:issue(library)) }
+    }
+
     for _ in 0..5 { steps.push(draw_correction(edit rng)) }
     steps.push(:once(draw_act(edit rng)))
   }
