@@ -1,9 +1,10 @@
-import server/scenarios { power_loss, start }
+import tasks
+import server/scenarios { Reply, power_loss, start }
 import ./renewal_scenes {
-  column, expect_bad_field, first_quarter, give_february_to_mit, issue, period, post_late_click, q1,
-  rename_and_join, with_journal,
+  Journal, column, download, expect_bad_field, first_quarter, give_february_to_mit, issue, period,
+  post_late_click, q1, rename_and_join, with_journal,
 }
-import ./scenes { admin, counts, sign_in_as }
+import ./scenes { admin, client, counts, issue_key, post_events, sign_in_as }
 
 with scenarios
 
@@ -152,10 +153,12 @@ test "a statement's refusal names the field or the parameter that's wrong" {
 test "a library may have 500 statements, and can then still send one again" {
   set_time_limit(2m)
   with_journal(journal => {
-    for n in 1..=500 {
+    for n in 1..=499 {
       expect issue(journal.eth, "/libraries/eth/statements/q{n}").status() == 201
     }
 
+    last_place = tasks.map_index(2, n => issue(journal.eth, "/libraries/eth/statements/last{n}"))
+    expect last_place.map(reply => reply.status()).sorted() == [201, 409]
     refused = issue(journal.eth, "/libraries/eth/statements/q501")
     expect refused.status() == 409 and refused.text_at("error") == "too_many_statements"
     expect journal.eth.get("/libraries/eth/statements").int_at("statements.size") == 500
@@ -163,5 +166,81 @@ test "a library may have 500 statements, and can then still send one again" {
     expect issue(journal.eth).status() == 200
     expect journal.eth.put(q1, period("2026-01", "2026-01")).text_at("error") == "statement_exists"
     expect issue(journal.mit, "/libraries/mit/statements/q501").status() == 201
+  })
+}
+
+test "when two callers put one id at once, both get the one statement or the second is refused" {
+  with_journal(journal => {
+    throughs = ["2026-03", each("2026-03", "2026-02")]
+    replies = simulate(only: [], () => tasks.map_index(3, n => match n {
+      0 | 1 => journal.eth.put(q1, period("2026-01", throughs[n]))
+      else => post_late_click(journal)
+    }))
+
+    expect replies[..2].map(reply => reply.status()).sorted()
+      == if throughs[0] == throughs[1] { [200, 201] } else { [201, 409] }
+    for reply in replies[..2] {
+      expect reply.status() == 409 or reply.body == journal.eth.get(q1).body
+    }
+  })
+}
+
+// A batch is saved whole, so any one moment has both of its downloads or neither.
+fn post_pair(journal: Journal, number: Int) -> Reply {
+  session = "pair-{number}"
+  post_events(journal.website, [
+    download(session, "k.v1", "01-05T09:00:00"),
+    download(session, "p.v1", "03-05T09:00:00"),
+  ])
+}
+
+test "a statement is of one moment, even while events arrive" {
+  with_journal(journal => {
+    replies = simulate(only: [], () => tasks.map_index(4, n => {
+      if n == 1 { issue(journal.eth) } else { post_pair(journal, n) }
+    }))
+
+    issued = replies[1]
+    pairs = issued.int_at("months.2.events")
+    expect issued.int_at("events") == 6 + 2 * pairs
+      and issued.int_at("months.0.events") == 1 + pairs
+    expect column(issued, "articles", "counted.downloads") == ["{2 + pairs}", "{1 + pairs}"]
+    expect column(issued, "publication_years", "counted.downloads")
+      == ["{1 + pairs}", "{2 + pairs}"]
+    expect journal.eth.get(q1).body == issued.body
+    expect journal.eth.get("{q1}/changes").int_at("events") == 2 * (3 - pairs)
+  })
+}
+
+test "whatever fails, an acknowledged statement is kept, and any other is whole or absent" {
+  set_time_limit(5m)
+  with_journal(journal => {
+    replies = simulate(() => tasks.map_index(2, _ => issue(journal.eth)))
+    power_loss()
+    start([])
+    _ = post_late_click(journal)
+    was_listed = journal.eth.get("/libraries/eth/statements").int_at("statements.size") == 1
+    retry = issue(journal.eth)
+    expect (retry.status(), retry.int_at("events")) == if was_listed { (200, 6) } else { (201, 7) }
+    expect column(retry, "articles", "id") == ["k", "p"]
+    for reply in replies {
+      if reply.end is :status(200 | 201) { expect reply.body == retry.body }
+    }
+  })
+}
+
+test "a statement isn't saved once its librarian's key has been revoked" {
+  with_journal(journal => {
+    key = issue_key("librarian", "eth")
+    leaver = client("leaver", key.text_at("token"))
+    replies = simulate(only: [], () => tasks.map_index(2, n => {
+      if n == 0 { return issue(leaver) }
+      expect admin().delete("/keys/{key.text_at("id")}").status() == 204
+      journal.eth.get(q1)
+    }))
+
+    // Whatever was there just after the revocation is all that there will be.
+    expect (replies[0].status(), journal.eth.get(q1).status())
+      == if replies[1].status() == 200 { (201, 200) } else { (401, 404) }
   })
 }
