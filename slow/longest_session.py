@@ -35,6 +35,13 @@ def check():
     for path, events in [("/totals", EVENTS), ("/libraries/eth/reports/2026-01", 14_880)]:
         report = call("GET", path)
         assert report["events"] == report["excluded"]["crawler"] == events, path
+    period = {"from": "2023-01", "through": "2025-12"}
+    for report in [
+        call("GET", "/libraries/eth/usage?from=2023-01&through=2025-12"),
+        call("PUT", "/libraries/eth/statements/longest", period),
+    ]:
+        assert report["events"] == report["excluded"]["crawler"] == 1096 * 480
+    assert not call("GET", "/libraries/eth/statements/longest/changes")["changed"]
     for n in [0, EVENTS - 1]:
         assert call("GET", f"/events/{n:07}") == {"status": "excluded", "reason": "crawler"}
 

@@ -10,6 +10,7 @@ TOKEN = "an-admin-token-for-the-script"
 JANUARY_2026 = 1_767_225_600
 READERS = 50_000
 CRAWLER_EVENTS = 100_000
+THREE_YEARS = {"from": "2023-04", "through": "2026-03"}
 
 
 def start():
@@ -19,7 +20,7 @@ def start():
     return server
 
 
-def call(method, path, body=None):
+def fetch(method, path, body=None):
     request = urllib.request.Request(
         os.environ["URL"] + path,
         data=None if body is None else json.dumps(body).encode(),
@@ -27,7 +28,11 @@ def call(method, path, body=None):
         method=method,
     )
     with urllib.request.build_opener(urllib.request.ProxyHandler({})).open(request, timeout=120) as reply:
-        return json.load(reply)
+        return reply.status, reply.read()
+
+
+def call(method, path, body=None):
+    return json.loads(fetch(method, path, body)[1])
 
 
 def longest_id(number):
@@ -66,8 +71,14 @@ def fill():
         post([download(f"{version}-{n}", f"reader-{n}", n * 50, version) for n in range(READERS)])
 
 
+def usage_path(library):
+    return f"/libraries/{library}/usage?from={THREE_YEARS['from']}&through={THREE_YEARS['through']}"
+
+
 def check():
-    for path in ["/totals", "/libraries/eth/reports/2026-01"]:
+    assert fetch("PUT", "/libraries/eth/statements/busy", THREE_YEARS)[0] == 201
+    assert not call("GET", "/libraries/eth/statements/busy/changes")["changed"]
+    for path in ["/totals", "/libraries/eth/reports/2026-01", usage_path("eth"), "/libraries/eth/statements/busy"]:
         report = call("GET", path)
         assert report["events"] == 1000 + CRAWLER_EVENTS + 2 * READERS, path
         assert report["counted"]["downloads"] == 1000 + 2 * READERS, path
@@ -81,15 +92,16 @@ def add_library(library, addresses, since="2020-01-01", through=None):
     call("POST", f"/libraries/{library}/ranges", {"addresses": addresses, "from": since, "through": through})
 
 
+def timed(*paths):
+    began = time.monotonic()
+    for path in paths:
+        fetch("GET", path)
+    return time.monotonic() - began
+
+
 def report_times(*libraries):
     """Returns each report's best time. They take turns, so that a busy machine slows them alike."""
-
-    def timed(library):
-        began = time.monotonic()
-        call("GET", f"/libraries/{library}/reports/2026-01")
-        return time.monotonic() - began
-
-    rounds = [[timed(library) for library in libraries] for _ in range(3)]
+    rounds = [[timed(f"/libraries/{library}/reports/2026-01") for library in libraries] for _ in range(3)]
     return [min(times) for times in zip(*rounds)]
 
 
@@ -118,13 +130,17 @@ def check_long_session():
     assert old < 4 * young, f"each event of a long session took {old / young:.1f} times as long"
 
 
+def restart(server):
+    server.kill()
+    server.wait()
+    return start()
+
+
 if __name__ == "__main__":
     server = start()
     try:
         fill()
-        server.kill()
-        server.wait()
-        server = start()
+        server = restart(server)
         check()
         check_other_holders()
         check_long_session()
