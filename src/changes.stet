@@ -9,6 +9,23 @@ import ./tally { Counts, Exclusions }
 data CountsChange is Json { abstract_views: Int, downloads: Int, unique_reads: Int, refusals: Int }
 data ExclusionsChange is Json { crawler: Int, double_click: Int, unknown_version: Int }
 
+spec fn leads_to(issued: Counts, change: CountsChange, today: Counts) -> Bool {
+  issued.abstract_views + change.abstract_views == today.abstract_views
+    and issued.downloads + change.downloads == today.downloads
+    and issued.unique_reads + change.unique_reads == today.unique_reads
+    and issued.refusals + change.refusals == today.refusals
+}
+
+spec fn exclusions_lead_to(
+  issued: Exclusions,
+  change: ExclusionsChange,
+  today: Exclusions,
+) -> Bool {
+  issued.crawler + change.crawler == today.crawler
+    and issued.double_click + change.double_click == today.double_click
+    and issued.unknown_version + change.unknown_version == today.unknown_version
+}
+
 fn counts_change(today: Counts, issued: Counts) -> CountsChange {
   CountsChange {
     abstract_views: today.abstract_views - issued.abstract_views,
@@ -36,6 +53,14 @@ data MonthChange is Json {
 // Both reports have a row for each month of the same period.
 fn month_changes(today: [MonthRow], issued: [MonthRow]) -> List<MonthChange> {
   require today.size == issued.size
+  claim every i in 0..today.size {
+    today[i] == issued[i] or any row in result {
+      row.month == today[i].month
+        and issued[i].events + row.events == today[i].events
+        and leads_to(issued[i].counted, row.counted, today[i].counted)
+        and exclusions_lead_to(issued[i].excluded, row.excluded, today[i].excluded)
+    }
+  }
 
   var rows = List<MonthChange>()
   for at, now in today {
@@ -58,6 +83,16 @@ fn differences<K: Key + Ordered + Copy + Owned>(
   today: Map<K, Counts>,
   issued: Map<K, Counts>,
 ) -> List<(K, CountsChange)> {
+  claim every row in result {
+    (now, then) = (today.get(row.0) else Counts {}, issued.get(row.0) else Counts {})
+    now != then and leads_to(then, row.1, now)
+  }
+
+  claim every key: K {
+    (today.get(key) else Counts {}) == (issued.get(key) else Counts {})
+      or any row in result { row.0 == key }
+  }
+
   keys = today.keys() + issued.keys().filter(key => not today.has(key))
   keys.sorted().filter_map(key => {
     (now, then) = (today.get(key) else Counts {}, issued.get(key) else Counts {})
@@ -102,6 +137,10 @@ pub data Changes is Json {
 }
 
 pub fn between(today: RenewalReport, issued: RenewalReport) -> Changes {
+  claim issued.events + result.events == today.events
+  claim leads_to(issued.counted, result.counted, today.counted)
+  claim exclusions_lead_to(issued.excluded, result.excluded, today.excluded)
+
   months = month_changes(today.months, issued.months)
   publication_years = year_changes(today.publication_years, issued.publication_years)
   articles = article_changes(today.articles, issued.articles)

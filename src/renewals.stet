@@ -10,7 +10,7 @@ import ./queries { refuse_other_parameters }
 import ./reports { ArticleRow, YearRow, article_rows, year_rows }
 import ./spreadsheet
 import ./state { database, State }
-import ./tally { Counts, Exclusions, Figures, Tally }
+import ./tally { Counts, Exclusions, Figures, Tally, add_up_to, are_figures_of, in_month }
 import ./usage
 
 pub fn add_routes(edit router: http.Router<Text>) {
@@ -21,6 +21,11 @@ pub data MonthRow is Json { month: YearMonth, events: Size, counted: Counts, exc
 
 // Returns a row for each month in order, even one with no events.
 fn month_rows(tally: Tally, period: Period) -> List<MonthRow> {
+  claim every row in result {
+    figures = Figures { events: row.events, counted: row.counted, excluded: row.excluded }
+    are_figures_of(figures, in_month(tally.added, row.month))
+  }
+
   period.from.through(period.through).map(month => {
     Figures { events, counted, excluded } = (tally.by_month.get(month) else Figures {})
     MonthRow { month, events, counted, excluded }
@@ -43,6 +48,25 @@ pub data RenewalReport is Json {
 pub fn RenewalReport.period(self) -> Period { Period { from: @from, through: @through } }
 
 pub fn report(state: State, librarian: Librarian, period: Period) -> RenewalReport {
+  // Its figures count the library's events of the period, and each month's count that month's.
+  claim if succeeds {
+    any usage.of_library(_, _, asked) returned tally {
+      whole = Figures { events: result.events, counted: result.counted, excluded: result.excluded }
+      asked == period and are_figures_of(whole, tally.added) and every row in result.months {
+        figures = Figures { events: row.events, counted: row.counted, excluded: row.excluded }
+        are_figures_of(figures, in_month(tally.added, row.month))
+      }
+    }
+  }
+
+  claim if succeeds {
+    add_up_to(result.articles.map(row => row.counted), result.counted)
+  }
+
+  claim if succeeds {
+    add_up_to(result.publication_years.map(row => row.counted), result.counted)
+  }
+
   library = error.found(state.libraries.get(librarian.library))
   tally = usage.of_library(state, librarian, period)
   articles = article_rows(state, tally)

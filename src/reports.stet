@@ -8,7 +8,7 @@ import ./access { Editor, Librarian }
 import ./periods { Period }
 import ./queries { refuse_other_parameters }
 import ./state { database, State }
-import ./tally { Counts, Exclusions, Tally }
+import ./tally { Counts, Exclusions, Tally, add_up_to }
 import ./usage
 
 pub fn add_routes(edit router: http.Router<Text>) {
@@ -33,6 +33,8 @@ pub fn article_rows(state: State, tally: Tally) -> List<ArticleRow> {
       and row.title == article.title
       and row.publication_year == article.publication_year
   }
+
+  claim add_up_to(result.map(row => row.counted), tally.counted)
 
   rows = tally.by_article.map((id, counted) => {
     article = state.articles.get(id) else panic("only an article in the catalog is counted")
@@ -78,6 +80,23 @@ spec fn is_total_of(total: Counts, articles: [ArticleRow], year: Year) -> Bool {
     and total.refusals == published.sum(article => article.counted.refusals)
 }
 
+proof fn one_more_article(
+  before: Counts,
+  after: Counts,
+  articles: [ArticleRow],
+  at: Size,
+  year: Year,
+) {
+  require at < articles.size and is_total_of(before, articles[..at], year)
+  require if articles[at].publication_year == year {
+    add_up_to([before, articles[at].counted], after)
+  } else {
+    after == before
+  }
+
+  claim is_total_of(after, articles[..at + 1], year)
+}
+
 pub fn year_rows(articles: [ArticleRow]) -> List<YearRow> {
   // Each article's year has one row, which adds up the articles of that year.
   claim every article in articles {
@@ -90,6 +109,12 @@ pub fn year_rows(articles: [ArticleRow]) -> List<YearRow> {
 
   claim every row in result { is_total_of(row.counted, articles, row.publication_year) }
 
+  claim result.sum(row => row.counted.abstract_views)
+    == articles.sum(row => row.counted.abstract_views)
+  claim result.sum(row => row.counted.downloads) == articles.sum(row => row.counted.downloads)
+  claim result.sum(row => row.counted.unique_reads) == articles.sum(row => row.counted.unique_reads)
+  claim result.sum(row => row.counted.refusals) == articles.sum(row => row.counted.refusals)
+
   var by_year = Map<Year, Counts>()
   for at, article in articles {
     invariant every done in articles[..at] { by_year.has(done.publication_year) }
@@ -97,7 +122,28 @@ pub fn year_rows(articles: [ArticleRow]) -> List<YearRow> {
       is_total_of(by_year.get(year) else Counts {}, articles[..at], year)
     }
 
+    invariant by_year.values().sum(it => it.abstract_views)
+      == articles[..at].sum(it => it.counted.abstract_views)
+    invariant by_year.values().sum(it => it.downloads)
+      == articles[..at].sum(it => it.counted.downloads)
+    invariant by_year.values().sum(it => it.unique_reads)
+      == articles[..at].sum(it => it.counted.unique_reads)
+    invariant by_year.values().sum(it => it.refusals)
+      == articles[..at].sum(it => it.counted.refusals)
+
+    spec before = by_year
     by_year.get_or_insert(article.publication_year, Counts {}).add(article.counted)
+    prove every year: Year {
+      is_total_of(by_year.get(year) else Counts {}, articles[..at + 1], year)
+    } by {
+      one_more_article(
+        before.get(year) else Counts {},
+        by_year.get(year) else Counts {},
+        articles,
+        at,
+        year,
+      )
+    }
   }
 
   rows = by_year.map((publication_year, counted) => YearRow { publication_year, counted })

@@ -62,6 +62,14 @@ spec fn are_counts_of(counts: Counts, all: [Judged]) -> Bool {
     and counts.refusals == all.count(judged => is_use(judged, :refusal))
 }
 
+// Whether some rows' counts add up to `total`.
+pub spec fn add_up_to(rows: [Counts], total: Counts) -> Bool {
+  total.abstract_views == rows.sum(row => row.abstract_views)
+    and total.downloads == rows.sum(row => row.downloads)
+    and total.unique_reads == rows.sum(row => row.unique_reads)
+    and total.refusals == rows.sum(row => row.refusals)
+}
+
 pub spec fn are_figures_of(figures: Figures, all: [Judged]) -> Bool {
   figures.events == all.size
     and are_counts_of(figures.counted, all)
@@ -103,7 +111,8 @@ pub type Tally {
 
   // A month's figures count its own events alone.
   claim every month: YearMonth {
-    are_figures_of(@by_month.get(month) else Figures {}, in_month(@added, month))
+    events = in_month(@added, month)
+    if @by_month.get(month) is some(row) { are_figures_of(row, events) } else { events.size == 0 }
   }
 
   // Every event is either counted or excluded for one reason.
