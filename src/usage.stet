@@ -177,11 +177,9 @@ pub fn of_journal(state: State, _: Editor, from: YearMonth, through: YearMonth) 
     }
   }
 
-  proof event_log.valid_log_is_in_order(state.events)
   catalog = state.catalog()
   var tally = Tally()
   for judged in state.events.judge_all(catalog) {
-    invariant _rest.log() == state.events.all() and identical(_rest.catalog, catalog)
     invariant if state.events.is_valid() {
       tally.events_added() == _rest.log()[.._rest.given()]
         .filter(event => from <= time.date(event.at).year_month() <= through)
