@@ -83,7 +83,12 @@ pub fn EventLog.sessions_from(self, held: [Holding], period: Period) -> Set<Text
     }
   }
 
-  sessions
+  // A long period's sessions are read sooner in the disk's order. There may be millions, so they're
+  // moved and not copied.
+  var ids = sessions.into_list(), in_order = Set<Text>()
+  ids.sort()
+  for id in take ids { in_order.put(id) }
+  in_order
 }
 
 // Every event, in the order of their keys.
