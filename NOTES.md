@@ -41,6 +41,7 @@ These are the smaller ones:
 - The ids of libraries, articles and statements have 1 to 100 letters, digits, `-`, `_` or `.`, and don't start with `.`. A path with any other gets 404. Names, titles and labels have 1 to 1,000 bytes.
 - A report lists only the articles that have a counted event in it. A library's report also counts the excluded events from its addresses.
 - If a request for the totals, a renewal report or statements has several bad parameters, the `field` is the first unknown one. The other routes ignore a parameter that they don't know.
+- A renewal report's `from`, `through` or any `format` that's given twice gets 400. An unknown field in a statement's body gets 400 `unknown_name`, as in any other body.
 - An empty `format` gets 400. So does any `format` on a statement's `PUT`, its changes or the list, which take no parameters.
 - For a library that isn't registered, the renewal report and the statements' routes give an admin 404, even if the request is bad too.
 - A statement's `PUT` checks the period first, then whether the id is in use, and last the limit of 500. So a full library can still send an id again.

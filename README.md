@@ -1,6 +1,6 @@
 # Journal readership counts
 
-An HTTP service that turns a mathematics journal's access events into usage reports. The website posts abstract views, downloads and refusals. Librarians get their own monthly reports, and editors get totals by article and publication year.
+An HTTP service that turns a mathematics journal's access events into usage reports. The website posts abstract views, downloads and refusals. Librarians get their own monthly reports, renewal reports and statements, and editors get totals by article and publication year.
 
 ## How events are counted
 A *session* is one session ID's events, in time order, until one comes more than 24 hours after the one before it. That one starts a new session. Only the events' own times matter, so a late event that fills a gap joins two sessions.
@@ -17,7 +17,7 @@ The service doesn't guess at robots by address, so a robot with a new session ID
 
 A session's first download of an article, in any version, is also a *unique read*. An event is credited to the library that held its address on its date, in UTC. If none did, it's only in the editors' totals.
 
-Reports are worked out from the saved events each time, so they follow late events and corrections.
+Reports are worked out from the saved events each time, so they follow late events and corrections. Only a *statement* stands still. It's a renewal report that was saved as it stood, names and titles included.
 
 ## Running it
 Build it with `stet build`, and start it with an admin's name and token:
@@ -38,6 +38,9 @@ Build it with `stet build`, and start it with an admin's name and token:
       {"id": "3", "session": "s", "at": "2026-12-01T09:05:00Z", "action": "download", "version": "knots.v2", "address": "192.0.2.7"}]}'
 
     call GET /libraries/eth/reports/2026-12    # 2 downloads, 1 unique read and 1 double click
+    call GET '/libraries/eth/usage?from=2026-01&through=2026-12&format=csv'
+    call PUT /libraries/eth/statements/2026 '{"from": "2026-01", "through": "2026-12"}'
+    call GET /libraries/eth/statements/2026/changes
     call GET '/totals?from=2026-01&through=2026-12'
     call GET /events/2                         # {"status":"excluded","reason":"double_click"}
     call POST /keys '{"label": "Ada at ETH", "role": "librarian", "library": "eth"}'
@@ -65,9 +68,13 @@ An admin may call them all.
 | `PUT`, `DELETE /libraries/:library/ranges/:id` | | Ends or corrects a range, or removes one that was never held |
 | `GET`, `POST /keys`, `DELETE /keys/:id` | | Lists, issues and revokes keys. `role` is `website`, `editor` or `librarian` |
 
-`GET /healthz` needs no key.
+`GET /healthz` needs no key. The renewal report and the statements' routes refuse unknown parameters as `/totals` does.
+
+The CSV has a line for each article. An id or a title that a spreadsheet could run as a formula gets `'` in front.
 
 With three million events saved (1 GB on disk), one library's month of a few hundred events took 20 ms. The editors' totals read every event whatever the period, and took under 3 s. A library's report reads the whole history of each of its readers' session IDs, which took 1 s for an ID with 2,200,000 events. A report or an explanation is given up after 10 minutes, which at these speeds takes over a hundred million events.
+
+A renewal report reads each session ID once, however many months it's in. For a library with 1,700,000 events in 600,000 sessions it took 13 s, about as long as its 36 monthly reports, and so did a statement. The store may end a read of over 10 s when it compacts its files. That request gets 503 or 504, and is safe to send again. A statement of 5,000 articles with 1,000-byte titles took 0.3 s, and one of 80,000 took 2 s.
 
 ## What's proved, and what's tested
 The proofs take the store's word for what its tables hold, and start from an empty data folder. They cover the requests that finish, and not that a request does.
@@ -80,16 +87,20 @@ Proved of the counting:
 - A session is never two unique reads of one article. Unless it's a crawler's, it's one unique read of each article that it downloads.
 - Each version that an article lists is joined to an article that lists it, and no other version is joined to any.
 - The editors' totals have each of the period's events once, and no others.
-- A library's report has only events of that month from addresses that it held on their dates, and none twice. So another library's readers can affect it only through a session that used both networks. It has all such events, *provided that* the disk's index finds their sessions, which is only tested.
-- No event belongs to two libraries' reports, or to two months'.
+- A library's monthly or renewal report has only events of its months from addresses that it held on their dates, and none twice. So another library's readers can affect it only through a session that used both networks. It has all such events, *provided that* the disk's index finds their sessions, which is only tested.
+- No event belongs to two libraries' reports, or to two months'. That doesn't cover statements, which keep the credit as it stood.
 - Each figure counts just its own events, in all and in each article's row. Counted and excluded events add up to `events`, and a publication year's row adds up that year's articles.
+- Each month's row in a renewal report counts just that month's events, by the same rules as its monthly report. The report's articles and its publication years each add up to its `counted`.
 - When the service explains an event, it gives that event's verdict. For a counted one it names the library that held the address, if any did.
 
 Proved of every route:
 - None edits or removes an event, saves one under the wrong session or time, removes a library, or saves two ranges that share an address on a date.
+- None edits, removes or adds to what's saved of a statement.
 
 Proved of single steps:
 - Recording an event either leaves it in the log, or refuses it because its id found a different one. It adds nothing else.
+- A renewal report's or a statement's period passes its check just when it has 1 to 36 months.
+- Given a statement and today's report, each of the statement's figures for the whole period plus its change is today's, and each month that differs has a row with its change.
 - Given a caller's role, the check on a librarian's, the website's or an editor's routes passes an admin and that role, and nobody else. A librarian's role has to name the library.
 
 Checked on every change, as the service runs: no two events share an id, and no two articles list one version.
@@ -99,5 +110,9 @@ Only tested:
 - Finding an event by its id, and a library's sessions by date and address, since a proof can't see into the disk's indexes.
 - The two ends of each route: reading the request and its addresses, saving what it asked for, passing on its months or refusing a misspelled one, and copying the figures into the reply. The whole server is compared with a plain model, while events arrive and ranges and the catalog are corrected.
 - That a librarian's replies are the same whatever other libraries' readers do in sessions of their own, and that no reply has a session ID or a reader's address. The tests call every route, and check that a library's report reads no session ID but its own readers'. It's still slower if such an ID has a long history elsewhere, as any reply can be while the server is busy. NOTES.md says what can still be guessed.
+- That a renewal report lists each of its months once, so that they add up to its `counted`, and that it takes no longer than they do when readers come back each month.
+- The rest of a statement's changes: `changed`, leaving out the months that are the same, and the rows of articles and years, of which only the step that subtracts them is proved. Every figure is checked against the model's reports.
+- That a statement is of one moment, reads back as it was issued, and survives crashes, power loss and a full disk.
+- The rules for a statement's id and its last month, the limit of 500, and the CSV.
 - Signing in, looking up a key's role, and which role each route requires.
 - That an acknowledged event survives crashes, power loss and a full disk, and is counted once when it's retried or posted by several callers at once.

@@ -16,6 +16,13 @@
 //   a session is, and `judging.only_its_session_matters` rules that out.
 // - A long session stops a report or an explanation. The claims on `Reading` limit how many events
 //   are held, and slow/longest_session.py tries millions.
+// - An issued statement changes, or is lost. archive.stet keeps a copy of all that it shows,
+//   `State.rules` is proved to keep that as it was, and statements.tests crashes the server.
+// - A statement mixes two moments, or its changes don't lead to today's figures. Each is worked out
+//   in one read of the store, changes.stet has claims, and usage.tests adds up every figure.
+// - A renewal report disagrees with the monthly ones, or doesn't add up. Both come from
+//   `usage.of_library`. See the claims in renewals.stet and tally.stet, and the model in
+//   usage.tests.
 
 import cores
 import settings
