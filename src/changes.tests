@@ -1,4 +1,3 @@
-import arrays
 import server/scenarios { Reply, kill, start }
 import ./renewal_scenes {
   column, exclusions, expect_bad_field, give_february_to_mit, issue, post_late_click, publish, q1,
@@ -10,8 +9,8 @@ with scenarios
 
 const since_q1 = "{q1}/changes"
 
-fn list_sizes(reply: Reply) -> [Int; 3] {
-  arrays.map(["months", "publication_years", "articles"], list => reply.int_at("{list}.size"))
+fn list_sizes(reply: Reply) -> List<Int> {
+  ["months", "publication_years", "articles"].map(list => reply.int_at("{list}.size"))
 }
 
 fn expect_same_totals(reply: Reply) {
