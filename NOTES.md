@@ -1,7 +1,7 @@
 # Notes
 
 ## Open questions
-None.
+- Should a statement that was issued before there were DOIs get the CSV's `doi` column? The ticket says that every CSV gets it, but rule 10 says that a statement reads the same for good. The rule is kept, so such a statement's CSV still has its seven columns.
 
 ## Rules that must always hold
 1. Every event is either counted or excluded for one stated reason. None is lost, and none is counted twice, however often or late it's sent.
@@ -13,9 +13,11 @@ None.
 7. No reply has a session ID or a reader's address.
 8. Apart from the catalog, nothing outside an event's own session affects whether it's counted, why it's excluded or whether it's a unique read. That includes other sessions under the same ID.
 9. No session, however long, stops a report or an explanation.
-10. Once acknowledged, a statement reads the same for good, names and titles included, through late events, corrections and crashes.
+10. Once acknowledged, a statement reads the same for good, names, titles and DOIs included, through late events, corrections and crashes.
 11. A statement is the renewal report of one moment, even while events arrive. Each of its figures plus its change is today's.
 12. A renewal report's months agree with the monthly reports. Its months, its articles and its publication years each add up to its `counted`.
+13. A row never shows another article's DOI in place of its own.
+14. Setting, correcting or removing a DOI changes no figure.
 
 ## Other rules
 The owner has decided these:
@@ -38,6 +40,7 @@ These are the smaller ones:
 - An IPv4 address and its mapped IPv6 form (::ffff:192.0.2.7) are the same address.
 - A range that shares an address and a date with any other, even the same library's, gets 409 `ranges_overlap`, which names the other.
 - An article has 1 to 100 versions, and one publication year for them all. Listing another article's version gets 409 `version_taken`. To join two articles, remove one, and list its versions in the other.
+- A DOI is text that starts with `10.`, has a `/` and has at most 256 bytes. It's kept exactly as sent, and two articles may share one. It isn't a version unless an article lists it as one.
 - The ids of libraries, articles and statements have 1 to 100 letters, digits, `-`, `_` or `.`, and don't start with `.`. A path with any other gets 404. Names, titles and labels have 1 to 1,000 bytes.
 - A report lists only the articles that have a counted event in it. A library's report also counts the excluded events from its addresses.
 - If a request for the totals, a renewal report or statements has several bad parameters, the `field` is the first unknown one. The other routes ignore a parameter that they don't know.
@@ -47,4 +50,5 @@ These are the smaller ones:
 - A statement's `PUT` checks the period first, then whether the id is in use, and last the limit of 500. So a full library can still send an id again.
 - A statement's `issued_at` is when its figures were read. An event that arrives while it's being worked out is among its changes. It isn't saved if its librarian's key is revoked meanwhile.
 - A statement's changes have the library's present name, and no `id` or `issued_at`. Correcting the year of an article that was used is a change, since it moves figures between publication years.
+- A statement has the DOIs that the catalog gave when it was issued, and never gains one. A row of its changes has the catalog's present DOI, or none, even if its title comes from the statement. Only an article that has left the catalog shows the statement's DOI there.
 - A librarian gets 403 for any other library, whether or not it exists. Editors see no library's figures.
