@@ -5,7 +5,7 @@ import time { Year }
 import server/http { Request, Response, SignedIn }
 import server/verbs { Verbs }
 import ./access { Website }
-import ./names { ArticleId, Label }
+import ./names { ArticleId, Doi, Label }
 import ./state { database, Article, Versions }
 
 pub fn add_routes(edit router: http.Router<Text>) {
@@ -15,12 +15,19 @@ pub fn add_routes(edit router: http.Router<Text>) {
   router.write("DELETE /articles/:article", remove)
 }
 
-data ArticleForm is Json { title: Label, publication_year: Year, versions: Versions }
-data ArticleView is Json { id: Text, title: Text, publication_year: Year, versions: Versions }
+data ArticleForm is Json { title: Label, publication_year: Year, versions: Versions, doi: Doi? }
+
+data ArticleView is Json {
+  id: Text,
+  title: Text,
+  publication_year: Year,
+  versions: Versions,
+  doi: Doi?,
+}
 
 fn view(id: Str, article: Article) -> ArticleView {
-  Article { title, publication_year, versions } = article
-  ArticleView { id, title, publication_year, versions }
+  Article { title, publication_year, versions, doi } = article
+  ArticleView { id, title, publication_year, versions, doi }
 }
 
 const page_size = 200
@@ -40,8 +47,8 @@ fn show(_: SignedIn<Text>, request: Request, article: ArticleId) -> ArticleView 
 }
 
 fn save(website: Website, request: Request, article: ArticleId, form: ArticleForm) -> Response {
-  ArticleForm { title, publication_year, versions } = form
-  saved = Article { title, publication_year, versions }
+  ArticleForm { title, publication_year, versions, doi } = form
+  saved = Article { title, publication_year, versions, doi }
   database.write(request, website.caller, (state, _) => {
     if state.articles.has_conflict(article, saved) {
       fail error.conflict(

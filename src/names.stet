@@ -14,6 +14,14 @@ pub type WebsiteId = Text where 1 <= it.size <= 256
 // Text for people to read, such as a library's name.
 pub type Label = Text where 1 <= it.size <= 1_000
 
+// A label that librarians know an article by. It's kept as it was sent, and needn't be unique.
+pub type Doi = Text
+  where is_doi(it), "must start with '10.', have a '/', and have at most 256 bytes"
+
+fn is_doi(text: Str) -> Bool {
+  text.size <= 256 and text.starts_with("10.") and text.has('/')
+}
+
 fn is_slug(text: Str) -> Bool {
   1 <= text.size <= 100
     and not text.starts_with(".")

@@ -55,6 +55,8 @@ test "whatever fails, an acknowledged event is kept and a retry doesn't count it
 // A customer is a library, with a range and one read of an article that everyone knows of.
 fn set_up_customer(name: Str) -> Customer {
   (librarian, website) = (add_library(name), open_journal())
+  groups = `{"title":"Groups","publication_year":2026,"versions":["groups.v1"],"doi":"10.5555/g"}`
+  expect website.put("/articles/groups", groups).status() is 200 | 201
   network = "10.{admin().get("/libraries").int_at("libraries.size")}.0"
   _ = add_range(name, "{network}.0/24", "2027-01-01")
   _ = post_events(website, [Click { id: "{name}-event", session: name, address: "{network}.1" }])

@@ -6,7 +6,7 @@ import server/store
 import ./archive { Archive }
 import ./event_log { EventLog }
 import ./holdings { Holding }
-import ./names { Label, WebsiteId }
+import ./names { Doi, Label, WebsiteId }
 import ./verdicts { Catalog }
 
 pub data Library { name: Label }
@@ -29,7 +29,7 @@ pub HoldingIndexes is store.Indexes<Text, Holding> {
 pub type Versions = List<WebsiteId> where 1 <= it.size <= 100
 
 // The year is that of its first publication, whenever its corrections came out.
-pub data Article { title: Label, publication_year: Year, versions: Versions }
+pub data Article { title: Label, publication_year: Year, versions: Versions, doi: Doi? = none }
 
 pub data ArticleIndexes { version: store.Index<Text> }
 

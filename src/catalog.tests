@@ -1,0 +1,64 @@
+import json
+import server/scenarios { kill, start }
+import ./doi_scenes { dois, with_journal }
+import ./renewal_scenes { expect_bad_field }
+
+with scenarios
+
+const knots = `{"id":"k","title":"On knots","publication_year":2025,"versions":["k.v1","k.v2"]`
+
+// `doi` is JSON.
+fn knots_form(title: Str, doi: Str) -> Text {
+  `{"title":"` + title + `","publication_year":2025,"versions":["k.v1","k.v2"],"doi":` + doi + "}"
+}
+
+test "the catalog has an article's DOI, or no such field, even after a restart" {
+  with_journal(journal => {
+    with_doi = knots + `,"doi":"10.5555/Knots"}`
+    primes = `{"id":"p","title":"Primes","publication_year":1999,"versions":["p.v1"]}`
+    expect journal.put_knots("10.5555/Knots").body == with_doi
+    expect journal.put_primes(none).body == primes
+    for _ in 0..2 {
+      expect journal.eth.get("/articles/k").body == with_doi
+      expect journal.eth.get("/articles/p").body == primes
+      expect dois(journal.eth.get("/articles")) == ["10.5555/Knots", none]
+      kill()
+      start([])
+    }
+  })
+}
+
+test "putting an article without a DOI, or with null, removes it" {
+  with_journal(journal => {
+    reply = if each(true, false) {
+      journal.put_knots(none)
+    } else {
+      journal.website.put("/articles/k", knots_form("On knots", "null"))
+    }
+
+    expect reply.status() == 200 and reply.body == knots + "}"
+    expect journal.eth.get("/articles/k").body == reply.body
+  })
+}
+
+test "a DOI is kept exactly as it was sent, and two articles may share one" {
+  with_journal(journal => {
+    longest: List<Text> = ["10.5555/" + "a".repeat(248), "10.5555/" + "é".repeat(124)]
+    for doi in longest + ["10.5555/same", "10./", "10.5555/A b ", "10.1/<a>%2F\"\\\n\0"] {
+      expect journal.put_knots(doi).status() == 200 and journal.put_primes(doi).status() == 200
+      expect dois(journal.eth.get("/articles")) == [doi, doi]
+    }
+  })
+}
+
+test "anything else is refused as a DOI, and the article stays as it was" {
+  with_journal(journal => {
+    before = journal.eth.get("/articles/k").body
+    too_long: List<Text> = ["10.5555/" + "a".repeat(249), "10.5555/a" + "é".repeat(124)]
+    texts = too_long + ["", "10.5555", "11.5555/k", "https://doi.org/10.5555/k", " 10.1/k", "10/k"]
+    for doi in texts.map(text => json.quote(text)) + ["10", "true", `["10.1/k"]`, `{}`] {
+      expect_bad_field(journal.website.put("/articles/k", knots_form("Knots", doi)), "doi")
+      expect journal.eth.get("/articles/k").body == before
+    }
+  })
+}
