@@ -5,9 +5,10 @@ import time { Year, YearMonth }
 import server/http { Request }
 import server/verbs { Verbs }
 import ./access { Editor, Librarian }
+import ./names { Doi }
 import ./periods { Period }
 import ./queries { refuse_other_parameters }
-import ./state { database, State }
+import ./state { database, Article, State }
 import ./tally { Counts, Exclusions, Tally, add_up_to }
 import ./usage
 
@@ -18,7 +19,14 @@ pub fn add_routes(edit router: http.Router<Text>) {
   })
 }
 
-pub data ArticleRow is Json { id: Text, title: Text, publication_year: Year, counted: Counts }
+// A statement saves these, so its rows keep the DOIs that they had when it was issued.
+pub data ArticleRow is Json {
+  id: Text,
+  title: Text,
+  publication_year: Year,
+  counted: Counts,
+  doi: Doi? = none,
+}
 
 // Returns a row for each article that was used, in order of id.
 pub fn article_rows(state: State, tally: Tally) -> List<ArticleRow> {
@@ -32,13 +40,15 @@ pub fn article_rows(state: State, tally: Tally) -> List<ArticleRow> {
       and state.articles.row(row.id) is some(article)
       and row.title == article.title
       and row.publication_year == article.publication_year
+      and row.doi == article.doi
   }
 
   claim add_up_to(result.map(row => row.counted), tally.counted)
 
   rows = tally.by_article.map((id, counted) => {
     article = state.articles.get(id) else panic("only an article in the catalog is counted")
-    ArticleRow { id, title: article.title, publication_year: article.publication_year, counted }
+    Article { title, publication_year, doi, .. } = article
+    ArticleRow { id, title, publication_year, counted, doi }
   })
 
   rows.sorted_by(row => row.id[..])

@@ -1,0 +1,68 @@
+// DOIs in reports and statements. catalog.tests has the rules for setting one.
+import server/scenarios { kill, power_loss, start }
+import ./doi_scenes { dois, with_journal }
+import ./renewal_scenes { column, download, exclusions, first_quarter, issue, q1 }
+import ./scenes { admin, counts, post_events }
+
+with scenarios
+
+const reports: List<Text> = ["/libraries/eth/reports/2026-02", first_quarter, "/totals"]
+
+// These are the figures that the journal starts with.
+fn expect_in_every_report(knots: Text?, primes: Text?) {
+  for path in reports {
+    report = admin().get(path)
+    expect column(report, "articles", "id") == ["k", "p"] and dois(report) == [knots, primes]
+    expect column(report, "articles", "counted") == [counts(0, 2, 1, 0), counts(0, 1, 1, 0)]
+    expect report.int_at("events") == 3 and report.json_at("counted") == counts(0, 3, 2, 0)
+  }
+}
+
+test "every report has an article's DOI, or no such field, even after a restart" {
+  with_journal(_ => {
+    expect_in_every_report("10.5555/Knots", none)
+    kill()
+    start([])
+    expect_in_every_report("10.5555/Knots", none)
+  })
+}
+
+test "setting, removing or sharing a DOI shows for earlier use, and changes no figure" {
+  with_journal(journal => {
+    _ = journal.put_primes(`10.5555/a,"b"`)
+    expect_in_every_report("10.5555/Knots", `10.5555/a,"b"`)
+    _ = journal.put_knots(none)
+    expect_in_every_report(none, `10.5555/a,"b"`)
+    _ = journal.put_knots("10.5555/same")
+    _ = journal.put_primes("10.5555/same")
+    expect_in_every_report("10.5555/same", "10.5555/same")
+  })
+}
+
+test "a DOI isn't a version, unless an article lists it as one" {
+  with_journal(journal => {
+    _ = post_events(journal.website, [download("b", "10.5555/Knots", "02-11T09:00:00")])
+    report = journal.eth.get(first_quarter)
+    expect report.int_at("events") == 4 and report.json_at("excluded") == exclusions(0, 0, 1)
+    expect column(report, "articles", "counted.downloads") == ["2", "1"]
+
+    renewal_scenes.publish("p", "Primes", 1999, ["p.v1", "10.5555/Knots"])
+    listed = journal.eth.get(first_quarter)
+    expect column(listed, "articles", "counted.downloads") == ["2", "2"]
+    expect dois(listed) == ["10.5555/Knots", none]
+  })
+}
+
+test "a statement keeps the DOIs that it was issued with, and gains none" {
+  with_journal(journal => {
+    issued = issue(journal.eth)
+    expect issued.status() == 201 and dois(issued) == ["10.5555/Knots", none]
+    expect issued.json_at("articles") == journal.eth.get(first_quarter).json_at("articles")
+
+    _ = journal.put_knots(each(none, some("10.5555/corrected")))
+    _ = journal.put_primes("10.5555/primes")
+    power_loss()
+    start([])
+    expect journal.eth.get(q1).body == issued.body and issue(journal.eth).body == issued.body
+  })
+}
