@@ -2,8 +2,10 @@
 // these records mirror a renewal report's, with figures that may be negative.
 import json { Json }
 import time { Year, YearMonth }
+import ./names { Doi }
 import ./renewals { MonthRow, RenewalReport }
 import ./reports { ArticleRow, YearRow }
+import ./state { State }
 import ./tally { Counts, Exclusions }
 
 data CountsChange is Json { abstract_views: Int, downloads: Int, unique_reads: Int, refusals: Int }
@@ -109,16 +111,25 @@ fn year_changes(today: [YearRow], issued: [YearRow]) -> List<YearChange> {
     .map(((publication_year, counted)) => YearChange { publication_year, counted })
 }
 
-data ArticleChange is Json { id: Text, title: Text, publication_year: Year, counted: CountsChange }
+data ArticleChange is Json {
+  id: Text,
+  title: Text,
+  publication_year: Year,
+  counted: CountsChange,
+  doi: Doi?,
+}
 
-fn article_changes(today: [ArticleRow], issued: [ArticleRow]) -> List<ArticleChange> {
+fn article_changes(state: State, today: [ArticleRow], issued: [ArticleRow]) -> List<ArticleChange> {
   // Today's come last, and so take the place of the statement's.
-  labels = Map.of(issued + today, row => (row.id, (row.title, row.publication_year)))
+  labels = Map.of(issued + today, row => (row.id, (row.title, row.publication_year, row.doi)))
   now = Map.of(today, row => (row.id, row.counted))
   then = Map.of(issued, row => (row.id, row.counted))
   differences(now, then).map(((id, counted)) => {
-    (title, publication_year) = labels[id]
-    ArticleChange { id, title, publication_year, counted }
+    (title, publication_year, last_doi) = labels[id]
+
+    // An article that has lost all of its use isn't in today's report, but may be in the catalog.
+    doi = if state.articles.get(id) is some(article) { article.doi } else { last_doi }
+    ArticleChange { id, title, publication_year, counted, doi }
   })
 }
 
@@ -136,14 +147,14 @@ pub data Changes is Json {
   articles: List<ArticleChange>,
 }
 
-pub fn between(today: RenewalReport, issued: RenewalReport) -> Changes {
+pub fn between(state: State, today: RenewalReport, issued: RenewalReport) -> Changes {
   claim issued.events + result.events == today.events
   claim leads_to(issued.counted, result.counted, today.counted)
   claim exclusions_lead_to(issued.excluded, result.excluded, today.excluded)
 
   months = month_changes(today.months, issued.months)
   publication_years = year_changes(today.publication_years, issued.publication_years)
-  articles = article_changes(today.articles, issued.articles)
+  articles = article_changes(state, today.articles, issued.articles)
   Changes {
     library: today.library,
     library_name: today.library_name,

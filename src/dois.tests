@@ -66,3 +66,46 @@ test "a statement keeps the DOIs that it was issued with, and gains none" {
     expect journal.eth.get(q1).body == issued.body and issue(journal.eth).body == issued.body
   })
 }
+
+const since_q1 = "{q1}/changes"
+
+test "a new DOI alone is no change, and a changed row has the catalog's" {
+  with_journal(journal => {
+    _ = issue(journal.eth)
+    doi: Text? = each(some("10.5555/Knots"), some("10.5555/corrected"), none)
+    _ = journal.put_knots(doi)
+    _ = journal.put_primes("10.5555/primes")
+    same = journal.eth.get(since_q1)
+    expect same.json_at("changed") == "false" and same.int_at("articles.size") == 0
+
+    _ = post_events(journal.website, [download("b", "k.v1", "03-02T09:00:00")])
+    changes = journal.eth.get(since_q1)
+    expect column(changes, "articles", "id") == ["k"] and dois(changes) == [doi]
+    expect changes.json_at("articles.0.counted") == counts(0, 1, 1, 0)
+  })
+}
+
+test "an article that has lost all of its use still has the catalog's DOI among the changes" {
+  with_journal(journal => {
+    _ = issue(journal.eth)
+    range = admin().get("/libraries/eth/ranges").text_at("ranges.0.id")
+    expect admin().delete("/libraries/eth/ranges/{range}").status() == 204
+    _ = journal.put_knots(none)
+    _ = journal.put_primes("10.5555/primes")
+    expect dois(journal.eth.get(since_q1)) == [none, "10.5555/primes"]
+  })
+}
+
+test "an article that was joined to another has the statement's DOI, and never the other's" {
+  with_journal(journal => {
+    doi: Text? = each(some("10.5555/primes"), none)
+    _ = journal.put_primes(doi)
+    _ = issue(journal.eth)
+    expect journal.website.delete("/articles/p").status() == 204
+    joined =
+      `{"title":"Knots","publication_year":2025,"versions":["k.v1","k.v2","p.v1"],"doi":"10.1/k"}`
+    expect journal.website.put("/articles/k", joined).status() == 200
+    changes = journal.eth.get(since_q1)
+    expect column(changes, "articles", "id") == ["k", "p"] and dois(changes) == ["10.1/k", doi]
+  })
+}

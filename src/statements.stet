@@ -72,7 +72,7 @@ fn show_changes(librarian: Librarian, request: Request, id: StatementId) -> Resp
   database.read(request, state => {
     issued = error.found(state.archive.get((librarian.library, id))).report
     today = renewals.report(state, librarian, issued.period())
-    http.json_of(200, changes.between(today, issued))
+    http.json_of(200, changes.between(state, today, issued))
   })
 }
 
