@@ -8,7 +8,9 @@ import ./reports { ArticleRow }
 // A library's id, and then that of one of its statements.
 pub type Key = (Text, Text)
 
-pub data Statement { issued_at: Moment, report: RenewalReport }
+// One that was issued before there were DOIs has no column for them, so its CSV reads as it did.
+pub data Statement { issued_at: Moment, report: RenewalReport, has_doi_column: Bool = false }
+
 pub data Summary { period: Period, issued_at: Moment }
 
 // The tables are private, so no other module can edit or remove a statement. A list or a count

@@ -109,3 +109,32 @@ test "an article that was joined to another has the statement's DOI, and never t
     expect column(changes, "articles", "id") == ["k", "p"] and dois(changes) == ["10.1/k", doi]
   })
 }
+
+const header =
+  "article,title,publication_year,abstract_views,downloads,unique_reads,refusals,doi\r\n"
+
+test "a CSV's last column is the DOI, which is quoted as a title is and stands still in a statement" {
+  with_journal(journal => {
+    start_of_sheet = header + "k,On knots,2025,0,2,1,0,10.5555/Knots\r\np,Primes,1999,0,1,1,0,"
+    expect journal.eth.get("{first_quarter}&format=csv").body == start_of_sheet + "\r\n"
+    expect journal.eth.get("/libraries/eth/usage?from=2026-03&through=2026-03&format=csv").body
+      == header
+
+    _ = issue(journal.eth)
+    _ = journal.put_primes(`10.5555/a,"b"`)
+    power_loss()
+    start([])
+    expect journal.eth.get("{first_quarter}&format=csv").body
+      == start_of_sheet + `"10.5555/a,""b"""` + "\r\n"
+    expect journal.eth.get("{q1}?format=csv").body == start_of_sheet + "\r\n"
+  })
+}
+
+test "a new statement's CSV has the column, even if none of its articles has a DOI" {
+  with_journal(journal => {
+    _ = journal.put_knots(none)
+    _ = issue(journal.eth)
+    expect journal.eth.get("{q1}?format=csv").body
+      == header + "k,On knots,2025,0,2,1,0,\r\np,Primes,1999,0,1,1,0,\r\n"
+  })
+}

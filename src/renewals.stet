@@ -96,8 +96,9 @@ pub fn format_in(request: Request) -> Format {
   error.check_field("format", format, "must be json or csv")
 }
 
-pub fn RenewalReport.as_csv(self) -> Response {
-  http.bytes(200, "text/csv; charset=utf-8", spreadsheet.of_articles(@articles).into_bytes())
+pub fn RenewalReport.as_csv(self, has_doi_column: Bool) -> Response {
+  sheet = spreadsheet.of_articles(@articles, has_doi_column)
+  http.bytes(200, "text/csv; charset=utf-8", sheet.into_bytes())
 }
 
 fn month_in(request: Request, name: Str) -> YearMonth {
@@ -115,7 +116,7 @@ fn show(librarian: Librarian, request: Request) -> Response {
     today = report(state, librarian, period)
     match format {
       :json => http.json_of(200, today)
-      :csv => today.as_csv()
+      :csv => today.as_csv(has_doi_column: true)
     }
   })
 }

@@ -74,11 +74,14 @@ test "a renewal report's articles can be had as CSV" {
   with_journal(journal => {
     title = `-1, "almost" prime`
     publish("p", title, 1999, ["p.v1"])
-    header = "article,title,publication_year,abstract_views,downloads,unique_reads,refusals\r\n"
+    header = "article,title,publication_year,abstract_views,downloads,unique_reads,refusals,doi\r\n"
     sheet = journal.eth.get("{first_quarter}&format=csv")
     expect sheet.header("content-type") == "text/csv; charset=utf-8"
     expect sheet.body
-      == header + "k,On knots,2025,0,2,1,0\r\n" + `p,"'-1, ""almost"" prime",1999,1,1,1,0` + "\r\n"
+      == header
+        + "k,On knots,2025,0,2,1,0,\r\n"
+        + `p,"'-1, ""almost"" prime",1999,1,1,1,0,`
+        + "\r\n"
 
     expect journal.eth.get("/libraries/eth/usage?from=2026-03&through=2026-03&format=csv").body
       == header

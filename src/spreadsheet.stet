@@ -2,15 +2,18 @@
 // does, so it isn't used.
 import ./reports { ArticleRow }
 
-const header = "article,title,publication_year,abstract_views,downloads,unique_reads,refusals\r\n"
+const header = "article,title,publication_year,abstract_views,downloads,unique_reads,refusals"
 
-pub fn of_articles(articles: [ArticleRow]) -> Text {
+pub fn of_articles(articles: [ArticleRow], has_doi_column: Bool) -> Text {
   var sheet: Text = header
+  sheet.add(if has_doi_column { ",doi\r\n" } else { "\r\n" })
   for row in articles {
     counted = row.counted
     sheet.add("{field(row.id)},{field(row.title)},{row.publication_year},")
     sheet.add("{counted.abstract_views},{counted.downloads},{counted.unique_reads},")
-    sheet.add("{counted.refusals}\r\n")
+    sheet.add("{counted.refusals}")
+    if has_doi_column { sheet.add(",{field(row.doi else "")}") }
+    sheet.add("\r\n")
   }
 
   sheet

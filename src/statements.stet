@@ -46,7 +46,7 @@ fn list(librarian: Librarian, request: Request) -> StatementList {
 data StatementView is Json { id: Text, issued_at: Moment, report: Flat<RenewalReport> }
 
 fn view(id: Str, take statement: Statement) -> StatementView {
-  Statement { issued_at, report } = take statement
+  Statement { issued_at, report, .. } = take statement
   StatementView { id, issued_at, report: Flat(report) }
 }
 
@@ -55,7 +55,7 @@ fn send_saved(librarian: Librarian, request: Request, id: Str, form: renewals.Fo
     statement = error.found(state.archive.get((librarian.library, id)))
     match form {
       :json => http.json_of(200, view(id, statement))
-      :csv => statement.report.as_csv()
+      :csv => statement.report.as_csv(statement.has_doi_column)
     }
   })
 }
@@ -95,7 +95,8 @@ fn save(
 
   if database.state().archive.is_new((librarian.library, id), period) {
     (statement, created) = database.read(request, state => {
-      draft = Statement { issued_at, report: renewals.report(state, librarian, period) }
+      report = renewals.report(state, librarian, period)
+      draft = Statement { issued_at, report, has_doi_column: true }
       (draft, http.json_of(201, view(id, draft)))
     })
 
