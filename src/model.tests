@@ -81,10 +81,17 @@ fn Hold.covers(self, place: Place, at: Duration) -> Bool {
     and not (@through is some(last) and at >= last.starts + 24h)
 }
 
-pub data Edition { year: Year, versions: [Version; 2] }
+pub table Doi | text: Str {
+  lower       | "10.5555/knots"
+  upper       | "10.5555/Knots"
+  quoted      | `10.5555/a,"b"`
+}
+
+// No fate depends on the DOI.
+pub data Edition { year: Year, versions: [Version; 2], doi: Doi? = none }
 
 // A statement, and the reply that it has to give from now on.
-pub data Issued { library: Library, path: Text, body: Text }
+pub data Issued { library: Library, path: Text, body: Text, catalog: Map<Article, Edition> }
 
 pub data Model {
   events: List<Posted> = [],
@@ -165,4 +172,9 @@ pub fn Model.fates(self) -> List<(Posted, Fate)> {
     if is_crawler(session) { return session.map(event => (event, Fate.crawler)) }
     session.map(event => (event, @fate(event, session)))
   })
+}
+
+// The DOI of an article's row in a statement's changes.
+pub fn Model.doi_since(self, statement: Issued, article: Article) -> Doi? {
+  (@catalog.get(article) else statement.catalog[article]).doi
 }

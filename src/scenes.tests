@@ -42,9 +42,16 @@ pub fn add_range(library: Str, addresses: Str, from: Str, through: Str? = none) 
   admin().post("/libraries/{library}/ranges", range_form(addresses, from, through))
 }
 
-pub fn save_article(website: TestClient, id: Str, year: Int, versions: [Text]) -> Reply {
-  form =
+pub fn save_article(
+  website: TestClient,
+  id: Str,
+  year: Int,
+  versions: [Text],
+  doi: Str? = none,
+) -> Reply {
+  var form =
     json.object().put("title", "On {id}").put("publication_year", year).put("versions", versions)
+  if doi is some(text) { form = form.put("doi", text) }
   website.put("/articles/{id}", form.finish())
 }
 

@@ -3,8 +3,9 @@ import json
 import random
 import time
 import server/scenarios { Reply, TestClient }
+import ./doi_scenes { dois }
 import ./model {
-  Act, Article, Day, Edition, Fate, Hold, Issued, Kind, Library, Model, Network, Place, Posted,
+  Act, Article, Day, Doi, Edition, Fate, Hold, Issued, Kind, Library, Model, Network, Place, Posted,
   Session, Version, When,
 }
 import ./scenes {
@@ -53,6 +54,8 @@ fn check_figures(report: Reply, row: Str, judged: [(Posted, Fate)]) {
   }
 }
 
+fn text_of(doi: Doi?) -> Text? { doi.map(it => "{it.text}") }
+
 fn check_report(path: Str, model: Model, judged: [(Posted, Fate)]) {
   report = admin().get(path)
   check_figures(report, "", judged)
@@ -63,6 +66,7 @@ fn check_report(path: Str, model: Model, judged: [(Posted, Fate)]) {
     expect report.text_at("articles.{row}.id") == article.name
     expect report.text_at("articles.{row}.title") == "On {article.name}"
     expect report.int_at("articles.{row}.publication_year") == model.catalog[article].year
+    expect dois(report)[row] == text_of(model.catalog[article].doi)
     expect report.json_at("articles.{row}.counted") == expected
     row += 1
   }
@@ -136,9 +140,13 @@ fn figures(report: Reply) -> Map<(Text, Text), Int> {
 }
 
 // The statement was compared with the model when it was issued, and today's report just now.
-fn check_statement(statement: Issued) {
+fn check_statement(model: Model, statement: Issued) {
   (saved, changes) = (admin().get(statement.path), admin().get("{statement.path}/changes"))
   expect saved.body == statement.body
+  for row, doi in dois(changes) {
+    article = Article.from_name(changes.text_at("articles.{row}.id")) else panic("not an article")
+    expect doi == text_of(model.doi_since(statement, article))
+  }
 
   (then, change, now) =
     (figures(saved), figures(changes), figures(admin().get(renewal_path(statement.library))))
@@ -172,7 +180,7 @@ fn check_every_reply(model: Model) {
     check_renewal_report(renewal_path(library), library, model, judged)
   }
 
-  for statement in model.statements { check_statement(statement) }
+  for statement in model.statements { check_statement(model, statement) }
   for month in ["2027-01", "2027-02"] {
     in_month = judged.filter(((event, _)) => event.month() == month)
     check_totals("/totals?from={month}&through={month}", model, in_month)
@@ -248,7 +256,8 @@ fn take_step(edit model: Model, website: TestClient, step: Step) {
     }
     :publish(article, edition) => {
       versions = edition.versions.map(version => "{version.id}")
-      status = save_article(website, article.name, edition.year, versions).status()
+      status =
+        save_article(website, article.name, edition.year, versions, edition.doi?.text).status()
       if model.takes_a_version(article, edition) {
         expect status == 409
       } else {
@@ -266,7 +275,7 @@ fn take_step(edit model: Model, website: TestClient, step: Step) {
       reply = admin().put(path, `{"from":"2026-12","through":"2027-02"}`)
       expect reply.status() == 201
       check_renewal_report(path, library, model, model.fates())
-      model.statements.push(Issued { library, path, body: reply.body })
+      model.statements.push(Issued { library, path, body: reply.body, catalog: model.catalog })
     }
     :check => check_every_reply(model)
   }
@@ -274,7 +283,7 @@ fn take_step(edit model: Model, website: TestClient, step: Step) {
 
 // One article has been corrected, and a network passes from ETH to MIT a day before January ends.
 const first_steps: List<Step> = [
-  :publish(:knots, Edition { year: 2025, versions: [:knots, :corrected_knots] }),
+  :publish(:knots, Edition { year: 2025, versions: [:knots, :corrected_knots], doi: :upper }),
   :publish(:primes, Edition { year: 2026, versions: [:primes, :primes] }),
   :add_range(Hold { library: :eth, network: :campus, from: :jan_1, through: none }),
   :add_range(Hold { library: :eth, network: :lower, from: :jan_1, through: :jan_30 }),
@@ -336,7 +345,7 @@ fn draw_correction(edit rng: random.Rng) -> Step {
   }
 
   versions = [draw(edit rng, Version.all), draw(edit rng, Version.all)]
-  edition = Edition { year: 2025 + rng.below(2), versions }
+  edition = Edition { year: 2025 + rng.below(2), versions, doi: Doi.all.get(pick % 4) }
   match rng.below(10) {
     0 => :remove_range(pick)
     1 => :withdraw(article)

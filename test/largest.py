@@ -40,6 +40,10 @@ def longest_id(number):
     return f"{number:04}".ljust(256, "\x01")
 
 
+def longest_doi(number):
+    return f"10.{number}/".ljust(256, "\x01")
+
+
 def download(event_id, session, second, version, address="2001:db8::1"):
     return {
         "id": event_id,
@@ -62,7 +66,8 @@ def fill():
     held = {"addresses": "2001:db8::/32", "from": "2026-01-01", "through": "2026-01-30"}
     call("POST", "/libraries/eth/ranges", held)
     versions = [longest_id(n) for n in range(100)]
-    call("PUT", "/articles/long", {"title": "x" * 1000, "publication_year": 2024, "versions": versions})
+    longest = {"title": "x" * 1000, "publication_year": 2024, "versions": versions, "doi": longest_doi(0)}
+    call("PUT", "/articles/long", longest)
     call("PUT", "/articles/knots", {"title": "Knots", "publication_year": 2025, "versions": ["v1", "v2"]})
 
     post([download(longest_id(n), longest_id(n), n, versions[n % 100]) for n in range(1000)])
@@ -84,6 +89,7 @@ def check():
         assert report["counted"]["downloads"] == 1000 + 2 * READERS, path
         assert report["counted"]["unique_reads"] == 1000 + READERS, path
         assert report["excluded"]["crawler"] == CRAWLER_EVENTS, path
+        assert [row.get("doi") for row in report["articles"]] == [None, longest_doi(0)], path
     assert call("GET", "/events/crawl-0") == {"status": "excluded", "reason": "crawler"}
 
 

@@ -3,7 +3,7 @@
 import json
 from concurrent.futures import ThreadPoolExecutor
 
-from largest import add_library, call, download, fetch, post, restart, start, timed, usage_path
+from largest import add_library, call, download, fetch, longest_doi, post, restart, start, timed, usage_path
 
 ARTICLES = 5_000
 
@@ -25,12 +25,12 @@ def read_wide_statement():
 
 
 def issue_wide_statement():
-    """Issues a statement of thousands of articles with the longest titles, and returns how it reads."""
+    """Issues a statement of thousands of articles with the longest titles and DOIs, and returns how it reads."""
     add_library("wide", "198.51.100.0/24")
 
     def publish(n):
         article = {"title": f"{n}".ljust(1000, "x"), "publication_year": n, "versions": [f"wide-{n}"]}
-        call("PUT", f"/articles/wide-{n}", article)
+        call("PUT", f"/articles/wide-{n}", {**article, "doi": longest_doi(n)})
 
     with ThreadPoolExecutor(8) as pool:
         list(pool.map(publish, range(ARTICLES)))
@@ -52,6 +52,8 @@ def check_wide_statement(as_issued):
     assert read_wide_statement() == as_issued
     changes = call("GET", "/libraries/wide/statements/q1/changes")
     assert [row["counted"]["downloads"] for row in changes["articles"]] == [-1] * (ARTICLES + 2)
+    for report in [json.loads(as_issued[0][1]), changes]:
+        assert all(row["doi"] == longest_doi(row["publication_year"]) for row in report["articles"][2:])
 
 
 server = start()
