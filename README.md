@@ -17,7 +17,9 @@ The service doesn't guess at robots by address, so a robot with a new session ID
 
 A session's first download of an article, in any version, is also a *unique read*. An event is credited to the library that held its address on its date, in UTC. If none did, it's only in the editors' totals.
 
-Reports are worked out from the saved events each time, so they follow late events and corrections. Only a *statement* stands still. It's a renewal report that was saved as it stood, names and titles included.
+Reports are worked out from the saved events each time, so they follow late events and corrections. Only a *statement* stands still. It's a renewal report that was saved as it stood, names, titles and DOIs included.
+
+An article may have a *DOI*, which is only a label, and changes no figure. Wherever a JSON reply has an article's title, it has its `doi` too, if there is one.
 
 ## Running it
 Build it with `stet build`, and start it with an admin's name and token:
@@ -31,7 +33,7 @@ Build it with `stet build`, and start it with an admin's name and token:
 
     call PUT /libraries/eth '{"name": "ETH Library"}'
     call POST /libraries/eth/ranges '{"addresses": "192.0.2.0/24", "from": "2026-01-01"}'
-    call PUT /articles/knots '{"title": "On knots", "publication_year": 2025, "versions": ["knots.v1", "knots.v2"]}'
+    call PUT /articles/knots '{"title": "On knots", "publication_year": 2025, "versions": ["knots.v1", "knots.v2"], "doi": "10.5555/knots"}'
     call POST /events '{"events": [
       {"id": "1", "session": "s", "at": "2026-12-01T09:00:00Z", "action": "download", "version": "knots.v1", "address": "192.0.2.7"},
       {"id": "2", "session": "s", "at": "2026-12-01T09:00:01Z", "action": "download", "version": "knots.v1", "address": "192.0.2.7"},
@@ -60,7 +62,7 @@ An admin may call them all.
 | `GET /libraries/:library/statements` | its librarians | Lists a library's statements. It may have 500, and none can be edited or removed |
 | `GET /libraries/:library/statements/:id/changes` | its librarians | Today's figures minus the statement's, in the rows where they differ, and whether any has `changed` |
 | `GET /totals?from=&through=` | editors | The journal's use, by article and publication year. A month that's left out or empty is no limit. Any other parameter gets 400, with its name as the `field` |
-| `PUT`, `DELETE /articles/:article` | website | Sets an article and its whole list of versions, or removes it |
+| `PUT`, `DELETE /articles/:article` | website | Sets an article and its whole list of versions, or removes it. The optional `doi` starts with `10.`, has a `/` and has at most 256 bytes. Leaving it out, or sending `null`, removes it |
 | `GET /articles`, `GET /articles/:article` | any key | The catalog. For more of the list, pass its `next` as `?cursor=` |
 | `GET /libraries/:library`, `GET /libraries/:library/ranges` | its librarians | A library, and its ranges |
 | `GET /libraries`, `PUT /libraries/:library` | | Lists the libraries, and registers or renames one |
@@ -70,7 +72,7 @@ An admin may call them all.
 
 `GET /healthz` needs no key. The renewal report and the statements' routes refuse unknown parameters as `/totals` does.
 
-The CSV has a line for each article. An id or a title that a spreadsheet could run as a formula gets `'` in front.
+The CSV has a line for each article, and its last column is the DOI, which is empty if there's none. A statement that was issued before there were DOIs reads as it always has, without that column. An id or a title that a spreadsheet could run as a formula gets `'` in front.
 
 With three million events saved (1 GB on disk), one library's month of a few hundred events took 20 ms. The editors' totals read every event whatever the period, and took under 3 s. A library's report reads the whole history of each of its readers' session IDs, which took 1 s for an ID with 2,200,000 events. A report or an explanation is given up after 10 minutes, which at these speeds takes over a hundred million events.
 
@@ -99,6 +101,7 @@ Proved of every route:
 
 Proved of single steps:
 - Recording an event either leaves it in the log, or refuses it because its id found a different one. It adds nothing else.
+- When a report's rows are made, each gets the DOI that the catalog gives its own article, or none if it gives none. So does each row of a statement's changes, except that an article that has left the catalog keeps the DOI of its own row in the reports that are compared.
 - A renewal report's or a statement's period passes its check just when it has 1 to 36 months.
 - Given a statement and today's report, each of the statement's figures for the whole period plus its change is today's, and each month that differs has a row with its change.
 - Given a caller's role, the check on a librarian's, the website's or an editor's routes passes an admin and that role, and nobody else. A librarian's role has to name the library.
@@ -111,8 +114,10 @@ Only tested:
 - The two ends of each route: reading the request and its addresses, saving what it asked for, passing on its months or refusing a misspelled one, and copying the figures into the reply. The whole server is compared with a plain model, while events arrive and ranges and the catalog are corrected.
 - That a librarian's replies are the same whatever other libraries' readers do in sessions of their own, and that no reply has a session ID or a reader's address. The tests call every route, and check that a library's report reads no session ID but its own readers'. It's still slower if such an ID has a long history elsewhere, as any reply can be while the server is busy. NOTES.md says what can still be guessed.
 - That a renewal report lists each of its months once, so that they add up to its `counted`, and that it takes no longer than they do when readers come back each month.
-- The rest of a statement's changes: `changed`, leaving out the months that are the same, and the rows of articles and years, of which only the step that subtracts them is proved. Every figure is checked against the model's reports.
+- The rest of a statement's changes: `changed`, leaving out the months that are the same, and the rows of articles and years, of which only the step that subtracts them and the choice of DOI are proved. Every figure is checked against the model's reports.
 - That a statement is of one moment, reads back as it was issued, and survives crashes, power loss and a full disk.
 - The rules for a statement's id and its last month, the limit of 500, and the CSV.
+- Which DOIs are accepted, that one is saved and sent exactly as it came, and that setting, correcting or removing one changes no figure.
+- That data from before there were DOIs still opens, and its statements read the same in both formats. That's test/before_dois.py.
 - Signing in, looking up a key's role, and which role each route requires.
 - That an acknowledged event survives crashes, power loss and a full disk, and is counted once when it's retried or posted by several callers at once.

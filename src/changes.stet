@@ -120,6 +120,15 @@ data ArticleChange is Json {
 }
 
 fn article_changes(state: State, today: [ArticleRow], issued: [ArticleRow]) -> List<ArticleChange> {
+  // A row never has another article's DOI.
+  claim every change in result {
+    if state.articles.row(change.id) is some(article) {
+      change.doi == article.doi
+    } else {
+      any row in issued + today { row.id == change.id and row.doi == change.doi }
+    }
+  }
+
   // Today's come last, and so take the place of the statement's.
   labels = Map.of(issued + today, row => (row.id, (row.title, row.publication_year, row.doi)))
   now = Map.of(today, row => (row.id, row.counted))

@@ -23,6 +23,10 @@
 // - A renewal report disagrees with the monthly ones, or doesn't add up. Both come from
 //   `usage.of_library`. See the claims in renewals.stet and tally.stet, and the model in
 //   usage.tests.
+// - A row shows another article's DOI. The claims on `reports.article_rows` and
+//   `changes.article_changes` rule that out.
+// - A DOI changes a figure. Events are judged against `State.catalog`, which has only versions and
+//   ids, and the model in usage.tests sets, corrects and removes DOIs.
 
 import cores
 import settings
