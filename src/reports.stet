@@ -1,8 +1,9 @@
-// The routes for reports. They show counts, and never a session or an address.
+// The routes for reports. They show counts, and never a session or an address. Each is encoded
+// inside its read, since a large one would take more than a request's CPU time outside it.
 import error
 import json { Json }
 import time { Year, YearMonth }
-import server/http { Request }
+import server/http { Request, Response }
 import server/verbs { Verbs }
 import ./access { Editor, Librarian }
 import ./names { Doi }
@@ -64,11 +65,11 @@ data LibraryReport is Json {
   articles: List<ArticleRow>,
 }
 
-fn show_library_report(librarian: Librarian, request: Request, month: YearMonth) -> LibraryReport {
+fn show_library_report(librarian: Librarian, request: Request, month: YearMonth) -> Response {
   database.read(request, state => {
     library = error.found(state.libraries.get(librarian.library))
     tally = usage.of_library(state, librarian, Period { from: month, through: month })
-    LibraryReport {
+    http.json_of(200, LibraryReport {
       library: librarian.library,
       library_name: library.name,
       month,
@@ -76,7 +77,7 @@ fn show_library_report(librarian: Librarian, request: Request, month: YearMonth)
       counted: tally.counted,
       excluded: tally.excluded,
       articles: article_rows(state, tally),
-    }
+    })
   })
 }
 
@@ -171,7 +172,7 @@ data Totals is Json {
   articles: List<ArticleRow>,
 }
 
-fn show_totals(editor: Editor, request: Request, query: http.Later<TotalsQuery>) -> Totals {
+fn show_totals(editor: Editor, request: Request, query: http.Later<TotalsQuery>) -> Response {
   refuse_other_parameters(request, ["from", "through"], "use from or through")
   period = query.read()
   from = period.from else YearMonth { year: 0, month: 1 }
@@ -183,12 +184,12 @@ fn show_totals(editor: Editor, request: Request, query: http.Later<TotalsQuery>)
   database.read(request, state => {
     tally = usage.of_journal(state, editor, from, through)
     articles = article_rows(state, tally)
-    Totals {
+    http.json_of(200, Totals {
       events: tally.events,
       counted: tally.counted,
       excluded: tally.excluded,
       publication_years: year_rows(articles),
       articles,
-    }
+    })
   })
 }
