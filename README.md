@@ -110,6 +110,7 @@ Checked on every change, as the service runs: no two events share an id, and no 
 
 Only tested:
 - That the built server answers with a session of 2,200,000 events saved. That's slow/longest_session.py, which the gate doesn't run.
+- That it answers with reports of 80,000 articles that have the longest titles and DOIs. That's slow/widest_report.py, which the gate doesn't run either.
 - Finding an event by its id, and a library's sessions by date and address, since a proof can't see into the disk's indexes.
 - The two ends of each route: reading the request and its addresses, saving what it asked for, passing on its months or refusing a misspelled one, and copying the figures into the reply. The whole server is compared with a plain model, while events arrive and ranges and the catalog are corrected.
 - That a librarian's replies are the same whatever other libraries' readers do in sessions of their own, and that no reply has a session ID or a reader's address. The tests call every route, and check that a library's report reads no session ID but its own readers'. It's still slower if such an ID has a long history elsewhere, as any reply can be while the server is busy. NOTES.md says what can still be guessed.

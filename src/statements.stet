@@ -18,7 +18,11 @@ import ./usage
 pub fn add_routes(edit router: http.Router<Text>) {
   router.read("GET /libraries/:library/statements", list)
   router.with(usage.long_read, group => {
-    group.write("PUT /libraries/:library/statements/:id", save)
+    // Saving a statement can't yield, and one of 80,000 articles takes about the usual 250 ms.
+    group.with(http.Options { cpu: 2s }, saves => {
+      saves.write("PUT /libraries/:library/statements/:id", save)
+    })
+
     group.read("GET /libraries/:library/statements/:id", show)
     group.read("GET /libraries/:library/statements/:id/changes", show_changes)
   })

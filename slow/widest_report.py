@@ -1,0 +1,50 @@
+#!/usr/bin/env python3
+"""Reads every kind of report of 80,000 articles with the longest titles and DOIs, 210 MB in JSON.
+
+It takes over a minute, so the gate leaves it out. To run it:
+
+    stet build && slow/widest_report.py tmp/main
+"""
+import os
+import socket
+import sys
+import tempfile
+from concurrent.futures import ThreadPoolExecutor
+
+sys.path.insert(0, os.path.join(os.path.dirname(__file__), "..", "test"))
+from largest import THREE_YEARS, add_library, call, download, fetch, longest_doi, post, start, usage_path
+
+ARTICLES = 80_000
+STATEMENT = "/libraries/wide/statements/all"
+
+
+def publish(n):
+    article = {"title": "x" * 1000, "publication_year": 2000, "versions": [f"v{n}"], "doi": longest_doi(n)}
+    call("PUT", f"/articles/{n:05}", article)
+
+
+def fill():
+    add_library("wide", "192.0.2.0/24")
+    with ThreadPoolExecutor(16) as pool:
+        list(pool.map(publish, range(ARTICLES)))
+    post([download(f"{n}", f"{n}", 0, f"v{n}", "192.0.2.7") for n in range(ARTICLES)])
+    assert fetch("PUT", STATEMENT, THREE_YEARS)[0] == 201
+
+
+def check():
+    dois = [longest_doi(n) for n in range(ARTICLES)]
+    for path in 3 * ["/totals", "/libraries/wide/reports/2026-01", usage_path("wide"), STATEMENT]:
+        assert [row["doi"] for row in call("GET", path)["articles"]] == dois, path
+
+
+with tempfile.TemporaryDirectory() as data:
+    with socket.create_server(("127.0.0.1", 0)) as probe:
+        port = probe.getsockname()[1]
+    os.environ.update(PROGRAM=sys.argv[1], DATA=data, PORT=str(port), URL=f"http://127.0.0.1:{port}")
+    server = start()
+    try:
+        fill()
+        check()
+    finally:
+        server.kill()
+        server.wait()
