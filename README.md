@@ -87,9 +87,10 @@ Proved of the counting:
 - Apart from the catalog, nothing outside an event's own session affects its verdict, even under the same ID.
 - However long a session is, reading the log keeps at most 5,001 events from one step to the next.
 - A session is never two unique reads of one article. Unless it's a crawler's, it's one unique read of each article that it downloads.
-- Each version that an article lists is joined to an article that lists it, and no other version is joined to any.
+- A version's use goes to an article that lists it. A version is unknown only if no article does.
 - The editors' totals have each of the period's events once, and no others.
-- A library's monthly or renewal report has only events of its months from addresses that it held on their dates, and none twice. So another library's readers can affect it only through a session that used both networks. It has all such events, *provided that* the disk's index finds their sessions, which is only tested.
+- A library's monthly or renewal report has only its own events: those of its months, from addresses that it held on their dates. It has none twice. So another library's readers can affect it only through a session that used both networks.
+- That report has all of the library's events, *provided that* their sessions are found. Finding them is only tested.
 - No event belongs to two libraries' reports, or to two months'. That doesn't cover statements, which keep the credit as it stood.
 - Each figure counts just its own events, in all and in each article's row. Counted and excluded events add up to `events`, and a publication year's row adds up that year's articles.
 - Each month's row in a renewal report counts just that month's events, by the same rules as its monthly report. The report's articles and its publication years each add up to its `counted`.
@@ -99,12 +100,13 @@ Proved of every route:
 - None edits or removes an event, saves one under the wrong session or time, removes a library, or saves two ranges that share an address on a date.
 - None edits, removes or adds to what's saved of a statement.
 
-Proved of single steps:
+Proved of single steps, though it's only tested that the routes take them and use their answers:
 - Recording an event either leaves it in the log, or refuses it because its id found a different one. It adds nothing else.
-- When a report's rows are made, each gets the DOI that the catalog gives its own article, or none if it gives none. So does each row of a statement's changes, except that an article that has left the catalog keeps the DOI of its own row in the reports that are compared.
+- Each row of a report gets its article's DOI from the catalog, or none if the article has none.
+- So does each row of a statement's changes, but an article that has left the catalog keeps the statement's DOI. Articles are matched by id alone. So if an id is given to a different article, a row can have the old one's title and the new one's DOI.
 - A renewal report's or a statement's period passes its check just when it has 1 to 36 months.
-- Given a statement and today's report, each of the statement's figures for the whole period plus its change is today's, and each month that differs has a row with its change.
-- Given a caller's role, the check on a librarian's, the website's or an editor's routes passes an admin and that role, and nobody else. A librarian's role has to name the library.
+- Each of a statement's figures for the whole period, plus its change, is today's.
+- The check for a librarian, the website or an editor lets in that role and an admin, and nobody else. A librarian is let in only to their own library.
 
 Checked on every change, as the service runs: no two events share an id, and no two articles list one version.
 
@@ -112,10 +114,10 @@ Only tested:
 - That the built server answers with a session of 2,200,000 events saved. That's slow/longest_session.py, which the gate doesn't run.
 - That it answers with reports of 80,000 articles that have the longest titles and DOIs. That's slow/widest_report.py, which the gate doesn't run either.
 - Finding an event by its id, and a library's sessions by date and address, since a proof can't see into the disk's indexes.
-- The two ends of each route: reading the request and its addresses, saving what it asked for, passing on its months or refusing a misspelled one, and copying the figures into the reply. The whole server is compared with a plain model, while events arrive and ranges and the catalog are corrected.
+- The two ends of each route: reading the request and its addresses, saving what it asked for, passing on its months or refusing a misspelled one, and copying the figures and DOIs into the reply. The whole server is compared with a plain model, while events arrive and ranges and the catalog are corrected.
 - That a librarian's replies are the same whatever other libraries' readers do in sessions of their own, and that no reply has a session ID or a reader's address. The tests call every route, and check that a library's report reads no session ID but its own readers'. It's still slower if such an ID has a long history elsewhere, as any reply can be while the server is busy. NOTES.md says what can still be guessed.
 - That a renewal report lists each of its months once, so that they add up to its `counted`, and that it takes no longer than they do when readers come back each month.
-- The rest of a statement's changes: `changed`, leaving out the months that are the same, and the rows of articles and years, of which only the step that subtracts them and the choice of DOI are proved. Every figure is checked against the model's reports.
+- A statement's changes by month, publication year and article, and `changed`. The subtraction is proved, but not that it's given the right rows. Every figure is checked against the model's reports.
 - That a statement is of one moment, reads back as it was issued, and survives crashes, power loss and a full disk.
 - The rules for a statement's id and its last month, the limit of 500, and the CSV.
 - Which DOIs are accepted, that one is saved and sent exactly as it came, and that setting, correcting or removing one changes no figure.
