@@ -28,3 +28,31 @@ All of it was on the built server.
 - A library with 2,700,000 events, whose renewal report took about 25 s while posts went on. None was cut off by the store, nor were 24 reports of one year at once. A library with 3,000 ranges and 200,000 events, whose renewal report took 13 s. The changes and the CSV of a statement of 80,000 articles.
 
 A full disk and power loss weren't tried.
+
+## 2027-01-07, a second review, of dbd5e0a
+The code is the same as above, so this one looked elsewhere, and the findings above still stand. No wrong figure, lost data or leak was found. There's one more bug, which takes millions of events.
+
+### Bug: a robot with a new session ID for each request stops a library's reports for good
+**Input.** Library `eth` holds 192.0.2.0/24. One reader downloads `k.v1` from 192.0.2.7 on 2026-01-01, and the statement `q1` is issued for 2026-01. Then the website posts 9,000,000 abstract views of `k.v1` from 192.0.2.9, four for each second from the start of that month, each with a new UUID as its session ID. `eth`'s librarian asks for `/libraries/eth/reports/2026-01`.
+
+**The right answer.** 200, with 9,000,001 events, 9,000,000 abstract views and 1 download. README.md says that such a robot is counted, and the only size at which it says that a report is given up is "over a hundred million events". At 8,500,000 views the report was right, in 150 s. At 9,000,000, `/totals` was still right, in 7 s.
+
+**What it did.** After about 70 s it gave 507 `over_memory`: "this needs more than a request's memory limit of 1073741824 bytes: ask for less at a time". It did the same after a restart with `STET_MEMORY=16G`, and so did the renewal report for 2026-01 through 2026-03 and the changes of `q1`. A new statement got 500 `unsure`, and wasn't saved. A librarian can't ask for less than a month, and no event can be removed, so the real reader's use can't be reported while the library holds the robot's address. `q1` itself and the report for 2026-02 still answered.
+
+The IDs needn't be in one month. Spread over 36 months, which is about one request every 10 seconds, 9,000,000 IDs of 36 bytes stopped the renewal report and a statement, and 8,000,000 didn't. With IDs of 256 bytes, 3,500,000 did, and 3,000,000 didn't.
+
+### For the owner to decide
+1. **Should such a robot count at all?** NOTES.md says that the service doesn't guess at robots by address. So above, 8,500,000 views from one address in 25 days all counted as `eth`'s use, and its report gave no sign of where they came from.
+2. **Should the CSV allow for a spreadsheet that splits at `;`,** as many in Europe do? The title `Primes;=1+1;` is written with no quotes and no `'`, so there `=1+1` would start a cell. Only the website and an admin set titles. No spreadsheet was tried.
+
+### What was tried
+All of it was on the built server.
+- A full disk, by a limit on file size and by making writes fail, and failing syncs and reads. Writes got 507 or 503, and worked again without a restart. After a kill, every acknowledged event and statement was there, and no batch was half saved. Reports were unchanged by the failing reads.
+- 200,000 events saved by each of three earlier builds (842dfe4, cc6cc8d and 9d6e514), with kills during the upgrade. The reports matched a fresh server's, and keys and a statement were kept. Each earlier build then refused the newer data, and left it whole.
+- 9,000,000 events with random ids, 400 libraries and 20,000 articles. The totals and the largest renewal report each took about 16 s, and the totals still finished during heavy posting. One librarian's 300 requests at once didn't hold up another's. Of 400 reports or statements at once, about 140 were turned away with 503 or 504, while every post got 200.
+- The same with `STET_MEMORY` at 256M, 512M and 1G. With many reports at once, some were refused for lack of memory, as were a few posts below 1G, but the server stayed up.
+- 98 statements on a busy server, each of which had the events that arrived before its `issued_at`, and no later ones. SIGTERM during a statement, and 300 posts whose sender hung up at once, which were all saved.
+- Idempotency keys, repeated and shared between callers. Broken JSON, repeated fields, a version listed twice, the years 0 and 9999, and paths and queries that name a second library. No refusal repeated an event's session ID or address, nor did the log.
+- Paging the catalog while removing articles, odd text in the CSV, and a catalog of 2,000,000 versions, with which each report or explanation took under a second.
+
+Power loss and a clock that's set back weren't tried.
