@@ -5,22 +5,11 @@ It takes over a minute, so the gate leaves it out. To run it:
 
     stet build && slow/longest_session.py tmp/main
 """
-import os
-import socket
-import sys
-import tempfile
-
-sys.path.insert(0, os.path.join(os.path.dirname(__file__), "..", "test"))
-from largest import JANUARY_2026, add_library, call, download, post, start
+from own_server import own_server
+from largest import JANUARY_2026, add_library, call, download, post
 
 JANUARY_2014 = 1_388_534_400
 EVENTS = 2_200_000
-
-
-def free_port():
-    with socket.socket() as probe:
-        probe.bind(("127.0.0.1", 0))
-        return probe.getsockname()[1]
 
 
 def fill():
@@ -46,13 +35,6 @@ def check():
         assert call("GET", f"/events/{n:07}") == {"status": "excluded", "reason": "crawler"}
 
 
-with tempfile.TemporaryDirectory() as data:
-    port = free_port()
-    os.environ.update(PROGRAM=sys.argv[1], DATA=data, PORT=str(port), URL=f"http://127.0.0.1:{port}")
-    server = start()
-    try:
-        fill()
-        check()
-    finally:
-        server.kill()
-        server.wait()
+with own_server():
+    fill()
+    check()

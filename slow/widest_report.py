@@ -5,14 +5,10 @@ It takes over a minute, so the gate leaves it out. To run it:
 
     stet build && slow/widest_report.py tmp/main
 """
-import os
-import socket
-import sys
-import tempfile
 from concurrent.futures import ThreadPoolExecutor
 
-sys.path.insert(0, os.path.join(os.path.dirname(__file__), "..", "test"))
-from largest import THREE_YEARS, add_library, call, download, fetch, longest_doi, post, start, usage_path
+from own_server import own_server
+from largest import THREE_YEARS, add_library, call, download, fetch, longest_doi, post, usage_path
 
 ARTICLES = 80_000
 STATEMENT = "/libraries/wide/statements/all"
@@ -37,14 +33,6 @@ def check():
         assert [row["doi"] for row in call("GET", path)["articles"]] == dois, path
 
 
-with tempfile.TemporaryDirectory() as data:
-    with socket.create_server(("127.0.0.1", 0)) as probe:
-        port = probe.getsockname()[1]
-    os.environ.update(PROGRAM=sys.argv[1], DATA=data, PORT=str(port), URL=f"http://127.0.0.1:{port}")
-    server = start()
-    try:
-        fill()
-        check()
-    finally:
-        server.kill()
-        server.wait()
+with own_server():
+    fill()
+    check()
