@@ -70,6 +70,10 @@ pub spec fn EventLog.has_no_other_sessions(
 // Returns the session IDs that have an event in this period from an address in `held`, on a date
 // when it was held.
 pub fn EventLog.sessions_from(self, held: [Holding], period: Period) -> Set<Text> {
+  // A report holds these all at once, so they have to leave most of its memory free. Each takes
+  // about 80 bytes besides its own.
+  claim result.keys().sum(id => id.size + 80) <= 128 << 20
+
   var sessions = Set<Text>()
   for date in period.from.first_day().through(period.through.last_day()) {
     for holding in held {
