@@ -18,6 +18,7 @@
 12. A renewal report's months agree with the monthly reports. Its months, its articles and its publication years each add up to its `counted`.
 13. A row never shows another article's DOI in place of its own.
 14. Setting, correcting or removing a DOI changes no figure.
+15. However many session IDs a library's readers use, its reports never run out of memory, and count each event once.
 
 ## Other rules
 The owner has decided these:

@@ -76,6 +76,8 @@ The CSV has a line for each article, and its last column is the DOI, which is em
 
 With three million events saved (1 GB on disk), one library's month of a few hundred events took 20 ms. The editors' totals read every event whatever the period, and took under 3 s. A library's report reads the whole history of each of its readers' session IDs, which took 1 s for an ID with 2,200,000 events. A report or an explanation is given up after 10 minutes, which at these speeds takes over a hundred million events.
 
+A library's report holds its session IDs in up to 128 MB, or a sixteenth of `STET_MEMORY` if that's less. That's about 1,100,000 UUIDs, or 400,000 IDs of 256 bytes. If it has more, as when a robot takes a new one for each request, it reads every event in the journal instead, as the totals do. That took 13 s for 9,000,000 UUIDs, and 6 s for 3,500,000 IDs of 256 bytes. So the 10 minutes come at about 500,000,000 session IDs of one event each, counting the whole journal's, and sooner if the disk is slow.
+
 A renewal report reads each session ID once, however many months it's in. For a library with 1,700,000 events in 600,000 sessions it took 13 s, about as long as its 36 monthly reports, and so did a statement. The store may end a read of over 10 s when it compacts its files. That request gets 503 or 504, and is safe to send again. A statement of 5,000 articles with 1,000-byte titles took 0.3 s, and one of 80,000 took 2 s.
 
 ## What's proved, and what's tested
@@ -86,11 +88,12 @@ Proved of the counting:
 - A session has one ID's events, and no silence of more than 24 hours. Two events of one ID that are at most 24 hours apart are in the same session, and no event is in two.
 - Apart from the catalog, nothing outside an event's own session affects its verdict, even under the same ID.
 - However long a session is, reading the log keeps at most 5,001 events from one step to the next.
+- However many session IDs a library's readers use, the search for them returns at most 128 MB, counting 80 bytes more for each.
 - A session is never two unique reads of one article. Unless it's a crawler's, it's one unique read of each article that it downloads.
 - A version's use goes to an article that lists it. A version is unknown only if no article does.
 - The editors' totals have each of the period's events once, and no others.
 - A library's monthly or renewal report has only its own events: those of its months, from addresses that it held on their dates. It has none twice. So another library's readers can affect it only through a session that used both networks.
-- That report has all of the library's events, *provided that* their sessions are found. Finding them is only tested.
+- That report has all of the library's events, *provided that* their sessions are found. Finding them is only tested. A report with too many IDs to hold needn't find them, and has all of its events.
 - No event belongs to two libraries' reports, or to two months'. That doesn't cover statements, which keep the credit as it stood.
 - Each figure counts just its own events, in all and in each article's row. Counted and excluded events add up to `events`, and a publication year's row adds up that year's articles.
 - Each month's row in a renewal report counts just that month's events, by the same rules as its monthly report. The report's articles and its publication years each add up to its `counted`.
@@ -112,10 +115,11 @@ Checked on every change, as the service runs: no two events share an id, and no 
 
 Only tested:
 - That the built server answers with a session of 2,200,000 events saved. That's slow/longest_session.py, which the gate doesn't run.
+- That a library's reports fit in memory with 9,000,000 session IDs. That's slow/most_sessions.py, and the gate runs test/many_sessions.py, with 300,000 on a small server.
 - That it answers with reports of 80,000 articles that have the longest titles and DOIs. That's slow/widest_report.py, which the gate doesn't run either.
 - Finding an event by its id, and a library's sessions by date and address, since a proof can't see into the disk's indexes.
 - The two ends of each route: reading the request and its addresses, saving what it asked for, passing on its months or refusing a misspelled one, and copying the figures and DOIs into the reply. The whole server is compared with a plain model, while events arrive and ranges and the catalog are corrected.
-- That a librarian's replies are the same whatever other libraries' readers do in sessions of their own, and that no reply has a session ID or a reader's address. The tests call every route, and check that a library's report reads no session ID but its own readers'. It's still slower if such an ID has a long history elsewhere, as any reply can be while the server is busy. NOTES.md says what can still be guessed.
+- That a librarian's replies are the same whatever other libraries' readers do in sessions of their own, and that no reply has a session ID or a reader's address. The tests call every route, and check that a library's report reads no session ID but its own readers', unless those are too many to hold. It's still slower if such an ID has a long history elsewhere, as any reply can be while the server is busy. NOTES.md says what can still be guessed.
 - That a renewal report lists each of its months once, so that they add up to its `counted`, and that it takes no longer than they do when readers come back each month.
 - A statement's changes by month, publication year and article, and `changed`. The subtraction is proved, but not that it's given the right rows. Every figure is checked against the model's reports.
 - That a statement is of one moment, reads back as it was issued, and survives crashes, power loss and a full disk.

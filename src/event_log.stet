@@ -1,6 +1,7 @@
 // Every event that the website has posted. The log only grows, so it's kept on disk.
 part reading
 
+import runtime
 import time { Date }
 import server/store
 import ./addresses { Address }
@@ -67,31 +68,57 @@ pub spec fn EventLog.has_no_other_sessions(
   }
 }
 
+// The memory in which a report may hold session IDs, in bytes. The most is over a million UUIDs.
+pub type Room = Int where 0 <= it <= max_room
+
+const max_room = 128 << 20
+const overhead_per_id = 80
+
+// A small server has less to spare.
+pub fn room_for_ids() -> Room {
+  limit = runtime.read(:memory_limit) else return max_room
+  min(limit / 16, max_room)
+}
+
 // Returns the session IDs that have an event in this period from an address in `held`, on a date
-// when it was held.
-pub fn EventLog.sessions_from(self, held: [Holding], period: Period) -> Set<Text> {
+// when it was held, or none if they don't fit in `room`.
+pub fn EventLog.sessions_from(self, held: [Holding], period: Period, room: Room) -> Set<Text>? {
   // A report holds these all at once, so they have to leave most of its memory free. Each takes
   // about 80 bytes besides its own.
-  claim result.keys().sum(id => id.size + 80) <= 128 << 20
+  claim if result is some(found) { found.keys().sum(id => id.size + 80) <= 128 << 20 }
 
-  var sessions = Set<Text>()
+  var sessions = Set<Text>(), bytes = 0
   for date in period.from.first_day().through(period.through.last_day()) {
+    invariant bytes == sessions.keys().sum(id => id.size + 80) and bytes <= room
+
     for holding in held {
+      invariant bytes == sessions.keys().sum(id => id.size + 80) and bytes <= room
+
       if not holding.is_in_force(date) { continue }
       for row in @rows
           .all_by(it => it.origin)
           .from((date, holding.range.first))
           .through((date, holding.range.last)) {
-        sessions.add(row.key().0)
+        invariant bytes == sessions.keys().sum(id => id.size + 80) and bytes <= room
+
+        id = row.key().0
+        if sessions.add(id) { bytes += id.size + overhead_per_id }
+        if bytes > room { return none }
       }
     }
   }
 
-  // A long period's sessions are read sooner in the disk's order. There may be millions, so they're
-  // moved and not copied.
+  // A long period's sessions are read sooner in the disk's order. There may be a million, so
+  // they're moved and not copied.
   var ids = sessions.into_list(), in_order = Set<Text>()
   ids.sort()
-  for id in take ids { in_order.put(id) }
+  spec sorted = ids
+  for at, id in take ids {
+    invariant in_order.keys().sum(it => it.size + 80) <= sorted[..at].sum(it => it.size + 80)
+
+    in_order.put(id)
+  }
+
   in_order
 }
 

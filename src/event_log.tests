@@ -2,6 +2,7 @@ import addr
 import time { Date, YearMonth }
 import server/saved_state
 import ./addresses { Range }
+import ./names { WebsiteId }
 import ./samples { event_at }
 import ./state { State }
 
@@ -77,9 +78,28 @@ test "the index finds just the sessions that used a range in a month, while it w
         ("2026-01", "2026-12"),
       ] {
         expected = own.filter(((_, _, at)) => earliest <= at[..7] <= latest)
-        expect log.sessions_from(held, Period { from: month(earliest), through: month(latest) })
-          == Set.of(expected.map(((id, _, _)) => id))
+        period = Period { from: month(earliest), through: month(latest) }
+        expect log.sessions_from(held, period, max_room) == Set.of(expected.map(((id, _, _)) => id))
       }
     }
   }
+}
+
+// A library whose IDs fit mustn't be sent to read the whole log, however many events they have.
+test "the search gives up just when a library's own session IDs don't fit" (
+  visits: List<(WebsiteId, Bool)>,
+) {
+  (own, other) = (event_at(0s).address, Address { is_v6: true, high: 0, low: 1 })
+  var log = EventLog()
+  for n, (session, is_own) in visits + visits {
+    event = Event { ..event_at(0s), id: "{n}", session, address: if is_own { own } else { other } }
+    expect log.record(event) == :recorded
+  }
+
+  held = [holding(own, own, "1970-01-01", none)]
+  period = Period { from: month("1970-01"), through: month("1970-01") }
+  ids = Set.of(visits.filter(((_, is_own)) => is_own).map(((session, _)) => "{session}"))
+  needed = ids.keys().sum(id => id.size + 80)
+  expect log.sessions_from(held, period, needed) == ids
+  if needed > 0 { expect log.sessions_from(held, period, needed - 1) is none }
 }

@@ -27,6 +27,8 @@
 //   `changes.article_changes` rule that out.
 // - A DOI changes a figure. Events are judged against `State.catalog`, which has only versions and
 //   ids, and the model in usage.tests sets, corrects and removes DOIs.
+// - A robot's session IDs fill a report's memory. The claim on `EventLog.sessions_from` limits what
+//   they take, and slow/most_sessions.py tries millions.
 
 import cores
 import settings

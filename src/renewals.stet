@@ -5,6 +5,7 @@ import time { YearMonth }
 import server/http { Request, Response }
 import server/verbs { Verbs }
 import ./access { Librarian }
+import ./event_log { Room, room_for_ids }
 import ./periods { Period }
 import ./queries { refuse_other_parameters }
 import ./reports { ArticleRow, YearRow, article_rows, year_rows }
@@ -47,10 +48,10 @@ pub data RenewalReport is Json {
 
 pub fn RenewalReport.period(self) -> Period { Period { from: @from, through: @through } }
 
-pub fn report(state: State, librarian: Librarian, period: Period) -> RenewalReport {
+pub fn report(state: State, librarian: Librarian, period: Period, room: Room) -> RenewalReport {
   // Its figures count the library's events of the period, and each month's count that month's.
   claim if succeeds {
-    any usage.of_library(_, _, asked) returned tally {
+    any usage.of_library(_, _, asked, _) returned tally {
       whole = Figures { events: result.events, counted: result.counted, excluded: result.excluded }
       asked == period and are_figures_of(whole, tally.added) and every row in result.months {
         figures = Figures { events: row.events, counted: row.counted, excluded: row.excluded }
@@ -68,7 +69,7 @@ pub fn report(state: State, librarian: Librarian, period: Period) -> RenewalRepo
   }
 
   library = error.found(state.libraries.get(librarian.library))
-  tally = usage.of_library(state, librarian, period)
+  tally = usage.of_library(state, librarian, period, room)
   articles = article_rows(state, tally)
   RenewalReport {
     library: librarian.library,
@@ -112,8 +113,9 @@ fn show(librarian: Librarian, request: Request) -> Response {
   period = Period { from: month_in(request, "from"), through: month_in(request, "through") }
   period.check()
   format = format_in(request)
+  room = room_for_ids()
   database.read(request, state => {
-    today = report(state, librarian, period)
+    today = report(state, librarian, period, room)
     match format {
       :json => http.json_of(200, today)
       :csv => today.as_csv(has_doi_column: true)

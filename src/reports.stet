@@ -6,6 +6,7 @@ import time { Year, YearMonth }
 import server/http { Request, Response }
 import server/verbs { Verbs }
 import ./access { Editor, Librarian }
+import ./event_log { room_for_ids }
 import ./names { Doi }
 import ./periods { Period }
 import ./queries { refuse_other_parameters }
@@ -66,9 +67,10 @@ data LibraryReport is Json {
 }
 
 fn show_library_report(librarian: Librarian, request: Request, month: YearMonth) -> Response {
+  room = room_for_ids()
   database.read(request, state => {
     library = error.found(state.libraries.get(librarian.library))
-    tally = usage.of_library(state, librarian, Period { from: month, through: month })
+    tally = usage.of_library(state, librarian, Period { from: month, through: month }, room)
     http.json_of(200, LibraryReport {
       library: librarian.library,
       library_name: library.name,

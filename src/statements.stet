@@ -8,6 +8,7 @@ import server/verbs { Verbs }
 import ./access { Librarian }
 import ./archive { Statement }
 import ./changes
+import ./event_log { room_for_ids }
 import ./names { StatementId }
 import ./periods { Period }
 import ./queries { refuse_other_parameters }
@@ -73,9 +74,10 @@ fn show(librarian: Librarian, request: Request, id: StatementId) -> Response {
 fn show_changes(librarian: Librarian, request: Request, id: StatementId) -> Response {
   refuse_unknown_library(librarian)
   refuse_any_parameter(request)
+  room = room_for_ids()
   database.read(request, state => {
     issued = error.found(state.archive.get((librarian.library, id))).report
-    today = renewals.report(state, librarian, issued.period())
+    today = renewals.report(state, librarian, issued.period(), room)
     http.json_of(200, changes.between(state, today, issued))
   })
 }
@@ -98,8 +100,9 @@ fn save(
   }
 
   if database.state().archive.is_new((librarian.library, id), period) {
+    room = room_for_ids()
     (statement, created) = database.read(request, state => {
-      report = renewals.report(state, librarian, period)
+      report = renewals.report(state, librarian, period, room)
       draft = Statement { issued_at, report, has_doi_column: true }
       (draft, http.json_of(201, view(id, draft)))
     })

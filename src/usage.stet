@@ -7,7 +7,7 @@ import time { YearMonth }
 import server/http
 import ./access { Editor, Librarian }
 import ./event { Event }
-import ./event_log { EventLog }
+import ./event_log { EventLog, Room }
 import ./holdings { Holding, holds }
 import ./judging { is_judged_right, with_session_id }
 import ./periods { Period }
@@ -16,7 +16,7 @@ import ./tally { Tally }
 import ./verdicts { Catalog }
 
 // The limits for a route that judges sessions, which may read years of events. A library's report
-// also holds the ID of each of its sessions in the period.
+// also holds some of its session IDs.
 pub const long_read = http.Options { time_limit: 10m, slow: :finish, memory: 1 << 30 }
 
 // Whether each event in the tally has the verdict that its whole session in the log gives it.
@@ -51,7 +51,7 @@ spec fn is_credited_in(event: Event, state: State, library: Text, period: Period
 }
 
 // A session ID's events are read once, however many of the period's months they're in.
-pub fn of_library(state: State, librarian: Librarian, period: Period) -> Tally {
+pub fn of_library(state: State, librarian: Librarian, period: Period, room: Room) -> Tally {
   // It has no event twice, and none that isn't the library's own.
   claim if state.events.is_valid() {
     every event: Event {
@@ -66,8 +66,10 @@ pub fn of_library(state: State, librarian: Librarian, period: Period) -> Tally {
 
   // It has all of those, unless the disk's index misses a session, which only tests can rule out.
   claim if state.events.is_valid() {
-    any EventLog.sessions_from(_, searched, asked) returned sessions {
-      if state.events.has_no_other_sessions(sessions, searched, asked) {
+    any EventLog.sessions_from(_, searched, asked, _) returned found {
+      if found is none
+          or (found is some(sessions)
+            and state.events.has_no_other_sessions(sessions, searched, asked)) {
         every event: Event {
           if state.events.has(event) and is_credited_in(event, state, librarian.library, period) {
             result.events_added().count_of(event) == 1
@@ -89,7 +91,10 @@ pub fn of_library(state: State, librarian: Librarian, period: Period) -> Tally {
   }
 
   catalog = state.catalog()
-  sessions = state.events.sessions_from(held, period)
+
+  // A robot may have used more IDs than can be held. Reading every event needs no list of them.
+  sessions = state.events.sessions_from(held, period, room)
+    else return of_whole_log(state.events, catalog, held, period)
   var tally = Tally()
   for session in sessions {
     invariant if state.events.is_valid() { has_right_verdicts(tally, state.events, catalog) }
@@ -114,6 +119,38 @@ pub fn of_library(state: State, librarian: Librarian, period: Period) -> Tally {
 spec fn is_held(event: Event, held: [Holding], period: Period) -> Bool {
   period.from <= event.month() <= period.through
     and any holding in held { holds(holding, event.address, event.date()) }
+}
+
+fn belongs(event: Event, held: [Holding], period: Period) -> Bool {
+  claim result == is_held(event, held, period)
+
+  period.from <= event.month() <= period.through
+    and holdings.holder(held, event.address, event.date()) is not none
+}
+
+// Tallies the events that are in this period, and that came from an address in `held`.
+fn of_whole_log(log: EventLog, catalog: Catalog, held: [Holding], period: Period) -> Tally {
+  claim if log.is_valid() {
+    every event: Event {
+      result.events_added().count_of(event)
+        == if log.has(event) and is_held(event, held, period) { 1 } else { 0 }
+    }
+  }
+
+  claim if log.is_valid() { has_right_verdicts(result, log, catalog) }
+
+  proof event_log.valid_log_is_in_order(log)
+  proof judging.no_event_is_repeated(log.all())
+  var tally = Tally()
+  for judged in log.judge_all(catalog) {
+    invariant tally.events_added()
+      == _rest.log()[.._rest.given()].filter(event => is_held(event, held, period))
+    invariant has_right_verdicts(tally, log, catalog)
+
+    if belongs(judged.event, held, period) { tally.add(judged.event, judged.verdict) }
+  }
+
+  tally
 }
 
 // Adds a session ID's events that are in this period, and that came from an address in `held`.
@@ -149,11 +186,7 @@ fn add_sessions(
           + events[.._rest.given()].filter(event => is_held(event, held, period))
     }
 
-    event = judged.event
-    if period.from <= event.month() <= period.through
-        and holdings.holder(held, event.address, event.date()) is not none {
-      tally.add(event, judged.verdict)
-    }
+    if belongs(judged.event, held, period) { tally.add(judged.event, judged.verdict) }
   }
 
   prove if log.is_valid() {
