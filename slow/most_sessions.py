@@ -6,15 +6,18 @@ It takes about a quarter of an hour, so the gate leaves it out. To run it:
     stet build && slow/most_sessions.py tmp/main
 """
 import json
+import time
 import uuid
 from concurrent.futures import ThreadPoolExecutor
 
 from own_server import own_server
 from largest import call, fetch, post
-from many_sessions import FIRST_QUARTER, RENEWAL_REPORT, STATEMENTS, figures, open_journal, view
+from many_sessions import DAY, FIRST_QUARTER, RENEWAL_REPORT, STATEMENTS, figures, open_journal, view
 
 
 def fill(views, id_size):
+    open_journal()
+
     def post_batch(first):
         numbers = range(first, first + 1000)
         post([view(f"{n:07}", str(uuid.uuid4()).ljust(id_size, "x"), n // 4, "192.0.2.9") for n in numbers])
@@ -32,8 +35,33 @@ def check(views, statement):
     assert status == 201 and figures(json.loads(issued)) == january
 
 
-for views, id_size in [(3_500_000, 256), (9_000_000, 36)]:
-    with own_server():
-        open_journal()
-        fill(views, id_size)
-        check(views, "q2")
+def check_while_busy(views):
+    """Heavy posting makes the store compact its files about once a minute, which ends long reads."""
+    end = time.monotonic() + 240
+
+    def post_in_december():
+        while time.monotonic() < end:
+            ids = [str(uuid.uuid4()).ljust(256, "x") for _ in range(1000)]
+            post([view(each, each, 334 * DAY) for each in ids])
+
+    def read_reports():
+        while time.monotonic() < end:
+            check(views, uuid.uuid4())
+
+    def read_totals():
+        while time.monotonic() < end:
+            assert call("GET", "/totals?through=2026-03")["events"] == views + 1
+
+    with ThreadPoolExecutor(5) as pool:
+        for task in [pool.submit(work) for work in 2 * [post_in_december, read_reports] + [read_totals]]:
+            task.result()
+
+
+with own_server():
+    fill(3_500_000, id_size=256)
+    check(3_500_000, "q2")
+
+with own_server():
+    fill(9_000_000, id_size=36)
+    check(9_000_000, "q2")
+    check_while_busy(9_000_000)
