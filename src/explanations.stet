@@ -8,13 +8,14 @@ import ./event { Event }
 import ./event_log { EventLog }
 import ./holdings
 import ./judging { is_judged_right, with_session_id }
+import ./long_reads { LongRead }
 import ./names { WebsiteId }
 import ./state { database, State }
 import ./usage
 import ./verdicts { Catalog, Judged, Reason, Use, Verdict }
 
 pub fn add_routes(edit router: http.Router<Text>) {
-  router.with(usage.long_read, group => {
+  router.with(long_reads.limits, group => {
     group.read("GET /events/:id*", show)
     group.read("GET /events", show_by_query)
   })
@@ -27,14 +28,14 @@ type Explanation = counted(Counted) | excluded(Excluded)
 Explanation is Json { tag = :member("status") }
 
 fn show(_: Website, request: Request, id: http.WithSlashes) -> Explanation {
-  database.read(request, state => explain(state, id.text))
+  long_reads.read(request, (state, long_read) => explain(state, id.text, long_read))
 }
 
 data Wanted is http.Query { id: WebsiteId }
 
 // A query can hold any id, including those that a path can't, such as "..".
 fn show_by_query(_: Website, request: Request, wanted: Wanted) -> Explanation {
-  database.read(request, state => explain(state, wanted.id))
+  long_reads.read(request, (state, long_read) => explain(state, wanted.id, long_read))
 }
 
 spec fn verdict_in(explanation: Explanation) -> Verdict {
@@ -57,7 +58,7 @@ spec fn explains(explanation: Explanation, event: Event, state: State, catalog: 
   every library: Text { not usage.is_credited(event, state, library, event.month()) }
 }
 
-fn explain(state: State, id: Str) -> Explanation {
+fn explain(state: State, id: Str, _: LongRead) -> Explanation {
   claim if succeeds and state.events.is_valid() {
     any event: Event, catalog: Catalog {
       event.id == id and state.has_catalog(catalog) and explains(result, event, state, catalog)

@@ -5,7 +5,7 @@ import time { YearMonth }
 import server/http { Request, Response }
 import server/verbs { Verbs }
 import ./access { Librarian }
-import ./event_log { Room, room_for_ids }
+import ./long_reads { LongRead }
 import ./periods { Period }
 import ./queries { refuse_other_parameters }
 import ./reports { ArticleRow, YearRow, article_rows, year_rows }
@@ -15,7 +15,7 @@ import ./tally { Counts, Exclusions, Figures, Tally, add_up_to, are_figures_of, 
 import ./usage
 
 pub fn add_routes(edit router: http.Router<Text>) {
-  router.with(usage.long_read, group => group.read("GET /libraries/:library/usage", show))
+  router.with(long_reads.limits, group => group.read("GET /libraries/:library/usage", show))
 }
 
 pub data MonthRow is Json { month: YearMonth, events: Size, counted: Counts, excluded: Exclusions }
@@ -48,7 +48,12 @@ pub data RenewalReport is Json {
 
 pub fn RenewalReport.period(self) -> Period { Period { from: @from, through: @through } }
 
-pub fn report(state: State, librarian: Librarian, period: Period, room: Room) -> RenewalReport {
+pub fn report(
+  state: State,
+  librarian: Librarian,
+  period: Period,
+  long_read: LongRead,
+) -> RenewalReport {
   // Its figures count the library's events of the period, and each month's count that month's.
   claim if succeeds {
     any usage.of_library(_, _, asked, _) returned tally {
@@ -69,7 +74,7 @@ pub fn report(state: State, librarian: Librarian, period: Period, room: Room) ->
   }
 
   library = error.found(state.libraries.get(librarian.library))
-  tally = usage.of_library(state, librarian, period, room)
+  tally = usage.of_library(state, librarian, period, long_read)
   articles = article_rows(state, tally)
   RenewalReport {
     library: librarian.library,
@@ -113,9 +118,8 @@ fn show(librarian: Librarian, request: Request) -> Response {
   period = Period { from: month_in(request, "from"), through: month_in(request, "through") }
   period.check()
   format = format_in(request)
-  room = room_for_ids()
-  database.read(request, state => {
-    today = report(state, librarian, period, room)
+  long_reads.read(request, (state, long_read) => {
+    today = report(state, librarian, period, long_read)
     match format {
       :json => http.json_of(200, today)
       :csv => today.as_csv(has_doi_column: true)

@@ -6,7 +6,7 @@ import time { Year, YearMonth }
 import server/http { Request, Response }
 import server/verbs { Verbs }
 import ./access { Editor, Librarian }
-import ./event_log { room_for_ids }
+import ./long_reads
 import ./names { Doi }
 import ./periods { Period }
 import ./queries { refuse_other_parameters }
@@ -15,7 +15,7 @@ import ./tally { Counts, Exclusions, Tally, add_up_to }
 import ./usage
 
 pub fn add_routes(edit router: http.Router<Text>) {
-  router.with(usage.long_read, group => {
+  router.with(long_reads.limits, group => {
     group.read("GET /libraries/:library/reports/:month", show_library_report)
     group.read("GET /totals", show_totals)
   })
@@ -67,10 +67,9 @@ data LibraryReport is Json {
 }
 
 fn show_library_report(librarian: Librarian, request: Request, month: YearMonth) -> Response {
-  room = room_for_ids()
-  database.read(request, state => {
+  long_reads.read(request, (state, long_read) => {
     library = error.found(state.libraries.get(librarian.library))
-    tally = usage.of_library(state, librarian, Period { from: month, through: month }, room)
+    tally = usage.of_library(state, librarian, Period { from: month, through: month }, long_read)
     http.json_of(200, LibraryReport {
       library: librarian.library,
       library_name: library.name,
@@ -183,8 +182,8 @@ fn show_totals(editor: Editor, request: Request, query: http.Later<TotalsQuery>)
     fail error.with_field(error.bad_request("can't be earlier than from"), "through")
   }
 
-  database.read(request, state => {
-    tally = usage.of_journal(state, editor, from, through)
+  long_reads.read(request, (state, long_read) => {
+    tally = usage.of_journal(state, editor, from, through, long_read)
     articles = article_rows(state, tally)
     http.json_of(200, Totals {
       events: tally.events,

@@ -8,17 +8,16 @@ import server/verbs { Verbs }
 import ./access { Librarian }
 import ./archive { Statement }
 import ./changes
-import ./event_log { room_for_ids }
+import ./long_reads
 import ./names { StatementId }
 import ./periods { Period }
 import ./queries { refuse_other_parameters }
 import ./renewals { RenewalReport, refuse_unknown_library }
 import ./state { database }
-import ./usage
 
 pub fn add_routes(edit router: http.Router<Text>) {
   router.read("GET /libraries/:library/statements", list)
-  router.with(usage.long_read, group => {
+  router.with(long_reads.limits, group => {
     // Saving a statement can't yield, and one of 80,000 articles takes about the usual 250 ms.
     group.with(http.Options { cpu: 2s }, saves => {
       saves.write("PUT /libraries/:library/statements/:id", save)
@@ -74,10 +73,9 @@ fn show(librarian: Librarian, request: Request, id: StatementId) -> Response {
 fn show_changes(librarian: Librarian, request: Request, id: StatementId) -> Response {
   refuse_unknown_library(librarian)
   refuse_any_parameter(request)
-  room = room_for_ids()
-  database.read(request, state => {
+  long_reads.read(request, (state, long_read) => {
     issued = error.found(state.archive.get((librarian.library, id))).report
-    today = renewals.report(state, librarian, issued.period(), room)
+    today = renewals.report(state, librarian, issued.period(), long_read)
     http.json_of(200, changes.between(state, today, issued))
   })
 }
@@ -94,16 +92,14 @@ fn save(
   refuse_any_parameter(request)
   period = form.read()
   period.check()
-  issued_at = Clock.now()
-  if period.through >= time.date(issued_at).year_month() {
+  if period.through >= time.date(Clock.now()).year_month() {
     fail error.with_field(error.bad_request("must be a month that has ended"), "through")
   }
 
   if database.state().archive.is_new((librarian.library, id), period) {
-    room = room_for_ids()
-    (statement, created) = database.read(request, state => {
-      report = renewals.report(state, librarian, period, room)
-      draft = Statement { issued_at, report, has_doi_column: true }
+    (statement, created) = long_reads.read(request, (state, long_read) => {
+      report = renewals.report(state, librarian, period, long_read)
+      draft = Statement { issued_at: long_read.began, report, has_doi_column: true }
       (draft, http.json_of(201, view(id, draft)))
     })
 

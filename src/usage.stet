@@ -4,20 +4,16 @@
 // A whole session is judged before any event is left out of a report. Its events in another month,
 // or from another address, can make one of the report's a repeat or a crawler's.
 import time { YearMonth }
-import server/http
 import ./access { Editor, Librarian }
 import ./event { Event }
-import ./event_log { EventLog, Room }
+import ./event_log { EventLog }
 import ./holdings { Holding, holds }
 import ./judging { is_judged_right, with_session_id }
+import ./long_reads { LongRead }
 import ./periods { Period }
 import ./state { State }
 import ./tally { Tally }
 import ./verdicts { Catalog }
-
-// The limits for a route that judges sessions, which may read years of events. A library's report
-// also holds some of its session IDs.
-pub const long_read = http.Options { time_limit: 10m, slow: :finish, memory: 1 << 30 }
 
 // Whether each event in the tally has the verdict that its whole session in the log gives it.
 spec fn has_right_verdicts(tally: Tally, log: EventLog, catalog: Catalog) -> Bool {
@@ -51,7 +47,12 @@ spec fn is_credited_in(event: Event, state: State, library: Text, period: Period
 }
 
 // A session ID's events are read once, however many of the period's months they're in.
-pub fn of_library(state: State, librarian: Librarian, period: Period, room: Room) -> Tally {
+pub fn of_library(
+  state: State,
+  librarian: Librarian,
+  period: Period,
+  long_read: LongRead,
+) -> Tally {
   // It has no event twice, and none that isn't the library's own.
   claim if state.events.is_valid() {
     every event: Event {
@@ -93,7 +94,7 @@ pub fn of_library(state: State, librarian: Librarian, period: Period, room: Room
   catalog = state.catalog()
 
   // A robot may have used more IDs than can be held. Reading every event needs no list of them.
-  sessions = state.events.sessions_from(held, period, room)
+  sessions = state.events.sessions_from(held, period, long_read.room)
     else return of_whole_log(state.events, catalog, held, period)
   var tally = Tally()
   for session in sessions {
@@ -197,7 +198,13 @@ fn add_sessions(
 }
 
 // This includes use from addresses that no library held.
-pub fn of_journal(state: State, _: Editor, from: YearMonth, through: YearMonth) -> Tally {
+pub fn of_journal(
+  state: State,
+  _: Editor,
+  from: YearMonth,
+  through: YearMonth,
+  _: LongRead,
+) -> Tally {
   // It has each of the period's events once, and no others.
   claim if state.events.is_valid() {
     result.events_added()
