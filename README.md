@@ -74,11 +74,11 @@ An admin may call them all.
 
 The CSV has a line for each article, and its last column is the DOI, which is empty if there's none. A statement that was issued before there were DOIs reads as it always has, without that column. An id or a title that a spreadsheet could run as a formula gets `'` in front.
 
-With three million events saved (1 GB on disk), one library's month of a few hundred events took 20 ms. The editors' totals read every event whatever the period, and took under 3 s. A library's report reads the whole history of each of its readers' session IDs, which took 1 s for an ID with 2,200,000 events. A report or an explanation is given up after 10 minutes, which at these speeds takes over a hundred million events.
+With three million events saved (1 GB on disk), one library's month of a few hundred events took 20 ms. The editors' totals read every event whatever the period, and took under 3 s. A library's report reads the whole history of each of its readers' session IDs, which took 1 s for an ID with 2,200,000 events. A report or an explanation is given up after 10 minutes, which at these speeds takes over a hundred million events. The store may end a long read when it compacts its files, and the service then starts that read again, within the same 10 minutes. Posting 10,000 events a second caused that about once a minute, so a report that takes longer may not finish until such a load has passed.
 
 A library's report holds its session IDs in up to 128 MB, or a sixteenth of `STET_MEMORY` if that's less. That's about 1,100,000 UUIDs, or 400,000 IDs of 256 bytes. If it has more, as when a robot takes a new one for each request, it reads every event in the journal instead, as the totals do. That took 13 s for 9,000,000 UUIDs, and 6 s for 3,500,000 IDs of 256 bytes. So the 10 minutes come at about 500,000,000 session IDs of one event each, counting the whole journal's, and sooner if the disk is slow.
 
-A renewal report reads each session ID once, however many months it's in. For a library with 1,700,000 events in 600,000 sessions it took 13 s, about as long as its 36 monthly reports, and so did a statement. The store may end a read of over 10 s when it compacts its files. That request gets 503 or 504, and is safe to send again. A statement of 5,000 articles with 1,000-byte titles took 0.3 s, and one of 80,000 took 2 s.
+A renewal report reads each session ID once, however many months it's in. For a library with 1,700,000 events in 600,000 sessions it took 13 s, about as long as its 36 monthly reports, and so did a statement. A statement of 5,000 articles with 1,000-byte titles took 0.3 s, and one of 80,000 took 2 s.
 
 ## What's proved, and what's tested
 The proofs take the store's word for what its tables hold, and start from an empty data folder. They cover the requests that finish, and not that a request does.
@@ -116,6 +116,7 @@ Checked on every change, as the service runs: no two events share an id, and no 
 Only tested:
 - That the built server answers with a session of 2,200,000 events saved. That's slow/longest_session.py, which the gate doesn't run.
 - That a library's reports fit in memory with 9,000,000 session IDs. That's slow/most_sessions.py, and the gate runs test/many_sessions.py, with 300,000 on a small server.
+- That a read which the store ends is started again. slow/most_sessions.py makes the store do that.
 - That it answers with reports of 80,000 articles that have the longest titles and DOIs. That's slow/widest_report.py, which the gate doesn't run either.
 - Finding an event by its id, and a library's sessions by date and address, since a proof can't see into the disk's indexes.
 - The two ends of each route: reading the request and its addresses, saving what it asked for, passing on its months or refusing a misspelled one, and copying the figures and DOIs into the reply. The whole server is compared with a plain model, while events arrive and ranges and the catalog are corrected.

@@ -1,5 +1,6 @@
 // Reads that judge sessions, which may go through years of events.
 import error
+import tasks
 import server/http { Request }
 import server/marks
 import ./event_log { Room, room_for_ids }
@@ -21,6 +22,18 @@ pub fn read<T: Copy + Owned>(
   })
 }
 
+// When the store merges or compacts its files, it may end a read that has run for over a second.
+// That stops the read's whole task, and a `catch` only sees it from outside `tasks.isolated`.
 fn until_finished<T: Copy + Owned>(attempt: concurrent fn() -> T fails error.Error) -> T {
+  loop {
+    began = Clock.monotonic()
+    return tasks.isolated(attempt) catch tasks.StopReport(stop) {
+      if stop.code == "server.rows_unread" and Clock.monotonic() - began >= 1s { continue }
+      break
+    }
+  }
+
+  // It was stopped by something else, such as its time limit or a bad disk. Without `isolated`, the
+  // server sees that too, and gives its usual reply.
   attempt()
 }

@@ -29,6 +29,8 @@
 //   ids, and the model in usage.tests sets, corrects and removes DOIs.
 // - A robot's session IDs fill a report's memory. The claim on `EventLog.sessions_from` limits what
 //   they take, and slow/most_sessions.py tries millions.
+// - The store ends a report before its time limit. Each needs a `LongRead`, and long_reads.stet
+//   starts those again.
 
 import cores
 import settings
