@@ -1,0 +1,67 @@
+#!/usr/bin/env python3
+"""Makes other writes while statements of 80,000 articles with the longest titles and DOIs are saved.
+
+It takes a few minutes, so the gate leaves it out. To run it:
+
+    stet build && slow/busy_writers.py tmp/main
+"""
+import itertools
+import json
+import threading
+import time
+from concurrent.futures import ThreadPoolExecutor
+
+from own_server import own_server
+from largest import call, download, fetch, post
+from many_sessions import DAY, FIRST_QUARTER, STATEMENTS, open_journal
+
+ARTICLES = 80_000
+DECEMBER_1 = 334 * DAY
+numbers = itertools.count()
+
+
+def publish(n):
+    article = {"title": "x" * 1000, "publication_year": 2000, "versions": [f"v{n}"]}
+    call("PUT", f"/articles/{n:05}", {**article, "doi": f"10.{n}/".ljust(256, "x")})
+
+
+def fill():
+    open_journal()
+    with ThreadPoolExecutor(16) as pool:
+        list(pool.map(publish, range(ARTICLES)))
+    post([download(f"wide-{n}", f"wide-{n}", 0, f"v{n}", "192.0.2.7") for n in range(ARTICLES)])
+
+
+def issue(_):
+    status, issued = fetch("PUT", f"{STATEMENTS}/s{next(numbers)}", FIRST_QUARTER)
+    assert status == 201 and len(json.loads(issued)["articles"]) == ARTICLES + 1
+
+
+def post_one(n):
+    post([download(f"{n}", f"{n}", DECEMBER_1, "p.v1", "192.0.2.7")])
+
+
+def write_during_statements(writers, statements, at_once):
+    """Repeats each write, 10 ms apart, and returns how many were made. None is ever sent again."""
+    done = threading.Event()
+
+    def repeat(write):
+        for count in itertools.count(1):
+            write(next(numbers))
+            time.sleep(0.01)
+            if done.is_set():
+                return count
+
+    with ThreadPoolExecutor(len(writers)) as clients, ThreadPoolExecutor(at_once) as librarians:
+        counts = clients.map(repeat, writers)
+        try:
+            list(librarians.map(issue, range(statements)))
+        finally:
+            done.set()
+        return sum(counts)
+
+
+with own_server():
+    fill()
+    posts = write_during_statements(4 * [post_one], statements=20, at_once=1)
+    assert call("GET", "/totals?from=2026-12&through=2026-12")["events"] == posts
