@@ -19,6 +19,7 @@
 13. A row never shows another article's DOI in place of its own.
 14. Setting, correcting or removing a DOI changes no figure.
 15. However many session IDs a library's readers use, its reports never run out of memory, and count each event once.
+16. Saving a statement never makes a valid write fail.
 
 ## Other rules
 The owner has decided these:

@@ -78,7 +78,7 @@ With three million events saved (1 GB on disk), one library's month of a few hun
 
 A library's report holds its session IDs in up to 128 MB, or a sixteenth of `STET_MEMORY` if that's less. That's about 1,100,000 UUIDs, or 400,000 IDs of 256 bytes. If it has more, as when a robot takes a new one for each request, it reads every event in the journal instead, as the totals do. That took 13 s for 9,000,000 UUIDs, and 6 s for 3,500,000 IDs of 256 bytes. So the 10 minutes come at about 500,000,000 session IDs of one event each, counting the whole journal's, and sooner if the disk is slow.
 
-A renewal report reads each session ID once, however many months it's in. For a library with 1,700,000 events in 600,000 sessions it took 13 s, about as long as its 36 monthly reports, and so did a statement. A statement of 5,000 articles with 1,000-byte titles took 0.3 s, and one of 80,000 took 2 s.
+A renewal report reads each session ID once, however many months it's in. For a library with 1,700,000 events in 600,000 sessions it took 13 s, about as long as its 36 monthly reports, and so did a statement. A statement of 5,000 articles with 1,000-byte titles took 0.3 s, and one of 80,000 took 2 s. Statements are saved one at a time, and other writes wait while one is. Behind those of 80,000 articles, the longest wait was about 5 s.
 
 ## What's proved, and what's tested
 The proofs take the store's word for what its tables hold, and start from an empty data folder. They cover the requests that finish, and not that a request does.
@@ -118,6 +118,7 @@ Only tested:
 - That a library's reports fit in memory with 9,000,000 session IDs. That's slow/most_sessions.py, and the gate runs test/many_sessions.py, with 300,000 on a small server.
 - That a read which the store ends is started again. slow/most_sessions.py makes the store do that.
 - That it answers with reports of 80,000 articles that have the longest titles and DOIs. That's slow/widest_report.py, which the gate doesn't run either.
+- That no kind of write fails while such statements are saved, one after another or 36 at once. That's slow/busy_writers.py, which is outside the gate too.
 - Finding an event by its id, and a library's sessions by date and address, since a proof can't see into the disk's indexes.
 - The two ends of each route: reading the request and its addresses, saving what it asked for, passing on its months or refusing a misspelled one, and copying the figures and DOIs into the reply. The whole server is compared with a plain model, while events arrive and ranges and the catalog are corrected.
 - That a librarian's replies are the same whatever other libraries' readers do in sessions of their own, and that no reply has a session ID or a reader's address. The tests call every route, and check that a library's report reads no session ID but its own readers', unless those are too many to hold. It's still slower if such an ID has a long history elsewhere, as any reply can be while the server is busy. NOTES.md says what can still be guessed.

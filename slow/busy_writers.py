@@ -1,7 +1,7 @@
 #!/usr/bin/env python3
 """Makes other writes while statements of 80,000 articles with the longest titles and DOIs are saved.
 
-It takes a few minutes and 8 GB of memory, so the gate leaves it out. To run it:
+It takes about six minutes and 8 GB of memory, so the gate leaves it out. To run it:
 
     stet build && slow/busy_writers.py tmp/main
 """

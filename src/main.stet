@@ -31,6 +31,8 @@
 //   they take, and slow/most_sessions.py tries millions.
 // - The store ends a report before its time limit. Each needs a `LongRead`, and long_reads.stet
 //   starts those again.
+// - Saving a statement makes a valid write fail. Statements are saved one at a time, `main` gives
+//   each write the CPU time to follow one, and slow/busy_writers.py tries every kind.
 
 import cores
 import settings
@@ -69,7 +71,10 @@ pub fn main() {
   host = settings.host("HOST") else "127.0.0.1"
   port = settings.port("PORT") else 8080
   admins = config.tokens_from_env("ADMIN_TOKENS")
-  http_config = http.Config { max_body: 256 << 10, staff_role: access.admin_rank }
+
+  // Any write may have to help compact the store after a large statement, and that counts as its
+  // own CPU time. So every route gets the most that it can.
+  http_config = http.Config { max_body: 256 << 10, cpu: 60s, staff_role: access.admin_rank }
 
   // A statement is saved in one change, however many articles it has. Any other change is limited
   // by the size of its request.

@@ -4,6 +4,7 @@ import format { Flat }
 import json { Json }
 import time { YearMonth }
 import server/http { Request, Response }
+import server/slots
 import server/verbs { Verbs }
 import ./access { Librarian }
 import ./archive { Statement }
@@ -18,11 +19,7 @@ import ./state { database }
 pub fn add_routes(edit router: http.Router<Text>) {
   router.read("GET /libraries/:library/statements", list)
   router.with(long_reads.limits, group => {
-    // Saving a statement can't yield, and one of 80,000 articles takes about the usual 250 ms.
-    group.with(http.Options { cpu: 2s }, saves => {
-      saves.write("PUT /libraries/:library/statements/:id", save)
-    })
-
+    group.write("PUT /libraries/:library/statements/:id", save)
     group.read("GET /libraries/:library/statements/:id", show)
     group.read("GET /libraries/:library/statements/:id/changes", show_changes)
   })
@@ -104,10 +101,16 @@ fn save(
     })
 
     // Another request may have taken the id, or the library's last place, in the meantime.
-    if database.change(librarian.caller, (state, _) => state.archive.add(id, statement)) {
-      return created
-    }
+    if add_in_turn(librarian, id, statement) { return created }
   }
 
   send_saved(librarian, request, id, :json)
+}
+
+// A large statement takes seconds to save. They queue here and not in the store, where other writes
+// would run out of time behind them.
+fn add_in_turn(librarian: Librarian, id: Str, statement: Statement) -> Bool {
+  slots.run_when_free("statements", () => 1, forever, () => {
+    database.change(librarian.caller, (state, _) => state.archive.add(id, statement))
+  }) else fail error.unavailable("the request ended before its turn to be saved")
 }

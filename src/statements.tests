@@ -185,6 +185,21 @@ test "when two callers put one id at once, both get the one statement or the sec
   })
 }
 
+test "statements take turns, and one that's refused in its turn holds up no other write" {
+  with_journal(journal => {
+    replies = simulate(only: [], () => tasks.map_index(4, n => match n {
+      0 => issue(journal.eth)
+      1 => journal.eth.put(q1, period("2026-01", "2026-02"))
+      2 => issue(journal.mit, "/libraries/mit/statements/q1")
+      else => post_late_click(journal)
+    }))
+
+    statuses = replies.map(reply => reply.status())
+    expect statuses[..2].sorted() == [201, 409] and statuses[2..] == [201, 200]
+    expect issue(journal.eth, "/libraries/eth/statements/q2").status() == 201
+  })
+}
+
 // A batch is saved whole, so any one moment has both of its downloads or neither.
 fn post_pair(journal: Journal, number: Int) -> Reply {
   session = "pair-{number}"
