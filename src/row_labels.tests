@@ -1,0 +1,111 @@
+// Which title, year and DOI a row of a statement's changes has.
+import json
+import server/scenarios { Reply }
+import ./doi_scenes { dois }
+import ./renewal_scenes { column, download, exclusions, first_quarter, issue, q1 }
+import ./scenes { add_library, add_range, admin, counts, post_events, with_server }
+
+with scenarios
+
+const q2 = "/libraries/eth/statements/q2"
+
+data Label { title: Text, year: Int, doi: Text? }
+
+const primes = Label { title: "Primes", year: 1999, doi: "10.5555/primes" }
+const sieves = Label { title: "Sieves", year: 2020, doi: "10.5555/sieves" }
+
+fn put(id: Str, label: Label, versions: [Text]) -> Reply {
+  var form = json.object()
+    .put("title", label.title)
+    .put("publication_year", label.year)
+    .put("versions", versions)
+  if label.doi is some(doi) { form = form.put("doi", doi) }
+  admin().put("/articles/{id}", form.finish())
+}
+
+fn read_in_february(session: Str, version: Str) {
+  expect post_events(admin(), [download(session, version, "02-01T09:00:00")]).status() == 200
+}
+
+// The statement q1 has one download of p.
+fn with_q1(scene: fn()) {
+  with_server(() => {
+    eth = add_library("eth")
+    expect add_range("eth", "192.0.2.0/24", "2010-01-01").status() == 201
+    expect put("p", primes, ["p.v1"]).status() == 201
+    expect post_events(admin(), [download("r", "p.v1", "01-01T09:00:00")]).status() == 200
+    expect issue(eth).status() == 201
+    scene()
+  })
+}
+
+fn changes_of(statement: Str) -> Reply { admin().get("{statement}/changes") }
+
+fn expect_only_p(statement: Str, label: Label, reads: Int) {
+  changes = changes_of(statement)
+  expect column(changes, "articles", "id") == ["p"] and dois(changes) == [label.doi]
+  expect changes.text_at("articles.0.title") == label.title
+  expect changes.int_at("articles.0.publication_year") == label.year
+  expect changes.json_at("articles.0.counted") == counts(0, reads, reads, 0)
+}
+
+fn give_id_to_sieves() {
+  expect admin().delete("/articles/p").status() == 204
+  expect put("p", sieves, ["s.v1"]).status() == 201
+}
+
+test "an article whose id has gone to an unused one keeps its own DOI" {
+  with_q1(() => {
+    give_id_to_sieves()
+    expect changes_of(q1).int_at("events") == 0
+    expect changes_of(q1).json_at("counted") == counts(0, -1, -1, 0)
+    expect changes_of(q1).json_at("excluded") == exclusions(0, 0, 1)
+    expect_only_p(q1, primes, reads: -1)
+  })
+}
+
+test "two used articles that have had one id share a row, which describes today's" {
+  with_q1(() => {
+    give_id_to_sieves()
+    for session in ["a", "b"] { read_in_february(session, "s.v1") }
+    expect_only_p(q1, sieves, reads: 1)
+    expect column(changes_of(q1), "publication_years", "publication_year") == ["1999", "2020"]
+    expect column(changes_of(q1), "publication_years", "counted")
+      == [counts(0, -1, -1, 0), counts(0, 2, 2, 0)]
+  })
+}
+
+fn read_q1() -> List<Text> {
+  ["json", "csv"].map(form => admin().get("{q1}?format={form}").body)
+}
+
+test "a corrected title and DOI show only while the article is in today's report" {
+  with_q1(() => {
+    as_issued = read_q1()
+    corrected = Label { ..primes, title: "On primes", doi: "10.5555/right" }
+    expect put("p", corrected, ["p.v1"]).status() == 200
+    expect changes_of(q1).json_at("changed") == "false" and read_q1() == as_issued
+
+    read_in_february("a", "p.v1")
+    expect_only_p(q1, corrected, reads: 1)
+    expect read_q1() == as_issued
+
+    range = admin().get("/libraries/eth/ranges").text_at("ranges.0.id")
+    for path in ["/libraries/eth/ranges/{range}", "/articles/p"] {
+      expect admin().delete(path).status() == 204
+      expect_only_p(q1, primes, reads: -1)
+      expect read_q1() == as_issued
+    }
+  })
+}
+
+test "a row that only the statement has gains no DOI from the catalog" {
+  with_q1(() => {
+    without_doi = Label { ..primes, doi: none }
+    expect put("p", without_doi, ["p.v1"]).status() == 200
+    expect issue(admin(), q2).status() == 201
+    expect put("p", Label { ..primes, doi: "10.5555/later" }, ["p.v2"]).status() == 200
+    expect_only_p(q2, without_doi, reads: -1)
+    expect_only_p(q1, primes, reads: -1)
+  })
+}
