@@ -119,13 +119,20 @@ data ArticleChange is Json {
   doi: Doi?,
 }
 
+spec fn is_labeled_as(change: ArticleChange, row: ArticleRow) -> Bool {
+  change.id == row.id
+    and change.title == row.title
+    and change.publication_year == row.publication_year
+    and change.doi == row.doi
+}
+
 fn article_changes(state: State, today: [ArticleRow], issued: [ArticleRow]) -> List<ArticleChange> {
-  // A row never has another article's DOI.
+  // A row's title, year and DOI describe one article, and that's today's if it has any use.
   claim every change in result {
-    if state.articles.row(change.id) is some(article) {
-      change.doi == article.doi
+    if any row in today { row.id == change.id } {
+      any row in today { is_labeled_as(change, row) }
     } else {
-      any row in issued + today { row.id == change.id and row.doi == change.doi }
+      any row in issued { is_labeled_as(change, row) }
     }
   }
 

@@ -174,7 +174,18 @@ pub fn Model.fates(self) -> List<(Posted, Fate)> {
   })
 }
 
-// The DOI of an article's row in a statement's changes.
-pub fn Model.doi_since(self, statement: Issued, article: Article) -> Doi? {
-  (@catalog.get(article) else statement.catalog[article]).doi
+// The edition that an article's row in a statement's changes describes.
+pub fn Model.edition_since(
+  self,
+  statement: Issued,
+  article: Article,
+  judged: [(Posted, Fate)],
+) -> Edition {
+  is_used_today = judged.any(((event, fate)) => {
+    fate is :unique_read | :other_use
+      and @article_of(event) == article
+      and @library_of(event) == statement.library
+  })
+
+  if is_used_today { @catalog[article] } else { statement.catalog[article] }
 }

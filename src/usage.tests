@@ -140,12 +140,14 @@ fn figures(report: Reply) -> Map<(Text, Text), Int> {
 }
 
 // The statement was compared with the model when it was issued, and today's report just now.
-fn check_statement(model: Model, statement: Issued) {
+fn check_statement(model: Model, statement: Issued, judged: [(Posted, Fate)]) {
   (saved, changes) = (admin().get(statement.path), admin().get("{statement.path}/changes"))
   expect saved.body == statement.body
   for row, doi in dois(changes) {
     article = Article.from_name(changes.text_at("articles.{row}.id")) else panic("not an article")
-    expect doi == text_of(model.doi_since(statement, article))
+    edition = model.edition_since(statement, article, judged)
+    expect changes.int_at("articles.{row}.publication_year") == edition.year
+    expect doi == text_of(edition.doi)
   }
 
   (then, change, now) =
@@ -180,7 +182,7 @@ fn check_every_reply(model: Model) {
     check_renewal_report(renewal_path(library), library, model, judged)
   }
 
-  for statement in model.statements { check_statement(model, statement) }
+  for statement in model.statements { check_statement(model, statement, judged) }
   for month in ["2027-01", "2027-02"] {
     in_month = judged.filter(((event, _)) => event.month() == month)
     check_totals("/totals?from={month}&through={month}", model, in_month)
