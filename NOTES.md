@@ -16,7 +16,7 @@
 10. Once acknowledged, a statement reads the same for good, names, titles and DOIs included, through late events, corrections and crashes.
 11. A statement is the renewal report of one moment, even while events arrive. Each of its figures plus its change is today's.
 12. A renewal report's months agree with the monthly reports. Its months, its articles and its publication years each add up to its `counted`.
-13. A row never shows another article's DOI in place of its own.
+13. A row's title, year and DOI always describe the same article, so it never shows another's DOI in place of its own.
 14. Setting, correcting or removing a DOI changes no figure.
 15. However many session IDs a library's readers use, its reports never run out of memory, and count each event once.
 16. Saving a statement never makes a valid write fail.
@@ -52,5 +52,5 @@ These are the smaller ones:
 - A statement's `PUT` checks the period first, then whether the id is in use, and last the limit of 500. So a full library can still send an id again.
 - A statement's `issued_at` is when its figures were read. An event that arrives while it's being worked out is among its changes. It isn't saved if its librarian's key is revoked meanwhile.
 - A statement's changes have the library's present name, and no `id` or `issued_at`. Correcting the year of an article that was used is a change, since it moves figures between publication years.
-- A statement has the DOIs that the catalog gave when it was issued, and never gains one. A row of its changes has the catalog's present DOI, or none, even if its title comes from the statement. Only an article that has left the catalog shows the statement's DOI there.
+- A statement has the DOIs that the catalog gave when it was issued, and never gains one. A row of its changes that only the statement has shows the statement's DOI, or none, even if that has since been corrected.
 - A librarian gets 403 for any other library, whether or not it exists. Editors see no library's figures.

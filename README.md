@@ -21,6 +21,8 @@ Reports are worked out from the saved events each time, so they follow late even
 
 An article may have a *DOI*, which is only a label, and changes no figure. Wherever a JSON reply has an article's title, it has its `doi` too, if there is one.
 
+A row of a statement's changes takes its title, year and DOI from today's report if the article is in it, and otherwise from the statement. Articles are matched by id alone, so two articles that have had one id share a row there.
+
 ## Running it
 Build it with `stet build`, and start it with an admin's name and token:
 
@@ -105,8 +107,8 @@ Proved of every route:
 
 Proved of single steps, though it's only tested that the routes take them and use their answers:
 - Recording an event either leaves it in the log, or refuses it because its id found a different one. It adds nothing else.
-- Each row of a report gets its article's DOI from the catalog, or none if the article has none.
-- So does each row of a statement's changes, but an article that has left the catalog keeps the statement's DOI. Articles are matched by id alone. So if an id is given to a different article, a row can have the old one's title and the new one's DOI.
+- Each row of a report gets its title, year and DOI from its own article in the catalog, and no DOI if that has none.
+- Each row of a statement's changes has the title, year and DOI of one row with its id: today's if there is one, and otherwise the statement's.
 - A renewal report's or a statement's period passes its check just when it has 1 to 36 months.
 - Each of a statement's figures for the whole period, plus its change, is today's.
 - The check for a librarian, the website or an editor lets in that role and an admin, and nobody else. A librarian is let in only to their own library.

@@ -5,7 +5,6 @@ import time { Year, YearMonth }
 import ./names { Doi }
 import ./renewals { MonthRow, RenewalReport }
 import ./reports { ArticleRow, YearRow }
-import ./state { State }
 import ./tally { Counts, Exclusions }
 
 data CountsChange is Json { abstract_views: Int, downloads: Int, unique_reads: Int, refusals: Int }
@@ -126,7 +125,7 @@ spec fn is_labeled_as(change: ArticleChange, row: ArticleRow) -> Bool {
     and change.doi == row.doi
 }
 
-fn article_changes(state: State, today: [ArticleRow], issued: [ArticleRow]) -> List<ArticleChange> {
+fn article_changes(today: [ArticleRow], issued: [ArticleRow]) -> List<ArticleChange> {
   // A row's title, year and DOI describe one article, and that's today's if it has any use.
   claim every change in result {
     if any row in today { row.id == change.id } {
@@ -136,15 +135,12 @@ fn article_changes(state: State, today: [ArticleRow], issued: [ArticleRow]) -> L
     }
   }
 
-  // Today's come last, and so take the place of the statement's.
-  labels = Map.of(issued + today, row => (row.id, (row.title, row.publication_year, row.doi)))
+  rows_today = Map.of(today, row => (row.id, row))
+  rows_issued = Map.of(issued, row => (row.id, row))
   now = Map.of(today, row => (row.id, row.counted))
   then = Map.of(issued, row => (row.id, row.counted))
   differences(now, then).map(((id, counted)) => {
-    (title, publication_year, last_doi) = labels[id]
-
-    // An article that has lost all of its use isn't in today's report, but may be in the catalog.
-    doi = if state.articles.get(id) is some(article) { article.doi } else { last_doi }
+    ArticleRow { title, publication_year, doi, .. } = (rows_today.get(id) else rows_issued[id])
     ArticleChange { id, title, publication_year, counted, doi }
   })
 }
@@ -163,14 +159,14 @@ pub data Changes is Json {
   articles: List<ArticleChange>,
 }
 
-pub fn between(state: State, today: RenewalReport, issued: RenewalReport) -> Changes {
+pub fn between(today: RenewalReport, issued: RenewalReport) -> Changes {
   claim issued.events + result.events == today.events
   claim leads_to(issued.counted, result.counted, today.counted)
   claim exclusions_lead_to(issued.excluded, result.excluded, today.excluded)
 
   months = month_changes(today.months, issued.months)
   publication_years = year_changes(today.publication_years, issued.publication_years)
-  articles = article_changes(state, today.articles, issued.articles)
+  articles = article_changes(today.articles, issued.articles)
   Changes {
     library: today.library,
     library_name: today.library_name,

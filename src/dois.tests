@@ -69,7 +69,7 @@ test "a statement keeps the DOIs that it was issued with, and gains none" {
 
 const since_q1 = "{q1}/changes"
 
-test "a new DOI alone is no change, and a changed row has the catalog's" {
+test "a new DOI alone is no change, and a changed row has today's" {
   with_journal(journal => {
     _ = issue(journal.eth)
     doi: Text? = each(some("10.5555/Knots"), some("10.5555/corrected"), none)
@@ -85,14 +85,14 @@ test "a new DOI alone is no change, and a changed row has the catalog's" {
   })
 }
 
-test "an article that has lost all of its use still has the catalog's DOI among the changes" {
+test "an article that has lost all of its use has the statement's DOI among the changes" {
   with_journal(journal => {
     _ = issue(journal.eth)
     range = admin().get("/libraries/eth/ranges").text_at("ranges.0.id")
     expect admin().delete("/libraries/eth/ranges/{range}").status() == 204
     _ = journal.put_knots(none)
     _ = journal.put_primes("10.5555/primes")
-    expect dois(journal.eth.get(since_q1)) == [none, "10.5555/primes"]
+    expect dois(journal.eth.get(since_q1)) == ["10.5555/Knots", none]
   })
 }
 

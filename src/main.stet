@@ -23,8 +23,8 @@
 // - A renewal report disagrees with the monthly ones, or doesn't add up. Both come from
 //   `usage.of_library`. See the claims in renewals.stet and tally.stet, and the model in
 //   usage.tests.
-// - A row shows another article's DOI. The claims on `reports.article_rows` and
-//   `changes.article_changes` rule that out.
+// - A row shows another article's DOI, or mixes two articles' titles, years and DOIs. The claims on
+//   `reports.article_rows` and `changes.article_changes` rule that out.
 // - A DOI changes a figure. Events are judged against `State.catalog`, which has only versions and
 //   ids, and the model in usage.tests sets, corrects and removes DOIs.
 // - A robot's session IDs fill a report's memory. The claim on `EventLog.sessions_from` limits what

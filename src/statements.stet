@@ -73,7 +73,7 @@ fn show_changes(librarian: Librarian, request: Request, id: StatementId) -> Resp
   long_reads.read(request, (state, long_read) => {
     issued = error.found(state.archive.get((librarian.library, id))).report
     today = renewals.report(state, librarian, issued.period(), long_read)
-    http.json_of(200, changes.between(state, today, issued))
+    http.json_of(200, changes.between(today, issued))
   })
 }
 
