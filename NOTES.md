@@ -1,7 +1,7 @@
 # Notes
 
 ## Open questions
-- Should a statement that was issued before there were DOIs get the CSV's `doi` column? The ticket says that every CSV gets it, but rule 10 says that a statement reads the same for good. The rule is kept, so such a statement's CSV still has its seven columns.
+None.
 
 ## Rules that must always hold
 1. Every event is either counted or excluded for one stated reason. None is lost, and none is counted twice, however often or late it's sent.
@@ -24,7 +24,7 @@
 ## Other rules
 The owner has decided these:
 - A session is one session ID's events, in time order, until one comes more than 24 hours after the one before it. A gap of exactly 24 hours doesn't end it, nor does midnight, a month's end or a change of address. Every event keeps it going, whatever its action and whether or not it's counted. The order of arrival doesn't matter, so a late event that fills a gap joins two sessions.
-- A session is a crawler's if it has more than 40 events within a minute, more than 500 within 24 hours, or more than 5,000 in all. The service doesn't guess at robots by address.
+- A session is a crawler's if it has more than 40 events within a minute, more than 500 within 24 hours, or more than 5,000 in all. The service doesn't guess at robots by address, so a robot with a new session ID for each request counts.
 - A double click is the same action on the same version in the same session, at most 30 seconds after the last one. The first click is the one that counts.
 - A read is a download. Abstract views and refusals are counted, but aren't reads.
 - Dates and months are in UTC. A leap second, 23:59:60, is read as the first second of the next day.
@@ -32,6 +32,10 @@ The owner has decided these:
 - No month is final. A late event, a corrected address range or a newly joined version changes the reports of the months that it touches. Only statements stand still.
 - Session IDs and addresses are kept for good. The admin and the website are the journal's own, so it's acceptable that they can guess at one: the website by sending an event again, and an admin by giving a library a range of one address.
 - A key lasts until it's revoked, even if the admin who issued it has left. A report that had begun by then is still sent.
+- A statement from before there were DOIs keeps its seven-column CSV.
+- A statement's `changed` follows the figures alone. Correcting a used article's year usually moves figures between publication years, but if two equally used articles swap years, it's false.
+- The CSV is separated by commas, and a `;` is ordinary text.
+- An article may list a version twice, and its use counts once.
 
 These are the smaller ones:
 - An event whose id belongs to a different event gets 409 `id_taken`. One dated before 1970, or more than a day ahead, gets 400. Either refuses its whole batch, and the reply's `field` says which event it was.
@@ -51,6 +55,6 @@ These are the smaller ones:
 - For a library that isn't registered, the renewal report and the statements' routes give an admin 404, even if the request is bad too.
 - A statement's `PUT` checks the period first, then whether the id is in use, and last the limit of 500. So a full library can still send an id again.
 - A statement's `issued_at` is when its figures were read. An event that arrives while it's being worked out is among its changes. It isn't saved if its librarian's key is revoked meanwhile.
-- A statement's changes have the library's present name, and no `id` or `issued_at`. Correcting the year of an article that was used is a change, since it moves figures between publication years.
+- A statement's changes have the library's present name, and no `id` or `issued_at`.
 - A statement has the DOIs that the catalog gave when it was issued, and never gains one. A row of its changes that only the statement has shows the statement's DOI, or none, even if that has since been corrected.
 - A librarian gets 403 for any other library, whether or not it exists. Editors see no library's figures.

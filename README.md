@@ -74,7 +74,7 @@ An admin may call them all.
 
 `GET /healthz` needs no key. The renewal report and the statements' routes refuse unknown parameters as `/totals` does.
 
-The CSV has a line for each article, and its last column is the DOI, which is empty if there's none. A statement that was issued before there were DOIs reads as it always has, without that column. An id or a title that a spreadsheet could run as a formula gets `'` in front.
+The CSV has a line for each article, and its last column is the DOI, which is empty if there's none. A statement that was issued before there were DOIs reads as it always has, without that column. An id or a title that a spreadsheet could run as a formula gets `'` in front. The CSV is separated by commas, and formulas are guarded against only when it's opened that way. A `;` is ordinary text, so a spreadsheet that splits there could run part of a title.
 
 With three million events saved (1 GB on disk), one library's month of a few hundred events took 20 ms. The editors' totals read every event whatever the period, and took under 3 s. A library's report reads the whole history of each of its readers' session IDs, which took 1 s for an ID with 2,200,000 events. A report or an explanation is given up after 10 minutes, which at these speeds takes over a hundred million events. The store may end a long read when it compacts its files, and the service then starts that read again, within the same 10 minutes. Posting 10,000 events a second caused that about once a minute, so a report that takes longer may not finish until such a load has passed.
 

@@ -1,4 +1,4 @@
-// Which title, year and DOI a row of a statement's changes has.
+// What editing an article's title, year or DOI does to a statement's changes and to the CSV.
 import json
 import server/scenarios { Reply }
 import ./doi_scenes { dois }
@@ -107,5 +107,28 @@ test "a row that only the statement has gains no DOI from the catalog" {
     expect put("p", Label { ..primes, doi: "10.5555/later" }, ["p.v2"]).status() == 200
     expect_only_p(q2, without_doi, reads: -1)
     expect_only_p(q1, primes, reads: -1)
+  })
+}
+
+test "two equally used articles that swap years are no change" {
+  with_q1(() => {
+    knots = Label { title: "On knots", year: 2025, doi: none }
+    expect put("k", knots, ["k.v1"]).status() == 201
+    read_in_february("a", "k.v1")
+    expect issue(admin(), q2).status() == 201
+    expect put("k", Label { ..knots, year: 1999 }, ["k.v1"]).status() == 200
+    expect put("p", Label { ..primes, year: 2025 }, ["p.v1"]).status() == 200
+
+    changes = changes_of(q2)
+    expect changes.json_at("changed") == "false"
+    for list in ["months", "publication_years", "articles"] { expect changes.json_at(list) == "[]" }
+  })
+}
+
+test "a semicolon is ordinary text in the CSV, and a version that's listed twice counts once" {
+  with_q1(() => {
+    expect put("p", Label { ..primes, title: "Primes;=1+1;" }, ["p.v1", "p.v1"]).status() == 200
+    expect admin().get("{first_quarter}&format=csv").body.lines()[1..]
+      == ["p,Primes;=1+1;,1999,0,1,1,0,10.5555/primes"]
   })
 }
