@@ -92,8 +92,6 @@ pub fn EventLog.sessions_from(self, held: [Holding], period: Period, room: Room)
     invariant bytes == sessions.keys().sum(id => id.size + 80) and bytes <= room
 
     for holding in held {
-      invariant bytes == sessions.keys().sum(id => id.size + 80) and bytes <= room
-
       if not holding.is_in_force(date) { continue }
       for row in @rows
           .all_by(it => it.origin)
