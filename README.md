@@ -76,9 +76,9 @@ An admin may call them all.
 
 The CSV has a line for each article, and its last column is the DOI, which is empty if there's none. A statement that was issued before there were DOIs reads as it always has, without that column. An id or a title that a spreadsheet could run as a formula gets `'` in front. The CSV is separated by commas, and formulas are guarded against only when it's opened that way. A `;` is ordinary text, so a spreadsheet that splits there could run part of a title.
 
-With three million events saved (1 GB on disk), one library's month of a few hundred events took 20 ms. The editors' totals read every event whatever the period, and took under 3 s. A library's report reads the whole history of each of its readers' session IDs, which took 1 s for an ID with 2,200,000 events. A report or an explanation is given up after 10 minutes, which at these speeds takes over a hundred million events. The store may end a long read when it compacts its files, and the service then starts that read again, within the same 10 minutes. Posting 10,000 events a second caused that about once a minute, so a report that takes longer may not finish until such a load has passed.
+With three million events saved (1 GB on disk), one library's month of a few hundred events took 20 ms. The editors' totals read every event whatever the period, and took under 3 s. A library's report reads the whole history of each of its readers' session IDs, which took 1 s for an ID with 2,200,000 events. A report or an explanation is given up after 10 minutes, which at these speeds takes over a hundred million events. The store may end a long read when it compacts its files, and the service then starts that read again, within the same 10 minutes. Posting 10,000 events a second caused that about once a minute, so a report that needs over a minute may run out of time under such a load.
 
-A library's report holds its session IDs in up to 128 MB, or a sixteenth of `STET_MEMORY` if that's less. That's about 1,100,000 UUIDs, or 400,000 IDs of 256 bytes. If it has more, as when a robot takes a new one for each request, it reads every event in the journal instead, as the totals do. That took 13 s for 9,000,000 UUIDs, and 6 s for 3,500,000 IDs of 256 bytes. So the 10 minutes come at about 500,000,000 session IDs of one event each, counting the whole journal's, and sooner if the disk is slow.
+A library's report holds its session IDs in up to 128 MB, or a sixteenth of `STET_MEMORY` if that's less. That's about 1,100,000 UUIDs, or 400,000 IDs of 256 bytes. If it has more, as when a robot takes a new one for each request, it reads every event in the journal instead, as the totals do. That took 13 s for 9,000,000 UUIDs, and 6 s for 3,500,000 IDs of 256 bytes. At that speed the 10 minutes would come at about 500,000,000 session IDs of one event each, counting the whole journal's, and sooner if the disk is slow.
 
 A renewal report reads each session ID once, however many months it's in. For a library with 1,700,000 events in 600,000 sessions it took 13 s, about as long as its 36 monthly reports, and so did a statement. A statement of 5,000 articles with 1,000-byte titles took 0.3 s, and one of 80,000 took 2 s. Statements are saved one at a time, and other writes wait while one is. Behind those of 80,000 articles, the longest wait was about 5 s.
 
@@ -90,7 +90,7 @@ Proved of the counting:
 - A session has one ID's events, and no silence of more than 24 hours. Two events of one ID that are at most 24 hours apart are in the same session, and no event is in two.
 - Apart from the catalog, nothing outside an event's own session affects its verdict, even under the same ID.
 - However long a session is, reading the log keeps at most 5,001 events from one step to the next.
-- However many session IDs a library's readers use, the search for them returns at most 128 MB, counting 80 bytes more for each.
+- However many session IDs a library's readers use, the ones that its report is given to hold take at most 128 MB, at 80 bytes each besides their own.
 - A session is never two unique reads of one article. Unless it's a crawler's, it's one unique read of each article that it downloads.
 - A version's use goes to an article that lists it. A version is unknown only if no article does.
 - The editors' totals have each of the period's events once, and no others.
