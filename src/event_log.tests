@@ -1,37 +1,21 @@
-import addr
-import time { Date, YearMonth }
-import server/saved_state
+import time { YearMonth }
 import ./addresses { Range }
 import ./names { WebsiteId }
-import ./samples { event_at }
+import ./samples { address_of, event_at, holding, is_allowed, range_of }
 import ./state { State }
 
 // Only this module can reach the table, so the rule about it in `State.rules` is broken here.
-fn is_allowed(make_edit: fn(edit EventLog, Key)) -> Bool {
+test "an event can be added or sent again, but not edited or removed" {
   var before = State {}
   expect before.events.record(event_at(0s)) == :recorded
-  var after = copy before, tx = saved_state.fake_tx("website", Moment.epoch())
-  make_edit(edit after.events, before.events.rows.all().keys()[0])
-  saved_state.run_rules(before, after, edit tx)
-  tx.broken_rule is none
-}
+  expect is_allowed(before, it => { expect it.events.record(event_at(1s)) == :recorded })
+  expect is_allowed(before, it => { expect it.events.record(event_at(0s)) == :already_recorded })
 
-test "an event can be added or sent again, but not edited or removed" {
-  expect is_allowed((log, _) => { expect log.record(event_at(1s)) == :recorded })
-  expect is_allowed((log, _) => { expect log.record(event_at(0s)) == :already_recorded })
-  expect not is_allowed((log, key) => log.rows.put(key, event_at(0s, :refusal)))
-  expect not is_allowed((log, key) => log.rows.remove(key))
-  expect not is_allowed((log, _) => log.rows.clear())
-  expect not is_allowed((log, _) => { log = EventLog() })
-}
-
-fn holding(first: Address, last: Address, from: Str, through: Str?) -> Holding {
-  Holding {
-    library: "eth",
-    range: Range { first, last },
-    from: Date.parse(from) else panic("not a date"),
-    through: through.map(text => Date.parse(text) else panic("not a date")),
-  }
+  key = before.events.rows.all().keys()[0]
+  expect not is_allowed(before, it => it.events.rows.put(key, event_at(0s, :refusal)))
+  expect not is_allowed(before, it => it.events.rows.remove(key))
+  expect not is_allowed(before, it => it.events.rows.clear())
+  expect not is_allowed(before, it => { it.events = EventLog() })
 }
 
 fn month(text: Str) -> YearMonth { YearMonth.parse(text) else panic("not a month") }
@@ -45,7 +29,7 @@ test "the index finds just the sessions that used a range in a month, while it w
   addresses = [
     "0.0.0.0", "192.0.1.255", "192.0.2.0", "192.0.2.255", "192.0.3.0", "255.255.255.255", "::",
     "::c000:200", "2001:db8::", "2001:db8::8000:0:0:0", "ffff:ffff:ffff:ffff:ffff:ffff:ffff:ffff",
-  ].map(text => Address(addr.parse(text) else panic("not an address")))
+  ].map(text => address_of(text))
   times = [
     "2026-01-15T00:00:00Z", "2026-12-31T23:59:59.999999Z", "2027-01-01T00:00:00Z",
     "2027-01-31T23:59:59.999999Z", "2027-02-01T00:00:00Z",
@@ -63,13 +47,13 @@ test "the index finds just the sessions that used a range in a month, while it w
   for first in addresses {
     for last in addresses.filter(address => first <= address) {
       held = [
-        holding(first, last, from, through),
-        holding(addresses[2], addresses[2], "2026-01-01", none),
+        holding("eth", Range { first, last }, from, through),
+        holding("eth", range_of("192.0.2.0"), "2026-01-01"),
       ]
 
       own = posted.filter(((_, address, at)) => {
         is_held = first <= address <= last and from <= at[..10] <= (through else "9999-12-31")
-        is_held or address == addresses[2]
+        is_held or address == address_of("192.0.2.0")
       })
 
       for (earliest, latest) in [
@@ -96,7 +80,7 @@ test "the search gives up just when a library's own session IDs don't fit" (
     expect log.record(event) == :recorded
   }
 
-  held = [holding(own, own, "1970-01-01", none)]
+  held = [holding("eth", Range { first: own, last: own }, "1970-01-01")]
   period = Period { from: month("1970-01"), through: month("1970-01") }
   ids = Set.of(visits.filter(((_, is_own)) => is_own).map(((session, _)) => "{session}"))
   needed = ids.keys().sum(id => id.size + 80)

@@ -1,20 +1,13 @@
-import addr
-
-fn day(text: Str) -> Date { Date.parse(text) else panic("not a date") }
-
-fn holding(library: Str, addresses: Str, from: Str, through: Str? = none) -> Holding {
-  range = Range.parse(addresses) else panic("not a range")
-  Holding { library, range, from: day(from), through: through.map(text => day(text)) }
-}
+import ./samples { address_of, day, holding, range_of }
 
 // A network passes from ETH to MIT in the middle of a month.
 fn holder_of(address: Str, date: Str) -> Text? {
   holdings = [
-    holding("mit", "192.0.2.0/24", "2027-01-16"),
-    holding("eth", "192.0.2.0/24", "2026-01-01", "2027-01-15"),
+    holding("mit", range_of("192.0.2.0/24"), "2027-01-16"),
+    holding("eth", range_of("192.0.2.0/24"), "2026-01-01", "2027-01-15"),
   ]
 
-  holder(holdings, Address(addr.parse(address) else panic("not an address")), day(date))
+  holder(holdings, address_of(address), day(date))
 }
 
 test "an address belongs to the library that held it on the date" {
@@ -29,9 +22,9 @@ test "an address outside every range belongs to nobody" {
 }
 
 test "holdings overlap if they share one address on one day" {
-  eth = holding("eth", "192.0.2.0/24", "2026-01-01", "2027-01-15")
-  expect eth.overlaps(holding("mit", "192.0.2.255-192.0.3.9", "2027-01-15"))
-  expect eth.overlaps(holding("mit", "192.0.0.0/16", "2020-01-01"))
-  expect not eth.overlaps(holding("mit", "192.0.2.0/24", "2027-01-16"))
-  expect not eth.overlaps(holding("mit", "192.0.3.0/24", "2026-01-01"))
+  eth = holding("eth", range_of("192.0.2.0/24"), "2026-01-01", "2027-01-15")
+  expect eth.overlaps(holding("mit", range_of("192.0.2.255-192.0.3.9"), "2027-01-15"))
+  expect eth.overlaps(holding("mit", range_of("192.0.0.0/16"), "2020-01-01"))
+  expect not eth.overlaps(holding("mit", range_of("192.0.2.0/24"), "2027-01-16"))
+  expect not eth.overlaps(holding("mit", range_of("192.0.3.0/24"), "2026-01-01"))
 }
