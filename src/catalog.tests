@@ -1,7 +1,7 @@
 import json
 import server/scenarios { kill, start }
-import ./doi_scenes { dois, with_journal }
-import ./renewal_scenes { expect_bad_field }
+import ./doi_scenes { with_journal }
+import ./replies { dois, expect_bad_field }
 
 with scenarios
 

@@ -1,9 +1,9 @@
 import server/scenarios { Reply, kill, start }
 import ./renewal_scenes {
-  column, exclusions, expect_bad_field, give_february_to_mit, issue, post_late_click, publish, q1,
-  rename_and_join, with_journal,
+  give_february_to_mit, issue, post_late_click, publish, q1, rename_and_join, with_journal,
 }
-import ./scenes { admin, counts }
+import ./replies { column, counts, exclusions, expect_bad_field }
+import ./scenes { admin }
 
 with scenarios
 

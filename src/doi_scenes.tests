@@ -37,10 +37,3 @@ pub fn with_journal(scene: fn(Journal)) {
     scene(journal)
   })
 }
-
-// Returns the `doi` of each of a reply's articles. It fails on a null, which has to be left out.
-pub fn dois(reply: Reply) -> List<Text?> {
-  json.parse(reply.body).at("articles").items().map(row => {
-    if row.get("doi") is some(doi) { some(doi.text()) } else { none }
-  })
-}

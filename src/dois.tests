@@ -1,8 +1,9 @@
 // DOIs in reports and statements. catalog.tests has the rules for setting one.
 import server/scenarios { kill, power_loss, start }
-import ./doi_scenes { dois, with_journal }
-import ./renewal_scenes { column, download, exclusions, first_quarter, issue, q1 }
-import ./scenes { admin, counts, post_events }
+import ./doi_scenes { with_journal }
+import ./renewal_scenes { download, first_quarter, issue, q1 }
+import ./replies { column, counts, dois, exclusions }
+import ./scenes { admin, post_events }
 
 with scenarios
 

@@ -2,9 +2,10 @@
 import tasks
 import server/scenarios { anonymous, kill, power_loss, start }
 import ./names { WebsiteId }
+import ./replies { counts, expect_bad_field }
 import ./scenes {
-  Click, add_library, add_range, admin, client, counts, issue_key, open_journal, post_events,
-  range_form, save_article, sign_in_as, with_server,
+  Click, add_library, add_range, admin, client, issue_key, open_journal, post_events, range_form,
+  save_article, sign_in_as, with_server,
 }
 
 with scenarios
@@ -392,15 +393,9 @@ test "a misspelled period is refused, and an empty one has no limit" {
   with_server(() => {
     _ = post_events(open_journal(), [Click { id: "a" }])
     cases = [("to=2026-06", "to"), ("form=2026-12", "form"), ("from=2026-01&to=", "to")]
-    for (query, name) in cases { expect_unknown_parameter(query, name) }
+    for (query, name) in cases { expect_bad_field(admin().get("/totals?{query}"), name) }
     expect admin().get("/totals?from=&through=").int_at("events") == 1
   })
-}
-
-fn expect_unknown_parameter(query: Str, name: Str) {
-  reply = admin().get("/totals?{query}")
-  expect reply.status() == 400
-  expect reply.text_at("error") == "bad_request" and reply.text_at("field") == name
 }
 
 test "the totals refuse any other parameter, whatever is beside it" (
@@ -412,8 +407,8 @@ test "the totals refuse any other parameter, whatever is beside it" (
   pair = "{name.percent_encode()}={value?.percent_encode() else ""}"
   with_server(() => {
     for period in ["", "through=", "from=2026-01&through=2026-06", "from=soon"] {
-      expect_unknown_parameter("{pair}&{period}", name)
-      expect_unknown_parameter("{period}&{pair}", name)
+      expect_bad_field(admin().get("/totals?{pair}&{period}"), name)
+      expect_bad_field(admin().get("/totals?{period}&{pair}"), name)
     }
   })
 }
@@ -422,14 +417,14 @@ test "a name in the totals' query is either obeyed or refused" {
   with_server(() => {
     _ = post_events(open_journal(), [Click { id: "a" }])
     for name in ["From", "from ", "from[]", "from.year", "?from", "a;from", "through\0"] {
-      expect_unknown_parameter("{name.percent_encode()}=2027-02", name)
+      expect_bad_field(admin().get("/totals?{name.percent_encode()}=2027-02"), name)
     }
 
     // This one has no name to give as the field.
     expect admin().get("/totals?=2027-02").text_at("error") == "bad_request"
 
-    expect_unknown_parameter("to", "to")
-    expect_unknown_parameter("?from=2027-02", "?from")
+    expect_bad_field(admin().get("/totals?to"), "to")
+    expect_bad_field(admin().get("/totals??from=2027-02"), "?from")
     expect admin().get("/totals?%66rom=2027-02").int_at("events") == 0
     for query in ["", "&", "from&through"] {
       expect admin().get("/totals?{query}").int_at("events") == 1

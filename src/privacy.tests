@@ -3,8 +3,9 @@
 import json
 import server/scenarios { Reply, TestClient }
 import server/two_worlds
+import ./replies { counts }
 import ./scenes {
-  Click, add_library, add_range, admin, counts, open_journal, post_events, range_form, sign_in_as,
+  Click, add_library, add_range, admin, open_journal, post_events, range_form, sign_in_as,
   with_server,
 }
 

@@ -48,24 +48,6 @@ pub fn with_journal(scene: fn(Journal)) {
 
 pub const first_quarter = "/libraries/eth/usage?from=2026-01&through=2026-03"
 
-pub fn exclusions(crawler: Int, double_click: Int, unknown_version: Int) -> Text {
-  json.object()
-    .put("crawler", crawler)
-    .put("double_click", double_click)
-    .put("unknown_version", unknown_version)
-    .finish()
-}
-
-// Returns one field of each row in one of a reply's lists.
-pub fn column(reply: Reply, list: Str, field: Str) -> List<Text> {
-  List.filled_by(reply.int_at("{list}.size"), n => reply.text_at("{list}.{n}.{field}"))
-}
-
-pub fn expect_bad_field(reply: Reply, field: Str) {
-  expect reply.status() == 400
-  expect reply.text_at("error") == "bad_request" and reply.text_at("field") == field
-}
-
 pub const q1 = "/libraries/eth/statements/q1"
 
 pub fn period(from: Str, through: Str) -> Text {

@@ -1,8 +1,7 @@
 import server/scenarios
-import ./renewal_scenes {
-  column, exclusions, expect_bad_field, first_quarter, publish, with_journal,
-}
-import ./scenes { admin, counts }
+import ./renewal_scenes { first_quarter, publish, with_journal }
+import ./replies { column, counts, exclusions, expect_bad_field }
+import ./scenes { admin }
 
 with scenarios
 

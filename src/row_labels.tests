@@ -1,9 +1,9 @@
 // What editing an article's title, year or DOI does to a statement's changes and to the CSV.
 import json
 import server/scenarios { Reply }
-import ./doi_scenes { dois }
-import ./renewal_scenes { column, download, exclusions, first_quarter, issue, q1 }
-import ./scenes { add_library, add_range, admin, counts, post_events, with_server }
+import ./renewal_scenes { download, first_quarter, issue, q1 }
+import ./replies { column, counts, dois, exclusions }
+import ./scenes { add_library, add_range, admin, post_events, with_server }
 
 with scenarios
 

@@ -3,9 +3,10 @@ import tasks
 import server/access_test { Customer }
 import server/request_search
 import server/scenarios
+import ./replies { counts }
 import ./scenes {
-  Click, add_library, add_range, admin, client, counts, issue_key, open_journal, post_events,
-  save_article, sign_in_as, with_server,
+  Click, add_library, add_range, admin, client, issue_key, open_journal, post_events, sign_in_as,
+  with_server,
 }
 
 with scenarios

@@ -75,12 +75,3 @@ pub fn open_journal() -> TestClient {
   _ = save_article(website, "primes", 2026, ["primes.v1"])
   website
 }
-
-pub fn counts(views: Int, downloads: Int, reads: Int, refusals: Int) -> Text {
-  json.object()
-    .put("abstract_views", views)
-    .put("downloads", downloads)
-    .put("unique_reads", reads)
-    .put("refusals", refusals)
-    .finish()
-}

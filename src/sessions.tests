@@ -1,9 +1,8 @@
 // The owner's cases of how long a session lasts, on the real server.
 import time
 import server/scenarios
-import ./scenes {
-  Click, add_library, add_range, admin, counts, open_journal, post_events, with_server,
-}
+import ./replies { counts }
+import ./scenes { Click, add_library, add_range, admin, open_journal, post_events, with_server }
 
 with scenarios
 

@@ -1,10 +1,11 @@
 import tasks
 import server/scenarios { Reply, power_loss, start }
 import ./renewal_scenes {
-  Journal, column, download, expect_bad_field, first_quarter, give_february_to_mit, issue, period,
-  post_late_click, q1, rename_and_join, with_journal,
+  Journal, download, first_quarter, give_february_to_mit, issue, period, post_late_click, q1,
+  rename_and_join, with_journal,
 }
-import ./scenes { admin, client, counts, issue_key, post_events, sign_in_as }
+import ./replies { column, counts, expect_bad_field }
+import ./scenes { admin, client, issue_key, post_events, sign_in_as }
 
 with scenarios
 

@@ -3,13 +3,13 @@ import json
 import random
 import time
 import server/scenarios { Reply, TestClient }
-import ./doi_scenes { dois }
 import ./model {
   Act, Article, Day, Doi, Edition, Fate, Hold, Issued, Kind, Library, Model, Network, Place, Posted,
   Session, Version, When,
 }
+import ./replies { counts, dois }
 import ./scenes {
-  Click, add_library, admin, counts, post_events, range_form, save_article, sign_in_as, with_server,
+  Click, add_library, admin, post_events, range_form, save_article, sign_in_as, with_server,
 }
 
 with scenarios
