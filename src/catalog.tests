@@ -2,10 +2,11 @@ import json
 import server/scenarios { kill, start }
 import ./doi_scenes { with_journal }
 import ./replies { dois, expect_bad_field }
+import ./scenes { Paper, knots, primes, put_article }
 
 with scenarios
 
-const knots = `{"id":"k","title":"On knots","publication_year":2025,"versions":["k.v1","k.v2"]`
+const knots_json = `{"id":"k","title":"On knots","publication_year":2025,"versions":["k.v1","k.v2"]`
 
 // `doi` is JSON.
 fn knots_form(title: Str, doi: Str) -> Text {
@@ -14,13 +15,13 @@ fn knots_form(title: Str, doi: Str) -> Text {
 
 test "the catalog has an article's DOI, or no such field, even after a restart" {
   with_journal(journal => {
-    with_doi = knots + `,"doi":"10.5555/Knots"}`
-    primes = `{"id":"p","title":"Primes","publication_year":1999,"versions":["p.v1"]}`
-    expect journal.put_knots("10.5555/Knots").body == with_doi
-    expect journal.put_primes(none).body == primes
+    with_doi = knots_json + `,"doi":"10.5555/Knots"}`
+    without = `{"id":"p","title":"Primes","publication_year":1999,"versions":["p.v1"]}`
+    expect put_article(journal.website, Paper { ..knots, doi: "10.5555/Knots" }).body == with_doi
+    expect put_article(journal.website, primes).body == without
     for _ in 0..2 {
       expect journal.eth.get("/articles/k").body == with_doi
-      expect journal.eth.get("/articles/p").body == primes
+      expect journal.eth.get("/articles/p").body == without
       expect dois(journal.eth.get("/articles")) == ["10.5555/Knots", none]
       kill()
       start([])
@@ -31,12 +32,12 @@ test "the catalog has an article's DOI, or no such field, even after a restart" 
 test "putting an article without a DOI, or with null, removes it" {
   with_journal(journal => {
     reply = if each(true, false) {
-      journal.put_knots(none)
+      put_article(journal.website, knots)
     } else {
       journal.website.put("/articles/k", knots_form("On knots", "null"))
     }
 
-    expect reply.status() == 200 and reply.body == knots + "}"
+    expect reply.status() == 200 and reply.body == knots_json + "}"
     expect journal.eth.get("/articles/k").body == reply.body
   })
 }
@@ -45,7 +46,10 @@ test "a DOI is kept exactly as it was sent, and two articles may share one" {
   with_journal(journal => {
     longest: List<Text> = ["10.5555/" + "a".repeat(248), "10.5555/" + "é".repeat(124)]
     for doi in longest + ["10.5555/same", "10./", "10.5555/A b ", "10.1/<a>%2F\"\\\n\0"] {
-      expect journal.put_knots(doi).status() == 200 and journal.put_primes(doi).status() == 200
+      for paper in [knots, primes] {
+        expect put_article(journal.website, Paper { ..paper, doi }).status() == 200
+      }
+
       expect dois(journal.eth.get("/articles")) == [doi, doi]
     }
   })

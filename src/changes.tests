@@ -1,9 +1,9 @@
 import server/scenarios { Reply, kill, start }
 import ./renewal_scenes {
-  give_february_to_mit, issue, post_late_click, publish, q1, rename_and_join, with_journal,
+  give_february_to_mit, issue, post_late_click, q1, rename_and_join, with_journal,
 }
 import ./replies { column, counts, exclusions, expect_bad_field }
-import ./scenes { admin }
+import ./scenes { Paper, admin, primes, put_article }
 
 with scenarios
 
@@ -29,7 +29,7 @@ test "a new name or title alone is no change" {
       expect_same_totals(reply)
 
       _ = admin().put("/libraries/eth", `{"name":"ETH Zürich"}`)
-      publish("p", "On primes", 1999, ["p.v1"])
+      expect put_article(journal.website, Paper { ..primes, title: "On primes" }).status() == 200
     }
   })
 }
@@ -72,7 +72,7 @@ test "joining two articles moves their use, and the one that's gone keeps its ti
 test "correcting an article's year is a change to the publication years alone" {
   with_journal(journal => {
     _ = issue(journal.eth)
-    publish("p", "Primes", 1998, ["p.v1"])
+    expect put_article(journal.website, Paper { ..primes, year: 1998 }).status() == 200
     reply = journal.eth.get(since_q1)
     expect reply.json_at("changed") == "true" and list_sizes(reply) == [0, 2, 0]
     expect column(reply, "publication_years", "counted")
@@ -84,7 +84,8 @@ test "use that has gone to another library is a loss" {
   with_journal(journal => {
     _ = issue(journal.eth)
     give_february_to_mit()
-    publish("p", "A title that today's report doesn't have", 2000, ["p.v1"])
+    edited = Paper { ..primes, title: "A title that today's report doesn't have", year: 2000 }
+    expect put_article(journal.website, edited).status() == 200
     reply = journal.eth.get(since_q1)
     expect reply.int_at("events") == -5 and reply.json_at("excluded") == exclusions(0, -1, -1)
     expect column(reply, "months", "month") == ["2026-02"] and reply.int_at("months.0.events") == -5

@@ -3,17 +3,17 @@ import server/scenarios { kill, power_loss, start }
 import ./doi_scenes { with_journal }
 import ./renewal_scenes { download, first_quarter, issue, q1 }
 import ./replies { column, counts, dois, exclusions }
-import ./scenes { admin, post_events }
+import ./scenes { Paper, admin, knots, post_events, primes, put_article }
 
 with scenarios
 
 const reports: List<Text> = ["/libraries/eth/reports/2026-02", first_quarter, "/totals"]
 
 // These are the figures that the journal starts with.
-fn expect_in_every_report(knots: Text?, primes: Text?) {
+fn expect_in_every_report(of_knots: Text?, of_primes: Text?) {
   for path in reports {
     report = admin().get(path)
-    expect column(report, "articles", "id") == ["k", "p"] and dois(report) == [knots, primes]
+    expect column(report, "articles", "id") == ["k", "p"] and dois(report) == [of_knots, of_primes]
     expect column(report, "articles", "counted") == [counts(0, 2, 1, 0), counts(0, 1, 1, 0)]
     expect report.int_at("events") == 3 and report.json_at("counted") == counts(0, 3, 2, 0)
   }
@@ -30,12 +30,12 @@ test "every report has an article's DOI, or no such field, even after a restart"
 
 test "setting, removing or sharing a DOI shows for earlier use, and changes no figure" {
   with_journal(journal => {
-    _ = journal.put_primes(`10.5555/a,"b"`)
+    _ = put_article(journal.website, Paper { ..primes, doi: `10.5555/a,"b"` })
     expect_in_every_report("10.5555/Knots", `10.5555/a,"b"`)
-    _ = journal.put_knots(none)
+    _ = put_article(journal.website, knots)
     expect_in_every_report(none, `10.5555/a,"b"`)
-    _ = journal.put_knots("10.5555/same")
-    _ = journal.put_primes("10.5555/same")
+    _ = put_article(journal.website, Paper { ..knots, doi: "10.5555/same" })
+    _ = put_article(journal.website, Paper { ..primes, doi: "10.5555/same" })
     expect_in_every_report("10.5555/same", "10.5555/same")
   })
 }
@@ -47,7 +47,8 @@ test "a DOI isn't a version, unless an article lists it as one" {
     expect report.int_at("events") == 4 and report.json_at("excluded") == exclusions(0, 0, 1)
     expect column(report, "articles", "counted.downloads") == ["2", "1"]
 
-    renewal_scenes.publish("p", "Primes", 1999, ["p.v1", "10.5555/Knots"])
+    listing = Paper { ..primes, versions: ["p.v1", "10.5555/Knots"] }
+    expect put_article(journal.website, listing).status() == 200
     listed = journal.eth.get(first_quarter)
     expect column(listed, "articles", "counted.downloads") == ["2", "2"]
     expect dois(listed) == ["10.5555/Knots", none]
@@ -60,8 +61,8 @@ test "a statement keeps the DOIs that it was issued with, and gains none" {
     expect issued.status() == 201 and dois(issued) == ["10.5555/Knots", none]
     expect issued.json_at("articles") == journal.eth.get(first_quarter).json_at("articles")
 
-    _ = journal.put_knots(each(none, some("10.5555/corrected")))
-    _ = journal.put_primes("10.5555/primes")
+    _ = put_article(journal.website, Paper { ..knots, doi: each(none, some("10.5555/corrected")) })
+    _ = put_article(journal.website, Paper { ..primes, doi: "10.5555/primes" })
     power_loss()
     start([])
     expect journal.eth.get(q1).body == issued.body and issue(journal.eth).body == issued.body
@@ -74,8 +75,8 @@ test "a new DOI alone is no change, and a changed row has today's" {
   with_journal(journal => {
     _ = issue(journal.eth)
     doi: Text? = each(some("10.5555/Knots"), some("10.5555/corrected"), none)
-    _ = journal.put_knots(doi)
-    _ = journal.put_primes("10.5555/primes")
+    _ = put_article(journal.website, Paper { ..knots, doi })
+    _ = put_article(journal.website, Paper { ..primes, doi: "10.5555/primes" })
     same = journal.eth.get(since_q1)
     expect same.json_at("changed") == "false" and same.int_at("articles.size") == 0
 
@@ -91,8 +92,8 @@ test "an article that has lost all of its use has the statement's DOI among the 
     _ = issue(journal.eth)
     range = admin().get("/libraries/eth/ranges").text_at("ranges.0.id")
     expect admin().delete("/libraries/eth/ranges/{range}").status() == 204
-    _ = journal.put_knots(none)
-    _ = journal.put_primes("10.5555/primes")
+    _ = put_article(journal.website, knots)
+    _ = put_article(journal.website, Paper { ..primes, doi: "10.5555/primes" })
     expect dois(journal.eth.get(since_q1)) == ["10.5555/Knots", none]
   })
 }
@@ -100,12 +101,11 @@ test "an article that has lost all of its use has the statement's DOI among the 
 test "an article that was joined to another has the statement's DOI, and never the other's" {
   with_journal(journal => {
     doi: Text? = each(some("10.5555/primes"), none)
-    _ = journal.put_primes(doi)
+    _ = put_article(journal.website, Paper { ..primes, doi })
     _ = issue(journal.eth)
     expect journal.website.delete("/articles/p").status() == 204
-    joined =
-      `{"title":"Knots","publication_year":2025,"versions":["k.v1","k.v2","p.v1"],"doi":"10.1/k"}`
-    expect journal.website.put("/articles/k", joined).status() == 200
+    joined = Paper { ..knots, title: "Knots", versions: ["k.v1", "k.v2", "p.v1"], doi: "10.1/k" }
+    expect put_article(journal.website, joined).status() == 200
     changes = journal.eth.get(since_q1)
     expect column(changes, "articles", "id") == ["k", "p"] and dois(changes) == ["10.1/k", doi]
   })
@@ -122,7 +122,7 @@ test "a CSV's last column is the DOI, which is quoted as a title is and stands s
       == header
 
     _ = issue(journal.eth)
-    _ = journal.put_primes(`10.5555/a,"b"`)
+    _ = put_article(journal.website, Paper { ..primes, doi: `10.5555/a,"b"` })
     power_loss()
     start([])
     expect journal.eth.get("{first_quarter}&format=csv").body
@@ -133,7 +133,7 @@ test "a CSV's last column is the DOI, which is quoted as a title is and stands s
 
 test "a new statement's CSV has the column, even if none of its articles has a DOI" {
   with_journal(journal => {
-    _ = journal.put_knots(none)
+    _ = put_article(journal.website, knots)
     _ = issue(journal.eth)
     expect journal.eth.get("{q1}?format=csv").body
       == header + "k,On knots,2025,0,2,1,0,\r\np,Primes,1999,0,1,1,0,\r\n"

@@ -4,8 +4,8 @@ import server/scenarios { anonymous, kill, power_loss, start }
 import ./names { WebsiteId }
 import ./replies { counts, expect_bad_field }
 import ./scenes {
-  Click, add_library, add_range, admin, client, issue_key, open_journal, post_events, range_form,
-  save_article, sign_in_as, with_server,
+  Click, Paper, add_library, add_range, admin, client, issue_key, knots, open_journal, post_events,
+  primes, put_article, range_form, sign_in_as, with_server,
 }
 
 with scenarios
@@ -123,26 +123,27 @@ test "when two libraries are given a range at once, only one gets it" {
 test "a version belongs to one article at a time" {
   with_server(() => {
     website = sign_in_as("website")
-    expect save_article(website, "knots", 2025, ["10.1/knots"]).status() == 201
-    expect save_article(website, "erratum", 2026, ["10.1/knots.v2"]).status() == 201
+    erratum = Paper { id: "erratum", title: "Erratum", year: 2026, versions: ["10.1/knots.v2"] }
+    expect put_article(website, Paper { ..knots, versions: ["10.1/knots"] }).status() == 201
+    expect put_article(website, erratum).status() == 201
 
-    both: List<Text> = ["10.1/knots", "10.1/knots.v2"]
-    expect save_article(website, "knots", 2025, both).text_at("error") == "version_taken"
+    joined = Paper { ..knots, versions: ["10.1/knots", "10.1/knots.v2"] }
+    expect put_article(website, joined).text_at("error") == "version_taken"
     expect website.delete("/articles/erratum").status() == 204
-    expect save_article(website, "knots", 2025, both).status() == 200
-    expect website.get("/articles/knots").int_at("versions.size") == 2
+    expect put_article(website, joined).status() == 200
+    expect website.get("/articles/k").int_at("versions.size") == 2
     expect website.get("/articles/erratum").status() == 404
 
-    expect save_article(website, "primes", 2025, []).status() == 400
-    expect save_article(website, "primes", 2025, ["p", "p"]).status() == 201
-    expect website.delete("/articles/primes").status() == 204
+    expect put_article(website, Paper { ..primes, versions: [] }).status() == 400
+    expect put_article(website, Paper { ..primes, versions: ["p", "p"] }).status() == 201
+    expect website.delete("/articles/p").status() == 204
   })
 }
 
 test "anyone with a key can page through the catalog, but not change it" {
   with_server(() => {
     for n in 0..201 {
-      _ = save_article(admin(), "a{n.zero_pad(3)}", 2025, ["v{n}"])
+      _ = put_article(admin(), Paper { ..knots, id: "a{n.zero_pad(3)}", versions: ["v{n}"] })
     }
 
     for reader in [sign_in_as("editor"), add_library("eth")] {
@@ -150,7 +151,7 @@ test "anyone with a key can page through the catalog, but not change it" {
       expect first.int_at("articles.size") == 200
       expect reader.get("/articles?cursor={first.text_at("next")}").text_at("articles.0.id")
         == "a200"
-      expect save_article(reader, "knots", 2025, ["k"]).status() == 403
+      expect put_article(reader, knots).status() == 403
       expect reader.delete("/articles/a000").status() == 403
     }
   })
@@ -204,12 +205,12 @@ test "the website can ask what became of an event" {
     ])
 
     expect website.get("/events/web%2F1").body == `{"status":"excluded","reason":"unknown_version"}`
-    _ = save_article(website, "knots", 2025, ["knots.v1"])
+    _ = put_article(website, knots)
     expect website.get("/events/web%2F1").body
-      == `{"status":"counted","article":"knots","is_unique_read":true,"library":"eth"}`
+      == `{"status":"counted","article":"k","is_unique_read":true,"library":"eth"}`
     expect website.get("/events/again").body == `{"status":"excluded","reason":"double_click"}`
     expect website.get("/events/at-home").body
-      == `{"status":"counted","article":"knots","is_unique_read":false}`
+      == `{"status":"counted","article":"k","is_unique_read":false}`
 
     expect website.get("/events/never-sent").status() == 404
     expect eth.get("/events/again").status() == 403
@@ -250,7 +251,7 @@ test "an event whose id can't be in a path is still counted and explained" {
     expect admin().get("/totals").json_at("counted") == counts(0, 1, 1, 0)
     expect website.get("/events/{escaped}").text_at("error") == "odd_path"
     expect website.get("/events?id={escaped}").body
-      == `{"status":"counted","article":"knots","is_unique_read":true}`
+      == `{"status":"counted","article":"k","is_unique_read":true}`
   })
 }
 
@@ -287,8 +288,8 @@ test "a librarian's monthly report accounts for every event from their addresses
       Click { id: "view", action: "abstract_view" },
       Click { id: "first" },
       Click { id: "double", at: "2027-01-10T12:00:01Z" },
-      Click { id: "corrected", at: "2027-01-10T12:00:02Z", version: "knots.v2" },
-      Click { id: "refused", action: "refusal", version: "primes.v1" },
+      Click { id: "corrected", at: "2027-01-10T12:00:02Z", version: "k.v2" },
+      Click { id: "refused", action: "refusal", version: "p.v1" },
       Click { id: "unknown", version: "draft" },
       Click { id: "elsewhere", session: "emmy", address: "203.0.113.1" },
       Click { id: "next-month", session: "sofia", at: "2027-02-01T00:00:00Z" },
@@ -334,7 +335,7 @@ test "a session that crosses the end of a month is still one read, even if its s
     _ = add_range("eth", "192.0.2.0/24", "2027-01-01")
     _ = post_events(website, [
       Click { id: "double", at: "2027-02-01T00:00:05Z" },
-      Click { id: "corrected", at: "2027-02-01T00:10:00Z", version: "knots.v2" },
+      Click { id: "corrected", at: "2027-02-01T00:10:00Z", version: "k.v2" },
     ])
 
     expect eth.get("/libraries/eth/reports/2027-02").json_at("counted") == counts(0, 2, 1, 0)
@@ -347,17 +348,18 @@ test "a session that crosses the end of a month is still one read, even if its s
 test "an editor sees totals by article and publication year, for any months" {
   with_server(() => {
     (website, editor) = (open_journal(), sign_in_as("editor"))
-    _ = save_article(website, "groups", 2026, ["groups.v1"])
+    _ = put_article(website, Paper { id: "g", title: "Groups", year: 2026, versions: ["g.v1"] })
+    _ = put_article(website, Paper { ..primes, year: 2026 })
     _ = post_events(website, [
-      Click { id: "a", version: "primes.v1", at: "2026-12-31T23:59:59Z" },
-      Click { id: "b", version: "groups.v1" },
-      Click { id: "c", version: "knots.v1", at: "2027-01-31T12:00:00Z" },
-      Click { id: "d", version: "knots.v2", at: "2027-02-01T00:00:00Z" },
+      Click { id: "a", version: "p.v1", at: "2026-12-31T23:59:59Z" },
+      Click { id: "b", version: "g.v1" },
+      Click { id: "c", version: "k.v1", at: "2027-01-31T12:00:00Z" },
+      Click { id: "d", version: "k.v2", at: "2027-02-01T00:00:00Z" },
     ])
 
     totals = editor.get("/totals")
     expect totals.json_at("counted") == counts(0, 4, 3, 0)
-    expect [0, 1, 2].map(n => totals.text_at("articles.{n}.id")) == ["groups", "knots", "primes"]
+    expect [0, 1, 2].map(n => totals.text_at("articles.{n}.id")) == ["g", "k", "p"]
     expect totals.int_at("publication_years.size") == 2
     expect totals.int_at("publication_years.0.publication_year") == 2025
     expect totals.json_at("publication_years.0.counted") == counts(0, 2, 1, 0)
@@ -374,15 +376,21 @@ test "an editor sees totals by article and publication year, for any months" {
 test "joining a correction to its article merges the reads that they've already had" {
   with_server(() => {
     (website, editor) = (open_journal(), sign_in_as("editor"))
-    _ = save_article(website, "erratum", 2027, ["primes.v2"])
+    _ = put_article(website, Paper {
+      id: "erratum",
+      title: "Erratum",
+      year: 2027,
+      versions: ["p.v2"],
+    })
+
     _ = post_events(website, [
-      Click { id: "a", version: "primes.v1" },
-      Click { id: "b", version: "primes.v2" },
+      Click { id: "a", version: "p.v1" },
+      Click { id: "b", version: "p.v2" },
     ])
     expect editor.get("/totals").json_at("counted") == counts(0, 2, 2, 0)
 
     _ = website.delete("/articles/erratum")
-    _ = save_article(website, "primes", 2026, ["primes.v1", "primes.v2"])
+    _ = put_article(website, Paper { ..primes, versions: ["p.v1", "p.v2"] })
     totals = editor.get("/totals")
     expect totals.int_at("publication_years.size") == 1
     expect totals.json_at("publication_years.0.counted") == counts(0, 2, 1, 0)

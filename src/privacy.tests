@@ -45,7 +45,7 @@ fn others_use() -> List<Click> {
   [
     at_mit,
     Click { ..at_mit, id: "double", at: "2027-01-10T12:00:01Z" },
-    Click { ..at_mit, id: "other-article", version: "primes.v1", action: "refusal" },
+    Click { ..at_mit, id: "other-article", version: "p.v1", action: "refusal" },
     Click { ..at_mit, id: "unknown", version: "draft" },
     Click { ..at_mit, id: "same-id", session: "ada", at: "2027-01-09T11:59:59.999999Z" },
     Click { id: "same-address", session: "emmy", at: "2027-01-16T00:00:00Z" },
@@ -97,7 +97,7 @@ fn post_readers(website: TestClient, number: Int) -> Reply {
     reader,
     Click { ..reader, id: "repeat", at: "2027-01-10T12:00:01Z" },
     Click { ..reader, id: "unknown", version: "draft" },
-    Click { ..reader, id: "at-home", version: "primes.v1", address: "203.0.113.{number}" },
+    Click { ..reader, id: "at-home", version: "p.v1", address: "203.0.113.{number}" },
   ])
 }
 
@@ -144,7 +144,7 @@ test "no role's replies have a session ID or a reader's address" {
         if method != "GET" { continue }
         for path in scenarios.fill_in_path(
           pattern,
-          reader_ids + ["eth", "knots", "2027-01", "renewal"],
+          reader_ids + ["eth", "k", "2027-01", "renewal"],
         ) {
           replies.push(caller.get(path))
         }

@@ -1,14 +1,12 @@
 // The journal that the tests of renewal reports and statements start from.
 import json
 import server/scenarios { Reply, TestClient }
-import ./scenes { Click, add_range, admin, post_events, range_form, sign_in_as, with_server }
+import ./scenes {
+  Click, Paper, add_range, admin, knots, open_journal, post_events, put_article, range_form,
+  sign_in_as, with_server,
+}
 
 pub data Journal { website: TestClient, eth: TestClient, mit: TestClient }
-
-pub fn publish(id: Str, title: Str, year: Int, versions: [Text]) {
-  form = json.object().put("title", title).put("publication_year", year).put("versions", versions)
-  expect admin().put("/articles/{id}", form.finish()).status() is 200 | 201
-}
 
 fn register(id: Str, name: Str, addresses: Str) -> TestClient {
   expect admin().put("/libraries/{id}", json.object().put("name", name).finish()).status() == 201
@@ -24,13 +22,11 @@ pub fn download(session: Str, version: Str, at: Str) -> Click {
 pub fn with_journal(scene: fn(Journal)) {
   with_server(() => {
     journal = Journal {
-      website: sign_in_as("website"),
+      website: open_journal(),
       eth: register("eth", "ETH Library", "192.0.2.0/24"),
       mit: register("mit", "MIT Libraries", "198.51.100.0/24"),
     }
 
-    publish("k", "On knots", 2025, ["k.v1", "k.v2"])
-    publish("p", "Primes", 1999, ["p.v1"])
     reply = post_events(journal.website, [
       download("a", "k.v1", "01-31T23:59:50"),
       download("a", "k.v1", "02-01T00:00:10"),
@@ -68,7 +64,8 @@ pub fn post_late_click(journal: Journal) -> Reply {
 pub fn rename_and_join() {
   expect admin().put("/libraries/eth", `{"name":"ETH Zürich"}`).status() == 200
   expect admin().delete("/articles/p").status() == 204
-  publish("k", "Knots", 2025, ["k.v1", "k.v2", "p.v1"])
+  joined = Paper { ..knots, title: "Knots", versions: ["k.v1", "k.v2", "p.v1"] }
+  expect put_article(admin(), joined).status() == 200
 }
 
 pub fn give_february_to_mit() {

@@ -1,7 +1,7 @@
 import server/scenarios
-import ./renewal_scenes { first_quarter, publish, with_journal }
+import ./renewal_scenes { first_quarter, with_journal }
 import ./replies { column, counts, exclusions, expect_bad_field }
-import ./scenes { admin }
+import ./scenes { Paper, admin, primes, put_article }
 
 with scenarios
 
@@ -15,11 +15,11 @@ test "a renewal report has a period's use, by month, publication year and articl
     expect column(quarter, "months", "month") == ["2026-01", "2026-02", "2026-03"]
     expect column(quarter, "months", "events") == ["1", "5", "0"]
 
-    (knots, primes) = (counts(0, 2, 1, 0), counts(1, 1, 1, 0))
+    (of_knots, of_primes) = (counts(0, 2, 1, 0), counts(1, 1, 1, 0))
     expect column(quarter, "articles", "id") == ["k", "p"]
-    expect column(quarter, "articles", "counted") == [knots, primes]
+    expect column(quarter, "articles", "counted") == [of_knots, of_primes]
     expect column(quarter, "publication_years", "publication_year") == ["1999", "2025"]
-    expect column(quarter, "publication_years", "counted") == [primes, knots]
+    expect column(quarter, "publication_years", "counted") == [of_primes, of_knots]
   })
 }
 
@@ -72,7 +72,7 @@ test "a renewal report's refusal names the parameter that's wrong" {
 test "a renewal report's articles can be had as CSV" {
   with_journal(journal => {
     title = `-1, "almost" prime`
-    publish("p", title, 1999, ["p.v1"])
+    expect put_article(journal.website, Paper { ..primes, title }).status() == 200
     header = "article,title,publication_year,abstract_views,downloads,unique_reads,refusals,doi\r\n"
     sheet = journal.eth.get("{first_quarter}&format=csv")
     expect sheet.header("content-type") == "text/csv; charset=utf-8"

@@ -1,26 +1,22 @@
 // What editing an article's title, year or DOI does to a statement's changes and to the CSV.
-import json
 import server/scenarios { Reply }
 import ./renewal_scenes { download, first_quarter, issue, q1 }
 import ./replies { column, counts, dois, exclusions }
-import ./scenes { add_library, add_range, admin, post_events, with_server }
+import ./scenes {
+  Paper, add_library, add_range, admin, knots, post_events, primes, primes_with_doi, put_article,
+  with_server,
+}
 
 with scenarios
 
 const q2 = "/libraries/eth/statements/q2"
 
-data Label { title: Text, year: Int, doi: Text? }
-
-const primes = Label { title: "Primes", year: 1999, doi: "10.5555/primes" }
-const sieves = Label { title: "Sieves", year: 2020, doi: "10.5555/sieves" }
-
-fn put(id: Str, label: Label, versions: [Text]) -> Reply {
-  var form = json.object()
-    .put("title", label.title)
-    .put("publication_year", label.year)
-    .put("versions", versions)
-  if label.doi is some(doi) { form = form.put("doi", doi) }
-  admin().put("/articles/{id}", form.finish())
+const sieves = Paper {
+  id: "p",
+  title: "Sieves",
+  year: 2020,
+  versions: ["s.v1"],
+  doi: "10.5555/sieves",
 }
 
 fn read_in_february(session: Str, version: Str) {
@@ -32,7 +28,7 @@ fn with_q1(scene: fn()) {
   with_server(() => {
     eth = add_library("eth")
     expect add_range("eth", "192.0.2.0/24", "2010-01-01").status() == 201
-    expect put("p", primes, ["p.v1"]).status() == 201
+    expect put_article(admin(), primes_with_doi).status() == 201
     expect post_events(admin(), [download("r", "p.v1", "01-01T09:00:00")]).status() == 200
     expect issue(eth).status() == 201
     scene()
@@ -41,17 +37,17 @@ fn with_q1(scene: fn()) {
 
 fn changes_of(statement: Str) -> Reply { admin().get("{statement}/changes") }
 
-fn expect_only_p(statement: Str, label: Label, reads: Int) {
+fn expect_only_p(statement: Str, paper: Paper, reads: Int) {
   changes = changes_of(statement)
-  expect column(changes, "articles", "id") == ["p"] and dois(changes) == [label.doi]
-  expect changes.text_at("articles.0.title") == label.title
-  expect changes.int_at("articles.0.publication_year") == label.year
+  expect column(changes, "articles", "id") == ["p"] and dois(changes) == [paper.doi]
+  expect changes.text_at("articles.0.title") == paper.title
+  expect changes.int_at("articles.0.publication_year") == paper.year
   expect changes.json_at("articles.0.counted") == counts(0, reads, reads, 0)
 }
 
 fn give_id_to_sieves() {
   expect admin().delete("/articles/p").status() == 204
-  expect put("p", sieves, ["s.v1"]).status() == 201
+  expect put_article(admin(), sieves).status() == 201
 }
 
 test "an article whose id has gone to an unused one keeps its own DOI" {
@@ -60,7 +56,7 @@ test "an article whose id has gone to an unused one keeps its own DOI" {
     expect changes_of(q1).int_at("events") == 0
     expect changes_of(q1).json_at("counted") == counts(0, -1, -1, 0)
     expect changes_of(q1).json_at("excluded") == exclusions(0, 0, 1)
-    expect_only_p(q1, primes, reads: -1)
+    expect_only_p(q1, primes_with_doi, reads: -1)
   })
 }
 
@@ -82,8 +78,8 @@ fn read_q1() -> List<Text> {
 test "a corrected title and DOI show only while the article is in today's report" {
   with_q1(() => {
     as_issued = read_q1()
-    corrected = Label { ..primes, title: "On primes", doi: "10.5555/right" }
-    expect put("p", corrected, ["p.v1"]).status() == 200
+    corrected = Paper { ..primes_with_doi, title: "On primes", doi: "10.5555/right" }
+    expect put_article(admin(), corrected).status() == 200
     expect changes_of(q1).json_at("changed") == "false" and read_q1() == as_issued
 
     read_in_february("a", "p.v1")
@@ -93,7 +89,7 @@ test "a corrected title and DOI show only while the article is in today's report
     range = admin().get("/libraries/eth/ranges").text_at("ranges.0.id")
     for path in ["/libraries/eth/ranges/{range}", "/articles/p"] {
       expect admin().delete(path).status() == 204
-      expect_only_p(q1, primes, reads: -1)
+      expect_only_p(q1, primes_with_doi, reads: -1)
       expect read_q1() == as_issued
     }
   })
@@ -101,23 +97,23 @@ test "a corrected title and DOI show only while the article is in today's report
 
 test "a row that only the statement has gains no DOI from the catalog" {
   with_q1(() => {
-    without_doi = Label { ..primes, doi: none }
-    expect put("p", without_doi, ["p.v1"]).status() == 200
+    expect put_article(admin(), primes).status() == 200
     expect issue(admin(), q2).status() == 201
-    expect put("p", Label { ..primes, doi: "10.5555/later" }, ["p.v2"]).status() == 200
-    expect_only_p(q2, without_doi, reads: -1)
-    expect_only_p(q1, primes, reads: -1)
+    expect put_article(admin(), Paper { ..primes, versions: ["p.v2"], doi: "10.5555/later" })
+        .status()
+      == 200
+    expect_only_p(q2, primes, reads: -1)
+    expect_only_p(q1, primes_with_doi, reads: -1)
   })
 }
 
 test "two equally used articles that swap years are no change" {
   with_q1(() => {
-    knots = Label { title: "On knots", year: 2025, doi: none }
-    expect put("k", knots, ["k.v1"]).status() == 201
+    expect put_article(admin(), knots).status() == 201
     read_in_february("a", "k.v1")
     expect issue(admin(), q2).status() == 201
-    expect put("k", Label { ..knots, year: 1999 }, ["k.v1"]).status() == 200
-    expect put("p", Label { ..primes, year: 2025 }, ["p.v1"]).status() == 200
+    expect put_article(admin(), Paper { ..knots, year: 1999 }).status() == 200
+    expect put_article(admin(), Paper { ..primes_with_doi, year: 2025 }).status() == 200
 
     changes = changes_of(q2)
     expect changes.json_at("changed") == "false"
@@ -127,7 +123,8 @@ test "two equally used articles that swap years are no change" {
 
 test "a semicolon is ordinary text in the CSV, and a version that's listed twice counts once" {
   with_q1(() => {
-    expect put("p", Label { ..primes, title: "Primes;=1+1;" }, ["p.v1", "p.v1"]).status() == 200
+    edited = Paper { ..primes_with_doi, title: "Primes;=1+1;", versions: ["p.v1", "p.v1"] }
+    expect put_article(admin(), edited).status() == 200
     expect admin().get("{first_quarter}&format=csv").body.lines()[1..]
       == ["p,Primes;=1+1;,1999,0,1,1,0,10.5555/primes"]
   })

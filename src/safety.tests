@@ -5,8 +5,8 @@ import server/request_search
 import server/scenarios
 import ./replies { counts }
 import ./scenes {
-  Click, add_library, add_range, admin, client, issue_key, open_journal, post_events, sign_in_as,
-  with_server,
+  Click, Paper, add_library, add_range, admin, client, issue_key, open_journal, post_events,
+  put_article, sign_in_as, with_server,
 }
 
 with scenarios
@@ -15,7 +15,7 @@ with scenarios
 fn batch(number: Int) -> List<Click> {
   own = match number {
     0 => Click { id: "double", at: "2027-01-10T12:00:01Z" }
-    1 => Click { id: "corrected", at: "2027-01-10T12:00:02Z", version: "knots.v2" }
+    1 => Click { id: "corrected", at: "2027-01-10T12:00:02Z", version: "k.v2" }
     else => Click { id: "other-reader", session: "emmy" }
   }
 
@@ -56,8 +56,15 @@ test "whatever fails, an acknowledged event is kept and a retry doesn't count it
 // A customer is a library, with a range and one read of an article that everyone knows of.
 fn set_up_customer(name: Str) -> Customer {
   (librarian, website) = (add_library(name), open_journal())
-  groups = `{"title":"Groups","publication_year":2026,"versions":["groups.v1"],"doi":"10.5555/g"}`
-  expect website.put("/articles/groups", groups).status() is 200 | 201
+  groups = Paper {
+    id: "groups",
+    title: "Groups",
+    year: 2026,
+    versions: ["groups.v1"],
+    doi: "10.5555/g",
+  }
+
+  expect put_article(website, groups).status() is 200 | 201
   network = "10.{admin().get("/libraries").int_at("libraries.size")}.0"
   _ = add_range(name, "{network}.0/24", "2027-01-01")
   _ = post_events(website, [Click { id: "{name}-event", session: name, address: "{network}.1" }])

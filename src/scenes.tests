@@ -42,17 +42,20 @@ pub fn add_range(library: Str, addresses: Str, from: Str, through: Str? = none) 
   admin().post("/libraries/{library}/ranges", range_form(addresses, from, through))
 }
 
-pub fn save_article(
-  website: TestClient,
-  id: Str,
-  year: Int,
-  versions: [Text],
-  doi: Str? = none,
-) -> Reply {
-  var form =
-    json.object().put("title", "On {id}").put("publication_year", year).put("versions", versions)
-  if doi is some(text) { form = form.put("doi", text) }
-  website.put("/articles/{id}", form.finish())
+// An article, as the website puts it.
+pub data Paper { id: Text, title: Text, year: Int, versions: List<Text>, doi: Text? = none }
+
+pub const knots = Paper { id: "k", title: "On knots", year: 2025, versions: ["k.v1", "k.v2"] }
+pub const primes = Paper { id: "p", title: "Primes", year: 1999, versions: ["p.v1"] }
+pub const primes_with_doi = Paper { ..primes, doi: "10.5555/primes" }
+
+pub fn put_article(caller: TestClient, paper: Paper) -> Reply {
+  var form = json.object()
+    .put("title", paper.title)
+    .put("publication_year", paper.year)
+    .put("versions", paper.versions)
+  if paper.doi is some(doi) { form = form.put("doi", doi) }
+  caller.put("/articles/{paper.id}", form.finish())
 }
 
 pub data Click is json.Json {
@@ -60,7 +63,7 @@ pub data Click is json.Json {
   session: Text = "ada",
   at: Text = "2027-01-10T12:00:00Z",
   action: Text = "download",
-  version: Text = "knots.v1",
+  version: Text = "k.v1",
   address: Text = "192.0.2.7",
 }
 
@@ -71,7 +74,6 @@ pub fn post_events(website: TestClient, clicks: [Click]) -> Reply {
 // Returns the website of a journal with two articles, one of which has been corrected.
 pub fn open_journal() -> TestClient {
   website = sign_in_as("website")
-  _ = save_article(website, "knots", 2025, ["knots.v1", "knots.v2"])
-  _ = save_article(website, "primes", 2026, ["primes.v1"])
+  for paper in [knots, primes] { expect put_article(website, paper).status() is 200 | 201 }
   website
 }

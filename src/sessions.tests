@@ -19,7 +19,7 @@ fn with_libraries(scene: fn()) {
 }
 
 // Its id is its time, and they all have the same session ID.
-fn download(at: Str, version: Str = "knots.v1") -> Click { Click { id: at, at, version } }
+fn download(at: Str, version: Str = "k.v1") -> Click { Click { id: at, at, version } }
 
 fn post(clicks: [Click]) {
   for batch in clicks.chunks(1_000) {
@@ -57,7 +57,7 @@ test "a burst in July leaves January's and August's use alone" {
 
 test "a gap of exactly 24 hours doesn't end a session, even at a month's end" {
   with_libraries(() => {
-    post([download("2026-01-31T09:00:00Z"), download("2026-02-01T09:00:00Z", "knots.v2")])
+    post([download("2026-01-31T09:00:00Z"), download("2026-02-01T09:00:00Z", "k.v2")])
     expect_month("2026-01", downloads: 1, reads: 1)
     expect_month("2026-02", downloads: 1, reads: 0)
   })
@@ -66,7 +66,7 @@ test "a gap of exactly 24 hours doesn't end a session, even at a month's end" {
 test "a longer gap ends a session, until a late event fills it" {
   later = each("2026-02-01T09:00:01Z", "2026-02-01T09:00:00.000001Z")
   with_libraries(() => {
-    post([download("2026-01-31T09:00:00Z"), download(later, "knots.v2")])
+    post([download("2026-01-31T09:00:00Z"), download(later, "k.v2")])
     for month in ["2026-01", "2026-02"] { expect_month(month, downloads: 1, reads: 1) }
 
     post([download("2026-01-31T21:00:00Z")])
@@ -97,7 +97,7 @@ test "a late event can join a reader's session to a crawler's" {
     post([last])
     expect_month("2026-03", downloads: 1, reads: 1, crawler: 41)
     expect explanation(last)
-      == `{"status":"counted","article":"knots","is_unique_read":true,"library":"eth"}`
+      == `{"status":"counted","article":"k","is_unique_read":true,"library":"eth"}`
 
     post([download("2026-03-02T08:30:00Z")])
     expect_month("2026-03", crawler: 43)

@@ -9,7 +9,7 @@ import ./model {
 }
 import ./replies { counts, dois }
 import ./scenes {
-  Click, add_library, admin, post_events, range_form, save_article, sign_in_as, with_server,
+  Click, Paper, add_library, admin, post_events, put_article, range_form, sign_in_as, with_server,
 }
 
 with scenarios
@@ -257,9 +257,15 @@ fn take_step(edit model: Model, website: TestClient, step: Step) {
       _ = model.holds.swap_remove(id)
     }
     :publish(article, edition) => {
-      versions = edition.versions.map(version => "{version.id}")
-      status =
-        save_article(website, article.name, edition.year, versions, edition.doi?.text).status()
+      paper = Paper {
+        id: article.name,
+        title: "On {article.name}",
+        year: edition.year,
+        versions: edition.versions.map(version => "{version.id}"),
+        doi: text_of(edition.doi),
+      }
+
+      status = put_article(website, paper).status()
       if model.takes_a_version(article, edition) {
         expect status == 409
       } else {
