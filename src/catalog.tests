@@ -1,6 +1,6 @@
 import json
 import server/scenarios { kill, start }
-import ./doi_scenes { with_journal }
+import ./journals { with_journal }
 import ./replies { dois, expect_bad_field }
 import ./scenes { Paper, knots, primes, put_article }
 
@@ -17,7 +17,7 @@ test "the catalog has an article's DOI, or no such field, even after a restart" 
   with_journal(journal => {
     with_doi = knots_json + `,"doi":"10.5555/Knots"}`
     without = `{"id":"p","title":"Primes","publication_year":1999,"versions":["p.v1"]}`
-    expect put_article(journal.website, Paper { ..knots, doi: "10.5555/Knots" }).body == with_doi
+    expect put_article(journal.website, knots).body == with_doi
     expect put_article(journal.website, primes).body == without
     for _ in 0..2 {
       expect journal.eth.get("/articles/k").body == with_doi
@@ -32,7 +32,7 @@ test "the catalog has an article's DOI, or no such field, even after a restart" 
 test "putting an article without a DOI, or with null, removes it" {
   with_journal(journal => {
     reply = if each(true, false) {
-      put_article(journal.website, knots)
+      put_article(journal.website, Paper { ..knots, doi: none })
     } else {
       journal.website.put("/articles/k", knots_form("On knots", "null"))
     }

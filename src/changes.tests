@@ -1,7 +1,5 @@
 import server/scenarios { Reply, kill, start }
-import ./renewal_scenes {
-  give_february_to_mit, issue, post_late_click, q1, rename_and_join, with_journal,
-}
+import ./journals { give_february_to_mit, issue, post_late_click, q1, rename_and_join, with_use }
 import ./replies { column, counts, exclusions, expect_bad_field }
 import ./scenes { Paper, admin, primes, put_article }
 
@@ -19,9 +17,9 @@ fn expect_same_totals(reply: Reply) {
 }
 
 test "a new name or title alone is no change" {
-  with_journal(journal => {
+  with_use(journal => {
     _ = issue(journal.eth)
-    for name in ["ETH Library", "ETH Zürich"] {
+    for name in ["eth library", "ETH Zürich"] {
       reply = journal.eth.get(since_q1)
       expect ["library", "library_name", "from", "through"].map(field => reply.text_at(field))
         == ["eth", name, "2026-01", "2026-03"]
@@ -35,7 +33,7 @@ test "a new name or title alone is no change" {
 }
 
 test "a late click is a change to its month alone" {
-  with_journal(journal => {
+  with_use(journal => {
     _ = issue(journal.eth)
     _ = post_late_click(journal)
     reply = journal.eth.get(since_q1)
@@ -50,7 +48,7 @@ test "a late click is a change to its month alone" {
 }
 
 test "joining two articles moves their use, and the one that's gone keeps its title and year" {
-  with_journal(journal => {
+  with_use(journal => {
     _ = issue(journal.eth)
     rename_and_join()
     kill()
@@ -70,7 +68,7 @@ test "joining two articles moves their use, and the one that's gone keeps its ti
 }
 
 test "correcting an article's year is a change to the publication years alone" {
-  with_journal(journal => {
+  with_use(journal => {
     _ = issue(journal.eth)
     expect put_article(journal.website, Paper { ..primes, year: 1998 }).status() == 200
     reply = journal.eth.get(since_q1)
@@ -81,7 +79,7 @@ test "correcting an article's year is a change to the publication years alone" {
 }
 
 test "use that has gone to another library is a loss" {
-  with_journal(journal => {
+  with_use(journal => {
     _ = issue(journal.eth)
     give_february_to_mit()
     edited = Paper { ..primes, title: "A title that today's report doesn't have", year: 2000 }
@@ -95,7 +93,7 @@ test "use that has gone to another library is a loss" {
 }
 
 test "only a statement that exists has changes, and they take no parameters" {
-  with_journal(journal => {
+  with_use(journal => {
     expect journal.eth.get(since_q1).status() == 404
     _ = issue(journal.eth)
     expect_bad_field(journal.eth.get("{since_q1}?format=csv"), "format")

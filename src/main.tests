@@ -4,8 +4,8 @@ import server/scenarios { anonymous, kill, power_loss, start }
 import ./names { WebsiteId }
 import ./replies { counts, expect_bad_field }
 import ./scenes {
-  Click, Paper, add_library, add_range, admin, client, issue_key, knots, open_journal, post_events,
-  primes, put_article, range_form, sign_in_as, with_server,
+  Click, Paper, add_library, add_range, admin, client, crawl, issue_key, knots, open_website,
+  post_events, primes, put_article, range_form, sign_in_as, with_server,
 }
 
 with scenarios
@@ -219,7 +219,7 @@ test "the website can ask what became of an event" {
 
 test "the earlier of two clicks is found to the microsecond, and then by id" {
   with_server(() => {
-    website = open_journal()
+    website = open_website()
 
     // Each case is the fraction of a second for `ma`, that for `mb`, and the one that counts.
     cases: List<(Text, Text, Text)> = [
@@ -245,7 +245,7 @@ test "the earlier of two clicks is found to the microsecond, and then by id" {
 
 test "an event whose id can't be in a path is still counted and explained" {
   with_server(() => {
-    website = open_journal()
+    website = open_website()
     (id, escaped) = each(("..", "%2E%2E"), ("a/./b", "a%2F.%2Fb"), ("a\n", "a%0A"))
     expect post_events(website, [Click { id }]).int_at("recorded") == 1
     expect admin().get("/totals").json_at("counted") == counts(0, 1, 1, 0)
@@ -257,7 +257,7 @@ test "an event whose id can't be in a path is still counted and explained" {
 
 fn expect_a_stated_reason(id: Str) {
   with_server(() => {
-    website = open_journal()
+    website = open_website()
     expect post_events(website, [Click { id, version: "draft" }]).int_at("recorded") == 1
     expect website.get("/events?id={id.percent_encode()}").body
       == `{"status":"excluded","reason":"unknown_version"}`
@@ -275,15 +275,11 @@ test "an event can be explained even if its id means something in a URL" {
   )
 }
 
-fn crawl(session: Str, count: Size) -> List<Click> {
-  List.filled_by(count, n => Click { id: "{session}-{n}", session })
-}
-
 test "a librarian's monthly report accounts for every event from their addresses" {
   with_server(() => {
-    (website, eth, mit) = (open_journal(), add_library("eth"), add_library("mit"))
+    (website, eth, mit) = (open_website(), add_library("eth"), add_library("mit"))
     _ = add_range("eth", "192.0.2.0/24", "2027-01-01")
-    _ = post_events(website, crawl("robot", 41))
+    _ = post_events(website, crawl(Click { id: "robot", session: "robot" }, 41))
     _ = post_events(website, [
       Click { id: "view", action: "abstract_view" },
       Click { id: "first" },
@@ -315,7 +311,7 @@ test "a librarian's monthly report accounts for every event from their addresses
 
 test "use follows a range to its new library at midnight, UTC" {
   with_server(() => {
-    (website, eth, mit) = (open_journal(), add_library("eth"), add_library("mit"))
+    (website, eth, mit) = (open_website(), add_library("eth"), add_library("mit"))
     _ = post_events(website, [
       Click { id: "a", session: "a", at: "2027-01-15T23:59:59.999Z" },
       Click { id: "b", session: "b", at: "2027-01-16T00:30:00+01:00" },
@@ -331,7 +327,7 @@ test "use follows a range to its new library at midnight, UTC" {
 
 test "a session that crosses the end of a month is still one read, even if its start comes late" {
   with_server(() => {
-    (website, eth) = (open_journal(), add_library("eth"))
+    (website, eth) = (open_website(), add_library("eth"))
     _ = add_range("eth", "192.0.2.0/24", "2027-01-01")
     _ = post_events(website, [
       Click { id: "double", at: "2027-02-01T00:00:05Z" },
@@ -347,7 +343,7 @@ test "a session that crosses the end of a month is still one read, even if its s
 
 test "an editor sees totals by article and publication year, for any months" {
   with_server(() => {
-    (website, editor) = (open_journal(), sign_in_as("editor"))
+    (website, editor) = (open_website(), sign_in_as("editor"))
     _ = put_article(website, Paper { id: "g", title: "Groups", year: 2026, versions: ["g.v1"] })
     _ = put_article(website, Paper { ..primes, year: 2026 })
     _ = post_events(website, [
@@ -375,7 +371,7 @@ test "an editor sees totals by article and publication year, for any months" {
 
 test "joining a correction to its article merges the reads that they've already had" {
   with_server(() => {
-    (website, editor) = (open_journal(), sign_in_as("editor"))
+    (website, editor) = (open_website(), sign_in_as("editor"))
     _ = put_article(website, Paper {
       id: "erratum",
       title: "Erratum",
@@ -399,7 +395,7 @@ test "joining a correction to its article merges the reads that they've already 
 
 test "a misspelled period is refused, and an empty one has no limit" {
   with_server(() => {
-    _ = post_events(open_journal(), [Click { id: "a" }])
+    _ = post_events(open_website(), [Click { id: "a" }])
     cases = [("to=2026-06", "to"), ("form=2026-12", "form"), ("from=2026-01&to=", "to")]
     for (query, name) in cases { expect_bad_field(admin().get("/totals?{query}"), name) }
     expect admin().get("/totals?from=&through=").int_at("events") == 1
@@ -423,7 +419,7 @@ test "the totals refuse any other parameter, whatever is beside it" (
 
 test "a name in the totals' query is either obeyed or refused" {
   with_server(() => {
-    _ = post_events(open_journal(), [Click { id: "a" }])
+    _ = post_events(open_website(), [Click { id: "a" }])
     for name in ["From", "from ", "from[]", "from.year", "?from", "a;from", "through\0"] {
       expect_bad_field(admin().get("/totals?{name.percent_encode()}=2027-02"), name)
     }

@@ -3,10 +3,11 @@
 import json
 import server/scenarios { Reply, TestClient }
 import server/two_worlds
+import ./journals { issue }
 import ./replies { counts }
 import ./scenes {
-  Click, add_library, add_range, admin, open_journal, post_events, range_form, sign_in_as,
-  with_server,
+  Click, add_library, add_range, admin, crawl, first_range, open_website, post_events, range_form,
+  sign_in_as, with_server,
 }
 
 with scenarios
@@ -27,13 +28,9 @@ const months: List<Text> = [
 
 const statement = "/libraries/eth/statements/renewal"
 
-fn issue_statement(caller: TestClient) -> Reply {
-  caller.put(statement, `{"from":"2027-01","through":"2027-02"}`)
-}
-
 // This isn't logged, or the outsiders would try each of its ids in every route.
 fn post_crawl(website: TestClient, click: Click, count: Size) {
-  clicks = List.filled_by(count, n => Click { ..click, id: "{click.id}-{n}" })
+  clicks = crawl(click, count)
   call = website.new_request("POST", "/events", json.object().put("events", clicks).finish())
   expect scenarios.send_unlogged(call).int_at("recorded") == count
 }
@@ -56,7 +53,7 @@ fn others_use() -> List<Click> {
 test "a librarian can't tell what another library's readers do" {
   set_time_limit(5m)
   two_worlds.run(with_server, worlds => {
-    (website, eth, mit) = (open_journal(), add_library("eth"), add_library("mit"))
+    (website, eth, mit) = (open_website(), add_library("eth"), add_library("mit"))
     add_ranges()
     _ = post_events(website, [Click { id: "own" }])
     _ = worlds.secretly(owner: mit, outsiders: [eth], () => {
@@ -68,7 +65,7 @@ test "a librarian can't tell what another library's readers do" {
     // A new range's id mustn't count what was saved before it.
     _ = add_range("eth", "2001:db8::/32", "2026-01-01")
     expect eth.get("/libraries/eth/reports/2027-01").json_at("counted") == counts(0, 1, 1, 0)
-    expect issue_statement(eth).status() == 201
+    expect issue(eth, statement, "2027-01", "2027-02").status() == 201
     worlds.also_get(months + ["{statement}?format=csv"])
   })
 }
@@ -76,7 +73,7 @@ test "a librarian can't tell what another library's readers do" {
 // The one exception. A session is judged whole, whichever networks it uses.
 test "a reader who moves between libraries in one session is one unique read, for the first" {
   with_server(() => {
-    (website, eth, mit) = (open_journal(), add_library("eth"), add_library("mit"))
+    (website, eth, mit) = (open_website(), add_library("eth"), add_library("mit"))
     add_ranges()
     _ = post_events(website, [Click { id: "at-eth" }])
     expect eth.get("/libraries/eth/reports/2027-01").json_at("counted") == counts(0, 1, 1, 0)
@@ -107,7 +104,7 @@ const reader_ids: List<Text> = ["read", "repeat", "unknown", "at-home", "robot-0
 test "an admin's replies don't depend on a session's ID, or on a reader's address within a range" {
   set_time_limit(5m)
   two_worlds.run(with_server, except: ["POST /events"], scene: worlds => {
-    website = open_journal()
+    website = open_website()
     for id in ["eth", "mit"] { _ = add_library(id) }
     add_ranges()
     _ = worlds.secretly_either(
@@ -122,10 +119,9 @@ test "an admin's replies don't depend on a session's ID, or on a reader's addres
     _ = post_events(website, [Click { id: "read", session: "secret-171", address: "192.0.2.171" }])
     expect post_events(admin(), [Click { id: "read" }]).text_at("error") == "id_taken"
 
-    expect issue_statement(admin()).status() == 201
-    range = admin().get("/libraries/eth/ranges").text_at("ranges.0.id")
+    expect issue(admin(), statement, "2027-01", "2027-02").status() == 201
     corrected = range_form("192.0.2.0/24", "2026-01-01", "2027-01-14")
-    expect admin().put("/libraries/eth/ranges/{range}", corrected).status() == 200
+    expect admin().put(first_range("eth"), corrected).status() == 200
     worlds.also_get(months + reader_ids.map(id => "/events/{id}"))
     worlds.also_get(reader_ids.map(id => "/events?id={id}") + ["{statement}?format=csv"])
   })
@@ -133,12 +129,12 @@ test "an admin's replies don't depend on a session's ID, or on a reader's addres
 
 test "no role's replies have a session ID or a reader's address" {
   with_server(() => {
-    (website, eth, mit) = (open_journal(), add_library("eth"), add_library("mit"))
+    (website, eth, mit) = (open_website(), add_library("eth"), add_library("mit"))
     add_ranges()
     var replies: List<Reply> = [post_readers(website, 171)]
     for caller in [admin(), website, sign_in_as("editor"), eth, mit] {
       replies.push(post_events(caller, [Click { id: "read" }]))
-      replies.push(issue_statement(caller))
+      replies.push(issue(caller, statement, "2027-01", "2027-02"))
       for path in months + ["{statement}?format=csv"] { replies.push(caller.get(path)) }
       for (method, pattern) in scenarios.served_routes() {
         if method != "GET" { continue }

@@ -1,15 +1,15 @@
 import server/scenarios
-import ./renewal_scenes { first_quarter, with_journal }
+import ./journals { first_quarter, with_use }
 import ./replies { column, counts, exclusions, expect_bad_field }
 import ./scenes { Paper, admin, primes, put_article }
 
 with scenarios
 
 test "a renewal report has a period's use, by month, publication year and article" {
-  with_journal(journal => {
+  with_use(journal => {
     quarter = journal.eth.get(first_quarter)
     expect ["library", "library_name", "from", "through"].map(field => quarter.text_at(field))
-      == ["eth", "ETH Library", "2026-01", "2026-03"]
+      == ["eth", "eth library", "2026-01", "2026-03"]
     expect quarter.int_at("events") == 6 and quarter.json_at("counted") == counts(1, 3, 2, 0)
     expect quarter.json_at("excluded") == exclusions(0, 1, 1)
     expect column(quarter, "months", "month") == ["2026-01", "2026-02", "2026-03"]
@@ -24,7 +24,7 @@ test "a renewal report has a period's use, by month, publication year and articl
 }
 
 test "a session that began before the period is still judged whole" {
-  with_journal(journal => {
+  with_use(journal => {
     february = journal.eth.get("/libraries/eth/usage?from=2026-02&through=2026-02")
     expect february.json_at("excluded") == exclusions(0, 1, 1)
     expect february.json_at("articles.0.counted") == counts(0, 1, 0, 0)
@@ -32,7 +32,7 @@ test "a session that began before the period is still judged whole" {
 }
 
 test "a renewal report covers 1 to 36 months, which needn't have ended" {
-  with_journal(journal => {
+  with_use(journal => {
     for (query, months) in [
       ("from=2024-01&through=2026-12", 36),
       ("from=2027-03&through=2027-03", 1),
@@ -45,7 +45,7 @@ test "a renewal report covers 1 to 36 months, which needn't have ended" {
 }
 
 test "a renewal report's refusal names the parameter that's wrong" {
-  with_journal(journal => {
+  with_use(journal => {
     for (query, field) in [
       ("from=2023-12&through=2026-12", "through"),
       ("from=2026-02&through=2026-01", "through"),
@@ -70,7 +70,7 @@ test "a renewal report's refusal names the parameter that's wrong" {
 }
 
 test "a renewal report's articles can be had as CSV" {
-  with_journal(journal => {
+  with_use(journal => {
     title = `-1, "almost" prime`
     expect put_article(journal.website, Paper { ..primes, title }).status() == 200
     header = "article,title,publication_year,abstract_views,downloads,unique_reads,refusals,doi\r\n"
@@ -78,7 +78,7 @@ test "a renewal report's articles can be had as CSV" {
     expect sheet.header("content-type") == "text/csv; charset=utf-8"
     expect sheet.body
       == header
-        + "k,On knots,2025,0,2,1,0,\r\n"
+        + "k,On knots,2025,0,2,1,0,10.5555/Knots\r\n"
         + `p,"'-1, ""almost"" prime",1999,1,1,1,0,`
         + "\r\n"
 

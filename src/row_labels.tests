@@ -1,10 +1,9 @@
 // What editing an article's title, year or DOI does to a statement's changes and to the CSV.
 import server/scenarios { Reply }
-import ./renewal_scenes { download, first_quarter, issue, q1 }
+import ./journals { first_quarter, issue, q1, with_journal }
 import ./replies { column, counts, dois, exclusions }
 import ./scenes {
-  Paper, add_library, add_range, admin, knots, post_events, primes, primes_with_doi, put_article,
-  with_server,
+  Paper, admin, download, first_range, knots, primes, primes_with_doi, put_article, record,
 }
 
 with scenarios
@@ -20,17 +19,15 @@ const sieves = Paper {
 }
 
 fn read_in_february(session: Str, version: Str) {
-  expect post_events(admin(), [download(session, version, "02-01T09:00:00")]).status() == 200
+  record([download("2026-02-01T09:00:00Z", version, session)])
 }
 
 // The statement q1 has one download of p.
 fn with_q1(scene: fn()) {
-  with_server(() => {
-    eth = add_library("eth")
-    expect add_range("eth", "192.0.2.0/24", "2010-01-01").status() == 201
-    expect put_article(admin(), primes_with_doi).status() == 201
-    expect post_events(admin(), [download("r", "p.v1", "01-01T09:00:00")]).status() == 200
-    expect issue(eth).status() == 201
+  with_journal(journal => {
+    expect put_article(journal.website, primes_with_doi).status() == 200
+    record([download("2026-01-01T09:00:00Z", "p.v1", "r")])
+    expect issue(journal.eth).status() == 201
     scene()
   })
 }
@@ -78,7 +75,7 @@ fn read_q1() -> List<Text> {
 test "a corrected title and DOI show only while the article is in today's report" {
   with_q1(() => {
     as_issued = read_q1()
-    corrected = Paper { ..primes_with_doi, title: "On primes", doi: "10.5555/right" }
+    corrected = Paper { ..primes, title: "On primes", doi: "10.5555/right" }
     expect put_article(admin(), corrected).status() == 200
     expect changes_of(q1).json_at("changed") == "false" and read_q1() == as_issued
 
@@ -86,8 +83,7 @@ test "a corrected title and DOI show only while the article is in today's report
     expect_only_p(q1, corrected, reads: 1)
     expect read_q1() == as_issued
 
-    range = admin().get("/libraries/eth/ranges").text_at("ranges.0.id")
-    for path in ["/libraries/eth/ranges/{range}", "/articles/p"] {
+    for path in [first_range("eth"), "/articles/p"] {
       expect admin().delete(path).status() == 204
       expect_only_p(q1, primes_with_doi, reads: -1)
       expect read_q1() == as_issued
@@ -99,9 +95,8 @@ test "a row that only the statement has gains no DOI from the catalog" {
   with_q1(() => {
     expect put_article(admin(), primes).status() == 200
     expect issue(admin(), q2).status() == 201
-    expect put_article(admin(), Paper { ..primes, versions: ["p.v2"], doi: "10.5555/later" })
-        .status()
-      == 200
+    unused = Paper { ..primes, versions: ["p.v2"], doi: "10.5555/later" }
+    expect put_article(admin(), unused).status() == 200
     expect_only_p(q2, primes, reads: -1)
     expect_only_p(q1, primes_with_doi, reads: -1)
   })
@@ -109,7 +104,6 @@ test "a row that only the statement has gains no DOI from the catalog" {
 
 test "two equally used articles that swap years are no change" {
   with_q1(() => {
-    expect put_article(admin(), knots).status() == 201
     read_in_february("a", "k.v1")
     expect issue(admin(), q2).status() == 201
     expect put_article(admin(), Paper { ..knots, year: 1999 }).status() == 200

@@ -3,10 +3,11 @@ import tasks
 import server/access_test { Customer }
 import server/request_search
 import server/scenarios
+import ./journals { issue }
 import ./replies { counts }
 import ./scenes {
-  Click, Paper, add_library, add_range, admin, client, issue_key, open_journal, post_events,
-  put_article, sign_in_as, with_server,
+  Click, add_library, add_range, admin, client, issue_key, open_website, post_events, sign_in_as,
+  with_server,
 }
 
 with scenarios
@@ -29,7 +30,7 @@ fn expect_each_event_once() {
 
 test "batches that are posted at once record each event once" {
   with_server(() => {
-    website = open_journal()
+    website = open_website()
     replies = simulate(only: [], () => tasks.map_index(3, n => post_events(website, batch(n))))
     expect replies.sum(reply => reply.int_at("recorded")) == 4
     expect_each_event_once()
@@ -39,7 +40,7 @@ test "batches that are posted at once record each event once" {
 test "whatever fails, an acknowledged event is kept and a retry doesn't count it twice" {
   set_time_limit(5m)
   with_server(() => {
-    website = open_journal()
+    website = open_website()
     replies = simulate(() => tasks.map_index(3, n => post_events(website, batch(n))))
     for n, reply in replies {
       retry = post_events(website, batch(n))
@@ -55,23 +56,14 @@ test "whatever fails, an acknowledged event is kept and a retry doesn't count it
 
 // A customer is a library, with a range and one read of an article that everyone knows of.
 fn set_up_customer(name: Str) -> Customer {
-  (librarian, website) = (add_library(name), open_journal())
-  groups = Paper {
-    id: "groups",
-    title: "Groups",
-    year: 2026,
-    versions: ["groups.v1"],
-    doi: "10.5555/g",
-  }
-
-  expect put_article(website, groups).status() is 200 | 201
+  (librarian, website) = (add_library(name), open_website())
   network = "10.{admin().get("/libraries").int_at("libraries.size")}.0"
   _ = add_range(name, "{network}.0/24", "2027-01-01")
   _ = post_events(website, [Click { id: "{name}-event", session: name, address: "{network}.1" }])
   expect librarian.get("/libraries/{name}/reports/2027-01").int_at("events") == 1
   _ = librarian.get("/libraries/{name}/usage?from=2027-01&through=2027-02")
   statement = "/libraries/{name}/statements/{name}-renewal"
-  expect librarian.put(statement, `{"from":"2027-01","through":"2027-02"}`).status() == 201
+  expect issue(librarian, statement, "2027-01", "2027-02").status() == 201
   _ = website.get("/events/{name}-event")
   _ = website.get("/events?id={name}-event")
   _ = admin().get("/totals?from=2027-01&through=2027-01")

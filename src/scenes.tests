@@ -1,4 +1,4 @@
-// Steps for the tests that run the real server.
+// Steps for the tests that run the real server, on a simulated network, disk and clock.
 import json
 import server/scenarios { Reply, TestClient, as_user }
 import ./main
@@ -42,10 +42,23 @@ pub fn add_range(library: Str, addresses: Str, from: Str, through: Str? = none) 
   admin().post("/libraries/{library}/ranges", range_form(addresses, from, through))
 }
 
+// Returns the path of a library's first range.
+pub fn first_range(library: Str) -> Text {
+  ranges = "/libraries/{library}/ranges"
+  "{ranges}/{admin().get(ranges).text_at("ranges.0.id")}"
+}
+
 // An article, as the website puts it.
 pub data Paper { id: Text, title: Text, year: Int, versions: List<Text>, doi: Text? = none }
 
-pub const knots = Paper { id: "k", title: "On knots", year: 2025, versions: ["k.v1", "k.v2"] }
+pub const knots = Paper {
+  id: "k",
+  title: "On knots",
+  year: 2025,
+  versions: ["k.v1", "k.v2"],
+  doi: "10.5555/Knots",
+}
+
 pub const primes = Paper { id: "p", title: "Primes", year: 1999, versions: ["p.v1"] }
 pub const primes_with_doi = Paper { ..primes, doi: "10.5555/primes" }
 
@@ -58,6 +71,13 @@ pub fn put_article(caller: TestClient, paper: Paper) -> Reply {
   caller.put("/articles/{paper.id}", form.finish())
 }
 
+// Returns the website, once it has put `knots` and `primes`.
+pub fn open_website() -> TestClient {
+  website = sign_in_as("website")
+  for paper in [knots, primes] { expect put_article(website, paper).status() is 200 | 201 }
+  website
+}
+
 pub data Click is json.Json {
   id: Text,
   session: Text = "ada",
@@ -67,13 +87,23 @@ pub data Click is json.Json {
   address: Text = "192.0.2.7",
 }
 
+// Its id is made from its session ID and its time.
+pub fn download(at: Str, version: Str = "k.v1", session: Str = "ada") -> Click {
+  Click { id: "{session}-{at}", session, at, version }
+}
+
+// Returns copies of a click, which differ only in a number after the id.
+pub fn crawl(click: Click, count: Size) -> List<Click> {
+  List.filled_by(count, n => Click { ..click, id: "{click.id}-{n}" })
+}
+
 pub fn post_events(website: TestClient, clicks: [Click]) -> Reply {
   website.post("/events", json.object().put("events", clicks).finish())
 }
 
-// Returns the website of a journal with two articles, one of which has been corrected.
-pub fn open_journal() -> TestClient {
-  website = sign_in_as("website")
-  for paper in [knots, primes] { expect put_article(website, paper).status() is 200 | 201 }
-  website
+// Posts any number of events, which all have to be new.
+pub fn record(clicks: [Click]) {
+  for batch in clicks.chunks(1_000) {
+    expect post_events(admin(), batch).int_at("recorded") == batch.size
+  }
 }

@@ -1,35 +1,15 @@
 // The owner's cases of how long a session lasts, on the real server.
 import time
 import server/scenarios
+import ./journals { with_journal }
 import ./replies { counts }
-import ./scenes { Click, add_library, add_range, admin, open_journal, post_events, with_server }
+import ./scenes { Click, admin, download, record }
 
 with scenarios
 
-fn with_libraries(scene: fn()) {
-  with_server(() => {
-    _ = open_journal()
-    for (library, addresses) in [("eth", "192.0.2.0/24"), ("mit", "198.51.100.0/24")] {
-      _ = add_library(library)
-      _ = add_range(library, addresses, "2010-01-01")
-    }
-
-    scene()
-  })
-}
-
-// Its id is its time, and they all have the same session ID.
-fn download(at: Str, version: Str = "k.v1") -> Click { Click { id: at, at, version } }
-
-fn post(clicks: [Click]) {
-  for batch in clicks.chunks(1_000) {
-    expect post_events(admin(), batch).int_at("recorded") == batch.size
-  }
-}
-
-fn post_run(count: Size, gap: Duration, from: Str) {
+fn record_run(count: Size, gap: Duration, from: Str) {
   first = time.parse(from) else panic("not a time")
-  post(List.filled_by(count, n => download("{first + gap * n}")))
+  record(List.filled_by(count, n => download("{first + gap * n}")))
 }
 
 // Checks ETH's report, and the totals of the same month.
@@ -45,10 +25,10 @@ fn expect_month(month: Str, downloads: Int = 0, reads: Int = 0, crawler: Int = 0
 fn explanation(click: Click) -> Text { admin().get("/events?id={click.id}").body }
 
 test "a burst in July leaves January's and August's use alone" {
-  with_libraries(() => {
-    post_run(10, 1m, "2026-01-10T09:00:00Z")
-    post_run(41, 1s, "2026-07-10T09:00:00Z")
-    post([download("2026-08-10T09:00:00Z")])
+  with_journal(_ => {
+    record_run(10, 1m, "2026-01-10T09:00:00Z")
+    record_run(41, 1s, "2026-07-10T09:00:00Z")
+    record([download("2026-08-10T09:00:00Z")])
     expect_month("2026-01", downloads: 10, reads: 1)
     expect_month("2026-07", crawler: 41)
     expect_month("2026-08", downloads: 1, reads: 1)
@@ -56,8 +36,8 @@ test "a burst in July leaves January's and August's use alone" {
 }
 
 test "a gap of exactly 24 hours doesn't end a session, even at a month's end" {
-  with_libraries(() => {
-    post([download("2026-01-31T09:00:00Z"), download("2026-02-01T09:00:00Z", "k.v2")])
+  with_journal(_ => {
+    record([download("2026-01-31T09:00:00Z"), download("2026-02-01T09:00:00Z", "k.v2")])
     expect_month("2026-01", downloads: 1, reads: 1)
     expect_month("2026-02", downloads: 1, reads: 0)
   })
@@ -65,11 +45,11 @@ test "a gap of exactly 24 hours doesn't end a session, even at a month's end" {
 
 test "a longer gap ends a session, until a late event fills it" {
   later = each("2026-02-01T09:00:01Z", "2026-02-01T09:00:00.000001Z")
-  with_libraries(() => {
-    post([download("2026-01-31T09:00:00Z"), download(later, "k.v2")])
+  with_journal(_ => {
+    record([download("2026-01-31T09:00:00Z"), download(later, "k.v2")])
     for month in ["2026-01", "2026-02"] { expect_month(month, downloads: 1, reads: 1) }
 
-    post([download("2026-01-31T21:00:00Z")])
+    record([download("2026-01-31T21:00:00Z")])
     expect_month("2026-01", downloads: 2, reads: 1)
     expect_month("2026-02", downloads: 1, reads: 0)
   })
@@ -84,31 +64,31 @@ test "any event keeps a session going, even one that isn't counted" {
     Click { ..double_click, action: "abstract_view", address: "203.0.113.1" },
   )
 
-  with_libraries(() => {
-    post([download("2026-01-31T09:00:00Z"), filler, download("2026-02-01T09:00:01Z")])
+  with_journal(_ => {
+    record([download("2026-01-31T09:00:00Z"), filler, download("2026-02-01T09:00:01Z")])
     expect_month("2026-02", downloads: 1, reads: 0)
   })
 }
 
 test "a late event can join a reader's session to a crawler's" {
-  with_libraries(() => {
+  with_journal(_ => {
     last = download("2026-03-03T08:00:00Z")
-    post_run(41, 1s, "2026-03-01T09:00:00Z")
-    post([last])
+    record_run(41, 1s, "2026-03-01T09:00:00Z")
+    record([last])
     expect_month("2026-03", downloads: 1, reads: 1, crawler: 41)
     expect explanation(last)
       == `{"status":"counted","article":"k","is_unique_read":true,"library":"eth"}`
 
-    post([download("2026-03-02T08:30:00Z")])
+    record([download("2026-03-02T08:30:00Z")])
     expect_month("2026-03", crawler: 43)
     expect explanation(last) == `{"status":"excluded","reason":"crawler"}`
   })
 }
 
 test "a reader who returns a week later at another library is a read for each" {
-  with_libraries(() => {
+  with_journal(_ => {
     at_mit = Click { ..download("2026-04-08T09:00:00Z"), address: "198.51.100.7" }
-    post([download("2026-04-01T09:00:00Z"), at_mit])
+    record([download("2026-04-01T09:00:00Z"), at_mit])
     for library in ["eth", "mit"] {
       report = admin().get("/libraries/{library}/reports/2026-04")
       expect report.json_at("counted") == counts(0, 1, 1, 0)
@@ -118,18 +98,18 @@ test "a reader who returns a week later at another library is a read for each" {
 
 test "a session's 5,001st event makes it a crawler's" {
   set_time_limit(2m)
-  with_libraries(() => {
-    post_run(5_000, 5m, "2026-05-01T00:00:00Z")
+  with_journal(_ => {
+    record_run(5_000, 5m, "2026-05-01T00:00:00Z")
     expect_month("2026-05", downloads: 5_000, reads: 1)
-    post([download("2026-05-18T08:40:00Z")])
+    record([download("2026-05-18T08:40:00Z")])
     expect_month("2026-05", crawler: 5_001)
   })
 }
 
 test "the limit of 5,000 is on a session, and not on its ID" {
   set_time_limit(2m)
-  with_libraries(() => {
-    for first in ["2026-05-01T00:00:00Z", "2026-05-15T00:00:00Z"] { post_run(3_000, 5m, first) }
+  with_journal(_ => {
+    for first in ["2026-05-01T00:00:00Z", "2026-05-15T00:00:00Z"] { record_run(3_000, 5m, first) }
     expect_month("2026-05", downloads: 6_000, reads: 2)
   })
 }

@@ -1,16 +1,16 @@
 import tasks
 import server/scenarios { Reply, power_loss, start }
-import ./renewal_scenes {
-  Journal, download, first_quarter, give_february_to_mit, issue, period, post_late_click, q1,
-  rename_and_join, with_journal,
+import ./journals {
+  Journal, first_quarter, give_february_to_mit, issue, period, post_late_click, q1, rename_and_join,
+  with_use,
 }
 import ./replies { column, counts, expect_bad_field }
-import ./scenes { admin, client, issue_key, post_events, sign_in_as }
+import ./scenes { admin, client, download, issue_key, post_events, sign_in_as }
 
 with scenarios
 
 test "a statement is the renewal report, with an id and a time" {
-  with_journal(journal => {
+  with_use(journal => {
     issued = issue(journal.eth)
     expect issued.status() == 201 and issued.is_time_near("issued_at", 0s)
     expect issued.text_at("issued_at").ends_with("Z")
@@ -24,7 +24,7 @@ test "a statement is the renewal report, with an id and a time" {
 }
 
 test "an id that's sent again gets the saved statement, unless its period is different" {
-  with_journal(journal => {
+  with_use(journal => {
     first = issue(journal.eth)
     _ = post_late_click(journal)
     scenarios.wait(1h)
@@ -43,7 +43,7 @@ test "an id that's sent again gets the saved statement, unless its period is dif
 }
 
 test "a statement keeps its names, titles and articles" {
-  with_journal(journal => {
+  with_use(journal => {
     (issued, sheet) = (issue(journal.eth), journal.eth.get("{q1}?format=csv"))
     rename_and_join()
     power_loss()
@@ -54,7 +54,7 @@ test "a statement keeps its names, titles and articles" {
 }
 
 test "each library has its own ids, and a statement keeps use that has since gone to another" {
-  with_journal(journal => {
+  with_use(journal => {
     _ = issue(journal.eth)
     expect journal.mit.get("/libraries/mit/statements/q1").status() == 404
     give_february_to_mit()
@@ -69,7 +69,7 @@ test "each library has its own ids, and a statement keeps use that has since gon
 }
 
 test "no other role can use a library's renewal report or statements, or tell which exist" {
-  with_journal(journal => {
+  with_use(journal => {
     _ = issue(journal.eth)
     for outsider in [journal.mit, journal.website, sign_in_as("editor")] {
       for path in [first_quarter, "/libraries/eth/statements"] {
@@ -85,7 +85,7 @@ test "no other role can use a library's renewal report or statements, or tell wh
 }
 
 test "the list has a library's statements in order of id, without their figures" {
-  with_journal(journal => {
+  with_use(journal => {
     expect journal.eth.get("/libraries/eth/statements").body == `{"statements":[]}`
     issued = issue(journal.eth)
     for id in ["q10", "a", "Q2"] { _ = issue(journal.eth, "/libraries/eth/statements/{id}") }
@@ -102,7 +102,7 @@ test "the list has a library's statements in order of id, without their figures"
 }
 
 test "a statement's last month has to have ended, in UTC" {
-  with_journal(journal => {
+  with_use(journal => {
     march = period("2027-03", "2027-03")
     expect_bad_field(journal.eth.put(q1, march), "through")
 
@@ -116,7 +116,7 @@ test "a statement's last month has to have ended, in UTC" {
 }
 
 test "a statement's refusal names the field or the parameter that's wrong" {
-  with_journal(journal => {
+  with_use(journal => {
     cases: List<(Text, Text)> = [
       (period("2023-12", "2026-12"), "through"),
       (period("2026-02", "2026-01"), "through"),
@@ -153,7 +153,7 @@ test "a statement's refusal names the field or the parameter that's wrong" {
 
 test "a library may have 500 statements, and can then still send one again" {
   set_time_limit(2m)
-  with_journal(journal => {
+  with_use(journal => {
     for n in 1..=499 {
       expect issue(journal.eth, "/libraries/eth/statements/q{n}").status() == 201
     }
@@ -171,7 +171,7 @@ test "a library may have 500 statements, and can then still send one again" {
 }
 
 test "when two callers put one id at once, both get the one statement or the second is refused" {
-  with_journal(journal => {
+  with_use(journal => {
     throughs = ["2026-03", each("2026-03", "2026-02")]
     replies = simulate(only: [], () => tasks.map_index(3, n => match n {
       0 | 1 => journal.eth.put(q1, period("2026-01", throughs[n]))
@@ -187,7 +187,7 @@ test "when two callers put one id at once, both get the one statement or the sec
 }
 
 test "statements take turns, and one that's refused in its turn holds up no other write" {
-  with_journal(journal => {
+  with_use(journal => {
     replies = simulate(only: [], () => tasks.map_index(4, n => match n {
       0 => issue(journal.eth)
       1 => journal.eth.put(q1, period("2026-01", "2026-02"))
@@ -205,13 +205,13 @@ test "statements take turns, and one that's refused in its turn holds up no othe
 fn post_pair(journal: Journal, number: Int) -> Reply {
   session = "pair-{number}"
   post_events(journal.website, [
-    download(session, "k.v1", "01-05T09:00:00"),
-    download(session, "p.v1", "03-05T09:00:00"),
+    download("2026-01-05T09:00:00Z", "k.v1", session),
+    download("2026-03-05T09:00:00Z", "p.v1", session),
   ])
 }
 
 test "a statement is of one moment, even while events arrive" {
-  with_journal(journal => {
+  with_use(journal => {
     replies = simulate(only: [], () => tasks.map_index(4, n => {
       if n == 1 { issue(journal.eth) } else { post_pair(journal, n) }
     }))
@@ -230,7 +230,7 @@ test "a statement is of one moment, even while events arrive" {
 
 test "whatever fails, an acknowledged statement is kept, and any other is whole or absent" {
   set_time_limit(5m)
-  with_journal(journal => {
+  with_use(journal => {
     replies = simulate(() => tasks.map_index(2, _ => issue(journal.eth)))
     power_loss()
     start([])
@@ -246,7 +246,7 @@ test "whatever fails, an acknowledged statement is kept, and any other is whole 
 }
 
 test "a statement isn't saved once its librarian's key has been revoked" {
-  with_journal(journal => {
+  with_use(journal => {
     key = issue_key("librarian", "eth")
     leaver = client("leaver", key.text_at("token"))
     replies = simulate(only: [], () => tasks.map_index(2, n => {

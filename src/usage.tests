@@ -3,6 +3,7 @@ import json
 import random
 import time
 import server/scenarios { Reply, TestClient }
+import ./journals { issue }
 import ./model {
   Act, Article, Day, Doi, Edition, Fate, Hold, Issued, Kind, Library, Model, Network, Place, Posted,
   Session, Version, When,
@@ -280,7 +281,7 @@ fn take_step(edit model: Model, website: TestClient, step: Step) {
     }
     :issue(library) => {
       path = "/libraries/{library.name}/statements/s{model.statements.size}"
-      reply = admin().put(path, `{"from":"2026-12","through":"2027-02"}`)
+      reply = issue(admin(), path, "2026-12", "2027-02")
       expect reply.status() == 201
       check_renewal_report(path, library, model, model.fates())
       model.statements.push(Issued { library, path, body: reply.body, catalog: model.catalog })
