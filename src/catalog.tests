@@ -2,9 +2,46 @@ import json
 import server/scenarios { kill, start }
 import ./journals { with_journal }
 import ./replies { dois, expect_bad_field }
-import ./scenes { Paper, knots, primes, put_article }
+import ./scenes { Paper, add_library, admin, knots, primes, put_article, sign_in_as, with_server }
 
 with scenarios
+
+test "a version belongs to one article at a time" {
+  with_server(() => {
+    website = sign_in_as("website")
+    erratum = Paper { id: "erratum", title: "Erratum", year: 2026, versions: ["10.1/knots.v2"] }
+    expect put_article(website, Paper { ..knots, versions: ["10.1/knots"] }).status() == 201
+    expect put_article(website, erratum).status() == 201
+
+    joined = Paper { ..knots, versions: ["10.1/knots", "10.1/knots.v2"] }
+    expect put_article(website, joined).text_at("error") == "version_taken"
+    expect website.delete("/articles/erratum").status() == 204
+    expect put_article(website, joined).status() == 200
+    expect website.get("/articles/k").int_at("versions.size") == 2
+    expect website.get("/articles/erratum").status() == 404
+
+    expect put_article(website, Paper { ..primes, versions: [] }).status() == 400
+    expect put_article(website, Paper { ..primes, versions: ["p", "p"] }).status() == 201
+    expect website.delete("/articles/p").status() == 204
+  })
+}
+
+test "anyone with a key can page through the catalog, but not change it" {
+  with_server(() => {
+    for n in 0..201 {
+      _ = put_article(admin(), Paper { ..knots, id: "a{n.zero_pad(3)}", versions: ["v{n}"] })
+    }
+
+    for reader in [sign_in_as("editor"), add_library("eth")] {
+      first = reader.get("/articles")
+      expect first.int_at("articles.size") == 200
+      expect reader.get("/articles?cursor={first.text_at("next")}").text_at("articles.0.id")
+        == "a200"
+      expect put_article(reader, knots).status() == 403
+      expect reader.delete("/articles/a000").status() == 403
+    }
+  })
+}
 
 const knots_json = `{"id":"k","title":"On knots","publication_year":2025,"versions":["k.v1","k.v2"]`
 

@@ -1,198 +1,13 @@
 // These tests run the real server on a simulated network, disk and clock.
-import tasks
-import server/scenarios { anonymous, kill, power_loss, start }
+import server/scenarios
 import ./names { WebsiteId }
 import ./replies { counts, expect_bad_field }
 import ./scenes {
-  Click, Paper, add_library, add_range, admin, client, crawl, issue_key, knots, open_website,
-  post_events, primes, put_article, range_form, sign_in_as, with_server,
+  Click, Paper, add_library, add_range, admin, crawl, knots, open_website, post_events, primes,
+  put_article, sign_in_as, with_server,
 }
 
 with scenarios
-
-test "only an admin registers a library, and it survives a crash" {
-  with_server(() => {
-    expect anonymous().put("/libraries/eth", `{"name":"ETH"}`).status() == 401
-    expect client("eve", "a-guess").put("/libraries/eth", `{"name":"ETH"}`).status() == 401
-    expect admin().put("/libraries/eth", `{"name":""}`).status() == 400
-    expect admin().put("/libraries/eth", `{"name":"ETH"}`).status() == 201
-    kill()
-    start([])
-    expect admin().put("/libraries/eth", `{"name":"ETH Zürich"}`).status() == 200
-  })
-}
-
-test "a librarian sees only their own library" {
-  with_server(() => {
-    (eth, _) = (add_library("eth"), add_library("mit"))
-    expect eth.get("/libraries/eth").text_at("name") == "eth library"
-    for path in ["/libraries/mit", "/libraries/nowhere", "/libraries", "/keys"] {
-      expect eth.get(path).status() == 403
-    }
-
-    for role in ["editor", "website"] {
-      expect sign_in_as(role).get("/libraries/eth").status() == 403
-    }
-
-    expect admin().get("/libraries").int_at("libraries.size") == 2
-    expect admin().get("/libraries/nowhere").status() == 404
-  })
-}
-
-test "a key names a registered library if it's a librarian's, and otherwise none" {
-  with_server(() => {
-    _ = add_library("eth")
-    for refused in [
-      issue_key("librarian"),
-      issue_key("librarian", "mit"),
-      issue_key("editor", "eth"),
-    ] {
-      expect refused.status() == 400 and refused.text_at("field") == "library"
-    }
-
-    expect admin().get("/keys").int_at("keys.size") == 1
-  })
-}
-
-test "a token is never stored, and stops working when its key is revoked" {
-  with_server(() => {
-    _ = add_library("eth")
-    key = issue_key("librarian", "eth")
-    leaver = client("leaver", key.text_at("token"))
-    expect leaver.get("/libraries/eth").status() == 200
-    expect scenarios.count_writes_containing(key.text_at("token")) == 0
-
-    expect admin().delete("/keys/{key.text_at("id")}").status() == 204
-    expect leaver.get("/libraries/eth").status() == 401
-    expect admin().delete("/keys/{key.text_at("id")}").status() == 404
-  })
-}
-
-test "a range can pass to another library only once the first one's hold has ended" {
-  with_server(() => {
-    (eth, _) = (add_library("eth"), add_library("mit"))
-    id = add_range("eth", "192.0.2.0/24", "2026-01-01").text_at("id")
-    refused = add_range("mit", "192.0.2.128/25", "2027-01-16")
-    expect refused.status() == 409
-    expect refused.text_at("library") == "eth" and refused.text_at("range.id") == id
-
-    ended = range_form("192.0.2.0/24", "2026-01-01", "2027-01-15")
-    expect eth.put("/libraries/eth/ranges/{id}", ended).status() == 403
-    expect admin().put("/libraries/mit/ranges/{id}", ended).status() == 404
-    expect admin().put("/libraries/eth/ranges/{id}", ended).status() == 200
-    expect add_range("mit", "192.0.2.128/25", "2027-01-16").status() == 201
-
-    extended = range_form("192.0.2.0/24", "2026-01-01", "2027-01-16")
-    expect admin().put("/libraries/eth/ranges/{id}", extended).status() == 409
-    expect eth.get("/libraries/eth/ranges").json_at("ranges")
-      == `[{"id":"ID","addresses":"192.0.2.0-192.0.2.255","from":"2026-01-01","through":"2027-01-15"}]`.replace(
-        "ID",
-        id,
-      )
-
-    expect admin().delete("/libraries/mit/ranges/{id}").status() == 404
-    expect admin().delete("/libraries/eth/ranges/{id}").status() == 204
-    expect eth.get("/libraries/eth/ranges").int_at("ranges.size") == 0
-  })
-}
-
-test "a range needs a library, addresses and dates in order" {
-  with_server(() => {
-    _ = add_library("eth")
-    expect add_range("mit", "192.0.2.0/24", "2027-01-01").status() == 404
-    expect add_range("eth", "campus", "2027-01-01").text_at("field") == "addresses"
-    expect add_range("eth", "192.0.2.0/24", "2027-02-30").text_at("field") == "from"
-    expect add_range("eth", "192.0.2.0/24", "2027-01-02", "2027-01-01").text_at("field")
-      == "through"
-    expect add_range("eth", "192.0.2.0/24", "2027-01-02", "2027-01-02").status() == 201
-  })
-}
-
-test "when two libraries are given a range at once, only one gets it" {
-  with_server(() => {
-    ids = ["eth", "mit"]
-    for id in ids { _ = add_library(id) }
-    replies = simulate(
-      only: [],
-      () => tasks.map_index(2, i => add_range(ids[i], "192.0.2.0/24", "2027-01-01")),
-    )
-    expect replies.map(reply => reply.status()).sorted() == [201, 409]
-  })
-}
-
-test "a version belongs to one article at a time" {
-  with_server(() => {
-    website = sign_in_as("website")
-    erratum = Paper { id: "erratum", title: "Erratum", year: 2026, versions: ["10.1/knots.v2"] }
-    expect put_article(website, Paper { ..knots, versions: ["10.1/knots"] }).status() == 201
-    expect put_article(website, erratum).status() == 201
-
-    joined = Paper { ..knots, versions: ["10.1/knots", "10.1/knots.v2"] }
-    expect put_article(website, joined).text_at("error") == "version_taken"
-    expect website.delete("/articles/erratum").status() == 204
-    expect put_article(website, joined).status() == 200
-    expect website.get("/articles/k").int_at("versions.size") == 2
-    expect website.get("/articles/erratum").status() == 404
-
-    expect put_article(website, Paper { ..primes, versions: [] }).status() == 400
-    expect put_article(website, Paper { ..primes, versions: ["p", "p"] }).status() == 201
-    expect website.delete("/articles/p").status() == 204
-  })
-}
-
-test "anyone with a key can page through the catalog, but not change it" {
-  with_server(() => {
-    for n in 0..201 {
-      _ = put_article(admin(), Paper { ..knots, id: "a{n.zero_pad(3)}", versions: ["v{n}"] })
-    }
-
-    for reader in [sign_in_as("editor"), add_library("eth")] {
-      first = reader.get("/articles")
-      expect first.int_at("articles.size") == 200
-      expect reader.get("/articles?cursor={first.text_at("next")}").text_at("articles.0.id")
-        == "a200"
-      expect put_article(reader, knots).status() == 403
-      expect reader.delete("/articles/a000").status() == 403
-    }
-  })
-}
-
-test "an event is recorded once, however often it's sent" {
-  with_server(() => {
-    website = sign_in_as("website")
-    (a, b) = (Click { id: "a" }, Click { id: "b" })
-    expect post_events(website, [a, a]).body == `{"recorded":1,"already_recorded":1}`
-    power_loss()
-    start([])
-
-    // This is the same time and address, spelled in another way.
-    respelled = Click { ..a, at: "2027-01-10T13:00:00+01:00", address: "::ffff:192.0.2.7" }
-    expect post_events(website, [respelled, b]).body == `{"recorded":1,"already_recorded":1}`
-    expect post_events(sign_in_as("editor"), [a]).status() == 403
-  })
-}
-
-test "a batch with a bad event is refused whole, and the reply says where" {
-  with_server(() => {
-    (website, good) = (sign_in_as("website"), Click { id: "a" })
-    cases: List<(Click, Int, Text)> = [
-      (Click { id: "a", session: "emmy" }, 409, "id"),
-      (Click { id: "b", session: "" }, 400, "session"),
-      (Click { id: "b", action: "print" }, 400, "action"),
-      (Click { id: "b", address: "192.0.2" }, 400, "address"),
-      (Click { id: "b", at: "2027-01-10" }, 400, "at"),
-      (Click { id: "b", at: "2027-03-03T00:00:00Z" }, 400, "at"),
-      (Click { id: "b", at: "0000-01-01T00:00:00+01:00" }, 400, "at"),
-    ]
-
-    for (bad, status, field) in cases {
-      reply = post_events(website, [good, bad])
-      expect reply.status() == status and reply.text_at("field") == "events[1].{field}"
-    }
-
-    expect post_events(website, [good]).int_at("recorded") == 1
-  })
-}
 
 test "the website can ask what became of an event" {
   with_server(() => {

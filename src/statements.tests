@@ -5,7 +5,7 @@ import ./journals {
   with_use,
 }
 import ./replies { column, counts, expect_bad_field }
-import ./scenes { admin, client, download, issue_key, post_events, sign_in_as }
+import ./scenes { admin, client, download, issue_key, post_events }
 
 with scenarios
 
@@ -64,22 +64,6 @@ test "each library has its own ids, and a statement keeps use that has since gon
     expect journal.eth.get(q1).int_at("events") == 6
     for library in ["eth", "mit"] {
       expect column(admin().get("/libraries/{library}/statements"), "statements", "id") == ["q1"]
-    }
-  })
-}
-
-test "no other role can use a library's renewal report or statements, or tell which exist" {
-  with_use(journal => {
-    _ = issue(journal.eth)
-    for outsider in [journal.mit, journal.website, sign_in_as("editor")] {
-      for path in [first_quarter, "/libraries/eth/statements"] {
-        expect outsider.get(path).status() == 403
-      }
-
-      for path in [q1, "/libraries/eth/statements/q2"] {
-        replies = [outsider.get(path), outsider.get("{path}/changes"), issue(outsider, path)]
-        expect replies.all(reply => reply.status() == 403)
-      }
     }
   })
 }

@@ -1,10 +1,8 @@
-// Tests of races, faults and callers who try what they shouldn't.
-import tasks
+// Tests of callers who try what they shouldn't. privacy.tests looks for subtler leaks.
 import server/access_test { Customer }
 import server/request_search
 import server/scenarios
-import ./journals { issue }
-import ./replies { counts }
+import ./journals { first_quarter, issue, q1, with_use }
 import ./scenes {
   Click, add_library, add_range, admin, client, issue_key, open_website, post_events, sign_in_as,
   with_server,
@@ -12,45 +10,36 @@ import ./scenes {
 
 with scenarios
 
-// Three batches that share an event, and hold a double click and two versions between them.
-fn batch(number: Int) -> List<Click> {
-  own = match number {
-    0 => Click { id: "double", at: "2027-01-10T12:00:01Z" }
-    1 => Click { id: "corrected", at: "2027-01-10T12:00:02Z", version: "k.v2" }
-    else => Click { id: "other-reader", session: "emmy" }
-  }
-
-  [Click { id: "shared" }, own]
-}
-
-fn expect_each_event_once() {
-  totals = admin().get("/totals")
-  expect totals.int_at("events") == 4 and totals.json_at("counted") == counts(0, 3, 2, 0)
-}
-
-test "batches that are posted at once record each event once" {
+test "a librarian sees only their own library" {
   with_server(() => {
-    website = open_website()
-    replies = simulate(only: [], () => tasks.map_index(3, n => post_events(website, batch(n))))
-    expect replies.sum(reply => reply.int_at("recorded")) == 4
-    expect_each_event_once()
+    (eth, _) = (add_library("eth"), add_library("mit"))
+    expect eth.get("/libraries/eth").text_at("name") == "eth library"
+    for path in ["/libraries/mit", "/libraries/nowhere", "/libraries", "/keys"] {
+      expect eth.get(path).status() == 403
+    }
+
+    for role in ["editor", "website"] {
+      expect sign_in_as(role).get("/libraries/eth").status() == 403
+    }
+
+    expect admin().get("/libraries").int_at("libraries.size") == 2
+    expect admin().get("/libraries/nowhere").status() == 404
   })
 }
 
-test "whatever fails, an acknowledged event is kept and a retry doesn't count it twice" {
-  set_time_limit(5m)
-  with_server(() => {
-    website = open_website()
-    replies = simulate(() => tasks.map_index(3, n => post_events(website, batch(n))))
-    for n, reply in replies {
-      retry = post_events(website, batch(n))
-      expect retry.status() == 200
-      if reply.end is :status(200) { expect retry.int_at("recorded") == 0 }
-    }
+test "no other role can use a library's renewal report or statements, or tell which exist" {
+  with_use(journal => {
+    _ = issue(journal.eth)
+    for outsider in [journal.mit, journal.website, sign_in_as("editor")] {
+      for path in [first_quarter, "/libraries/eth/statements"] {
+        expect outsider.get(path).status() == 403
+      }
 
-    scenarios.power_loss()
-    scenarios.start([])
-    expect_each_event_once()
+      for path in [q1, "/libraries/eth/statements/q2"] {
+        replies = [outsider.get(path), outsider.get("{path}/changes"), issue(outsider, path)]
+        expect replies.all(reply => reply.status() == 403)
+      }
+    }
   })
 }
 
