@@ -1,8 +1,11 @@
 import json
 import server/scenarios { kill, start }
 import ./journals { with_journal }
-import ./replies { dois, expect_bad_field }
-import ./scenes { Paper, add_library, admin, knots, primes, put_article, sign_in_as, with_server }
+import ./replies { counts, dois, expect_bad_field }
+import ./scenes {
+  Click, Paper, add_library, admin, knots, open_website, post_events, primes, put_article,
+  sign_in_as, with_server,
+}
 
 with scenarios
 
@@ -23,6 +26,30 @@ test "a version belongs to one article at a time" {
     expect put_article(website, Paper { ..primes, versions: [] }).status() == 400
     expect put_article(website, Paper { ..primes, versions: ["p", "p"] }).status() == 201
     expect website.delete("/articles/p").status() == 204
+  })
+}
+
+test "joining a correction to its article merges the reads that they've already had" {
+  with_server(() => {
+    (website, editor) = (open_website(), sign_in_as("editor"))
+    _ = put_article(website, Paper {
+      id: "erratum",
+      title: "Erratum",
+      year: 2027,
+      versions: ["p.v2"],
+    })
+
+    _ = post_events(website, [
+      Click { id: "a", version: "p.v1" },
+      Click { id: "b", version: "p.v2" },
+    ])
+    expect editor.get("/totals").json_at("counted") == counts(0, 2, 2, 0)
+
+    _ = website.delete("/articles/erratum")
+    _ = put_article(website, Paper { ..primes, versions: ["p.v1", "p.v2"] })
+    totals = editor.get("/totals")
+    expect totals.int_at("publication_years.size") == 1
+    expect totals.json_at("publication_years.0.counted") == counts(0, 2, 1, 0)
   })
 }
 

@@ -1,9 +1,11 @@
-// The owner's cases of how long a session lasts, on the real server.
+// How long a session lasts, on the real server.
 import time
 import server/scenarios
 import ./journals { with_journal }
 import ./replies { counts }
-import ./scenes { Click, admin, download, record }
+import ./scenes {
+  Click, add_library, add_range, admin, download, open_website, post_events, record, with_server,
+}
 
 with scenarios
 
@@ -40,6 +42,22 @@ test "a gap of exactly 24 hours doesn't end a session, even at a month's end" {
     record([download("2026-01-31T09:00:00Z"), download("2026-02-01T09:00:00Z", "k.v2")])
     expect_month("2026-01", downloads: 1, reads: 1)
     expect_month("2026-02", downloads: 1, reads: 0)
+  })
+}
+
+test "a session that crosses the end of a month is still one read, even if its start comes late" {
+  with_server(() => {
+    (website, eth) = (open_website(), add_library("eth"))
+    _ = add_range("eth", "192.0.2.0/24", "2027-01-01")
+    _ = post_events(website, [
+      Click { id: "double", at: "2027-02-01T00:00:05Z" },
+      Click { id: "corrected", at: "2027-02-01T00:10:00Z", version: "k.v2" },
+    ])
+
+    expect eth.get("/libraries/eth/reports/2027-02").json_at("counted") == counts(0, 2, 1, 0)
+    _ = post_events(website, [Click { id: "first", at: "2027-01-31T23:59:55Z" }])
+    expect eth.get("/libraries/eth/reports/2027-01").json_at("counted") == counts(0, 1, 1, 0)
+    expect eth.get("/libraries/eth/reports/2027-02").json_at("counted") == counts(0, 1, 0, 0)
   })
 }
 
