@@ -3,7 +3,7 @@ import json
 import server/scenarios { Reply, TestClient }
 import ./scenes {
   Click, Paper, add_library, add_range, admin, download, first_range, knots, open_website,
-  post_events, put_article, range_form, record, with_server,
+  post_events, primes_with_doi, put_article, range_form, record, with_server,
 }
 
 pub data Journal { website: TestClient, eth: TestClient, mit: TestClient }
@@ -32,6 +32,16 @@ pub fn with_use(scene: fn(Journal)) {
       Click { ..download("2026-02-11T09:00:00Z", "k.v1", "d"), address: "198.51.100.7" },
     ])
 
+    scene(journal)
+  })
+}
+
+// The same journal, where `primes` has a DOI too, and ETH's statement q1 has one download of it.
+pub fn with_q1(scene: fn(Journal)) {
+  with_journal(journal => {
+    expect put_article(journal.website, primes_with_doi).status() == 200
+    record([download("2026-01-01T09:00:00Z", "p.v1", "r")])
+    expect issue(journal.eth).status() == 201
     scene(journal)
   })
 }

@@ -1,7 +1,7 @@
 import server/scenarios
 import ./journals { first_quarter, with_use }
 import ./replies { column, counts, exclusions, expect_bad_field }
-import ./scenes { Paper, admin, primes, put_article }
+import ./scenes { admin }
 
 with scenarios
 
@@ -66,24 +66,5 @@ test "a renewal report's refusal names the parameter that's wrong" {
       expect_bad_field(journal.eth.get("/libraries/eth/usage?{query}"), field)
       expect admin().get("/libraries/nowhere/usage?{query}").status() == 404
     }
-  })
-}
-
-test "a renewal report's articles can be had as CSV" {
-  with_use(journal => {
-    title = `-1, "almost" prime`
-    expect put_article(journal.website, Paper { ..primes, title }).status() == 200
-    header = "article,title,publication_year,abstract_views,downloads,unique_reads,refusals,doi\r\n"
-    sheet = journal.eth.get("{first_quarter}&format=csv")
-    expect sheet.header("content-type") == "text/csv; charset=utf-8"
-    expect sheet.body
-      == header
-        + "k,On knots,2025,0,2,1,0,10.5555/Knots\r\n"
-        + `p,"'-1, ""almost"" prime",1999,1,1,1,0,`
-        + "\r\n"
-
-    expect journal.eth.get("/libraries/eth/usage?from=2026-03&through=2026-03&format=csv").body
-      == header
-    expect journal.eth.get("{first_quarter}&format=json").text_at("articles.1.title") == title
   })
 }

@@ -1,5 +1,8 @@
 import csv
+import server/scenarios { power_loss, start }
+import ./journals { first_quarter, issue, q1, with_q1, with_use }
 import ./names { ArticleId, Doi, Label, WebsiteId }
+import ./scenes { Paper, admin, knots, primes, primes_with_doi, put_article }
 import ./tally { Counts }
 
 test "a field is marked if it could be a formula, and then quoted if it has to be" {
@@ -29,4 +32,62 @@ test "any article reads back as one row, in which nothing is a formula" (
     expect cell == text or cell == "'{text}"
     expect not "=+-@\t\r".bytes.has(cell.bytes[0])
   }
+}
+
+const first_line =
+  "article,title,publication_year,abstract_views,downloads,unique_reads,refusals,doi\r\n"
+
+test "a renewal report's articles can be had as CSV" with scenarios {
+  with_use(journal => {
+    title = `-1, "almost" prime`
+    expect put_article(journal.website, Paper { ..primes, title }).status() == 200
+    sheet = journal.eth.get("{first_quarter}&format=csv")
+    expect sheet.header("content-type") == "text/csv; charset=utf-8"
+    expect sheet.body
+      == first_line
+        + "k,On knots,2025,0,2,1,0,10.5555/Knots\r\n"
+        + `p,"'-1, ""almost"" prime",1999,1,1,1,0,`
+        + "\r\n"
+
+    expect journal.eth.get("/libraries/eth/usage?from=2026-03&through=2026-03&format=csv").body
+      == first_line
+    expect journal.eth.get("{first_quarter}&format=json").text_at("articles.1.title") == title
+  })
+}
+
+test "a CSV's last column is the DOI, which is quoted as a title is and stands still in a statement"
+    with scenarios {
+  with_use(journal => {
+    start_of_sheet = first_line + "k,On knots,2025,0,2,1,0,10.5555/Knots\r\np,Primes,1999,1,1,1,0,"
+    expect journal.eth.get("{first_quarter}&format=csv").body == start_of_sheet + "\r\n"
+    expect journal.eth.get("/libraries/eth/usage?from=2026-03&through=2026-03&format=csv").body
+      == first_line
+
+    _ = issue(journal.eth)
+    _ = put_article(journal.website, Paper { ..primes, doi: `10.5555/a,"b"` })
+    power_loss()
+    start([])
+    expect journal.eth.get("{first_quarter}&format=csv").body
+      == start_of_sheet + `"10.5555/a,""b"""` + "\r\n"
+    expect journal.eth.get("{q1}?format=csv").body == start_of_sheet + "\r\n"
+  })
+}
+
+test "a new statement's CSV has the column, even if none of its articles has a DOI" with scenarios {
+  with_use(journal => {
+    _ = put_article(journal.website, Paper { ..knots, doi: none })
+    _ = issue(journal.eth)
+    expect journal.eth.get("{q1}?format=csv").body
+      == first_line + "k,On knots,2025,0,2,1,0,\r\np,Primes,1999,1,1,1,0,\r\n"
+  })
+}
+
+test "a semicolon is ordinary text in the CSV, and a version that's listed twice counts once"
+    with scenarios {
+  with_q1(_ => {
+    edited = Paper { ..primes_with_doi, title: "Primes;=1+1;", versions: ["p.v1", "p.v1"] }
+    expect put_article(admin(), edited).status() == 200
+    expect admin().get("{first_quarter}&format=csv").body.lines()[1..]
+      == ["p,Primes;=1+1;,1999,0,1,1,0,10.5555/primes"]
+  })
 }

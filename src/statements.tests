@@ -4,8 +4,10 @@ import ./journals {
   Journal, first_quarter, give_february_to_mit, issue, period, post_late_click, q1, rename_and_join,
   with_use,
 }
-import ./replies { column, counts, expect_bad_field }
-import ./scenes { admin, client, download, issue_key, post_events }
+import ./replies { column, counts, dois, expect_bad_field }
+import ./scenes {
+  Paper, admin, client, download, issue_key, knots, post_events, primes_with_doi, put_article,
+}
 
 with scenarios
 
@@ -50,6 +52,20 @@ test "a statement keeps its names, titles and articles" {
     start([])
     expect journal.eth.get(q1).body == issued.body
     expect journal.eth.get("{q1}?format=csv").body == sheet.body
+  })
+}
+
+test "a statement keeps the DOIs that it was issued with, and gains none" {
+  with_use(journal => {
+    issued = issue(journal.eth)
+    expect issued.status() == 201 and dois(issued) == ["10.5555/Knots", none]
+    expect issued.json_at("articles") == journal.eth.get(first_quarter).json_at("articles")
+
+    _ = put_article(journal.website, Paper { ..knots, doi: each(none, some("10.5555/corrected")) })
+    _ = put_article(journal.website, primes_with_doi)
+    power_loss()
+    start([])
+    expect journal.eth.get(q1).body == issued.body and issue(journal.eth).body == issued.body
   })
 }
 
