@@ -31,3 +31,17 @@ test "a token is never stored, and stops working when its key is revoked" {
     expect admin().delete("/keys/{key.text_at("id")}").status() == 404
   })
 }
+
+test "a key outlasts the admin's token that issued it, and is listed without its own" {
+  with_server(() => {
+    librarian = add_library("eth")
+    id = admin().get("/keys").text_at("keys.0.id")
+    scenarios.start(["ADMIN_TOKENS=root:another-token-for-the-admin"])
+    expect librarian.get("/libraries/eth").status() == 200
+    expect admin().get("/keys").status() == 401
+
+    listed = client("root", "another-token-for-the-admin").get("/keys")
+    expect listed.body
+      == `{"keys":[{"id":"` + id + `","label":"eth librarian","role":"librarian","library":"eth"}]}`
+  })
+}

@@ -3,8 +3,8 @@ import server/scenarios { kill, start }
 import ./journals { with_journal }
 import ./replies { counts, dois, expect_bad_field }
 import ./scenes {
-  Click, Paper, add_library, admin, knots, open_website, post_events, primes, put_article,
-  sign_in_as, with_server,
+  Click, Paper, add_library, admin, knots, open_website, post_events, primes, primes_with_doi,
+  put_article, sign_in_as, with_server,
 }
 
 with scenarios
@@ -50,6 +50,21 @@ test "joining a correction to its article merges the reads that they've already 
     totals = editor.get("/totals")
     expect totals.int_at("publication_years.size") == 1
     expect totals.json_at("publication_years.0.counted") == counts(0, 2, 1, 0)
+  })
+}
+
+test "an article with too many versions, too long a title or a bad id is refused" {
+  with_journal(journal => {
+    before = put_article(journal.website, primes_with_doi).body
+    versions = List.filled_by(101, n => "p.v{n}")
+    expect_bad_field(put_article(journal.website, Paper { ..primes, versions }), "versions")
+    title = "é".repeat(501)
+    expect_bad_field(put_article(journal.website, Paper { ..primes, title }), "title")
+    expect journal.website.get("/articles/p").body == before
+
+    for id in [".p", "p".repeat(101)] {
+      expect put_article(journal.website, Paper { ..primes, id }).status() == 404
+    }
   })
 }
 

@@ -1,11 +1,12 @@
 import server/scenarios { Reply, TestClient, kill, start }
 import ./journals {
-  give_february_to_mit, issue, post_late_click, q1, rename_and_join, with_q1, with_use,
+  first_quarter, give_february_to_mit, issue, post_late_click, q1, rename_and_join, with_journal,
+  with_q1, with_use,
 }
-import ./replies { column, counts, dois, exclusions, expect_bad_field }
+import ./replies { column, counts, csv_header, dois, exclusions, expect_bad_field }
 import ./scenes {
-  Paper, admin, download, first_range, knots, post_events, primes, primes_with_doi, put_article,
-  record,
+  Click, Paper, admin, crawl, download, first_range, knots, post_events, primes, primes_with_doi,
+  put_article, record,
 }
 
 with scenarios
@@ -63,6 +64,47 @@ test "a late click is a change to its month alone" {
         and reply.json_at("{row}counted") == counts(0, 0, 0, 0)
       expect reply.json_at("{row}excluded") == exclusions(0, 1, 0)
     }
+  })
+}
+
+test "a crawl at another address, in the next month, takes away a statement's download" {
+  with_journal(journal => {
+    _ = put_article(journal.website, primes_with_doi)
+    record([download("2026-01-31T23:00:00Z", "p.v1")])
+    _ = issue(journal.eth)
+    later = download("2026-02-01T09:00:00Z", "p.v1")
+    record(crawl(Click { ..later, action: "abstract_view", address: "203.0.113.1" }, 41))
+
+    reply = changes_for(journal.eth)
+    expect reply.int_at("events") == 0 and reply.json_at("counted") == counts(0, -1, -1, 0)
+    expect reply.json_at("excluded") == exclusions(1, 0, 0)
+    expect column(reply, "months", "month") == ["2026-01"]
+    expect journal.eth.get("{first_quarter}&format=csv").body == csv_header
+    expect journal.eth.get("{q1}?format=csv").body
+      == csv_header + "p,Primes,1999,0,1,1,0,10.5555/primes\r\n"
+
+    totals = admin().get("/totals")
+    expect totals.int_at("events") == 42 and totals.json_at("excluded") == exclusions(42, 0, 0)
+  })
+}
+
+test "an empty statement's changes have late use, up to the last second of its period" {
+  with_journal(journal => {
+    _ = put_article(journal.website, primes_with_doi)
+    issued = issue(journal.eth)
+    expect issued.status() == 201 and list_sizes(issued) == [3, 0, 0]
+    record([
+      Click { ..download("2026-03-31T23:59:59Z", "p.v1"), action: "refusal" },
+      download("2026-04-01T00:00:00Z", "p.v1"),
+    ])
+
+    expect journal.eth.get("{q1}?format=csv").body == csv_header
+    reply = changes_for(journal.eth)
+    expect reply.int_at("events") == 1 and reply.json_at("counted") == counts(0, 0, 0, 1)
+    expect reply.json_at("excluded") == exclusions(0, 0, 0)
+    expect column(reply, "months", "month") == ["2026-03"]
+    expect column(reply, "publication_years", "publication_year") == ["1999"]
+    expect column(reply, "articles", "id") == ["p"] and dois(reply) == ["10.5555/primes"]
   })
 }
 

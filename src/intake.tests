@@ -1,7 +1,10 @@
 import tasks
 import server/scenarios { power_loss, start }
-import ./replies { counts }
-import ./scenes { Click, admin, open_website, post_events, sign_in_as, with_server }
+import ./journals { with_journal }
+import ./replies { counts, expect_bad_field }
+import ./scenes {
+  Click, admin, crawl, download, open_website, post_events, record, sign_in_as, with_server,
+}
 
 with scenarios
 
@@ -39,6 +42,32 @@ test "a batch with a bad event is refused whole, and the reply says where" {
     }
 
     expect post_events(website, [good]).int_at("recorded") == 1
+  })
+}
+
+test "a batch has up to 1,000 events, and none from before 1970" {
+  with_journal(journal => {
+    empty = post_events(journal.website, [])
+    expect empty.status() == 200 and empty.body == `{"recorded":0,"already_recorded":0}`
+    expect_bad_field(post_events(journal.website, crawl(Click { id: "a" }, 1_001)), "events")
+
+    too_early = post_events(journal.website, [download("1969-12-31T23:59:59Z")])
+    expect_bad_field(too_early, "events[0].at")
+    expect post_events(journal.website, [download("1970-01-01T00:00:00Z")]).status() == 200
+    expect admin().get("/totals").int_at("events") == 1
+  })
+}
+
+test "a leap second is the first second of the next day" {
+  with_journal(journal => {
+    click = download("2016-12-31T23:59:60Z", "p.v1")
+    record([click])
+    expect journal.eth.get("/libraries/eth/reports/2016-12").int_at("events") == 0
+    january = journal.eth.get("/libraries/eth/reports/2017-01")
+    expect january.int_at("events") == 1 and january.json_at("counted") == counts(0, 1, 1, 0)
+
+    again = post_events(journal.website, [Click { ..click, at: "2017-01-01T00:00:00Z" }])
+    expect again.status() == 200 and again.body == `{"recorded":0,"already_recorded":1}`
   })
 }
 

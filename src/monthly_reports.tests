@@ -1,4 +1,5 @@
 import server/scenarios
+import ./journals { with_q1 }
 import ./replies { counts }
 import ./scenes {
   Click, add_library, add_range, admin, crawl, open_website, post_events, sign_in_as, with_server,
@@ -53,5 +54,13 @@ test "use follows a range to its new library at midnight, UTC" {
     _ = add_range("mit", "192.0.2.7", "2027-01-16")
     expect eth.get("/libraries/eth/reports/2027-01").json_at("counted") == counts(0, 2, 2, 0)
     expect mit.get("/libraries/mit/reports/2027-01").json_at("counted") == counts(0, 1, 1, 0)
+  })
+}
+
+test "a monthly report ignores a format" {
+  with_q1(journal => {
+    usual = journal.eth.get("/libraries/eth/reports/2026-01")
+    reply = journal.eth.get("/libraries/eth/reports/2026-01?format=csv")
+    expect reply.status() == 200 and reply.int_at("events") == 1 and reply.body == usual.body
   })
 }

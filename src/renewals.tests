@@ -61,6 +61,7 @@ test "a renewal report's refusal names the parameter that's wrong" {
       ("from=2026-01&through=2026-03&format=xml", "format"),
       ("from=2026-01&through=2026-03&format=CSV", "format"),
       ("from=2026-01&through=2026-03&format=", "format"),
+      ("from=2026-01&through=2026-03&format=csv&format=csv", "format"),
       ("from=soon&form=2026-01&to=", "form"),
     ] {
       expect_bad_field(journal.eth.get("/libraries/eth/usage?{query}"), field)

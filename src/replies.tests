@@ -2,6 +2,9 @@
 import json
 import server/scenarios { Reply }
 
+pub const csv_header =
+  "article,title,publication_year,abstract_views,downloads,unique_reads,refusals,doi\r\n"
+
 pub fn counts(views: Int, downloads: Int, reads: Int, refusals: Int) -> Text {
   json.object()
     .put("abstract_views", views)

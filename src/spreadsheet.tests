@@ -2,6 +2,7 @@ import csv
 import server/scenarios { power_loss, start }
 import ./journals { first_quarter, issue, q1, with_q1, with_use }
 import ./names { ArticleId, Doi, Label, WebsiteId }
+import ./replies { csv_header }
 import ./scenes { Paper, admin, knots, primes, primes_with_doi, put_article }
 import ./tally { Counts }
 
@@ -34,9 +35,6 @@ test "any article reads back as one row, in which nothing is a formula" (
   }
 }
 
-const first_line =
-  "article,title,publication_year,abstract_views,downloads,unique_reads,refusals,doi\r\n"
-
 test "a renewal report's articles can be had as CSV" with scenarios {
   with_use(journal => {
     title = `-1, "almost" prime`
@@ -44,13 +42,13 @@ test "a renewal report's articles can be had as CSV" with scenarios {
     sheet = journal.eth.get("{first_quarter}&format=csv")
     expect sheet.header("content-type") == "text/csv; charset=utf-8"
     expect sheet.body
-      == first_line
+      == csv_header
         + "k,On knots,2025,0,2,1,0,10.5555/Knots\r\n"
         + `p,"'-1, ""almost"" prime",1999,1,1,1,0,`
         + "\r\n"
 
     expect journal.eth.get("/libraries/eth/usage?from=2026-03&through=2026-03&format=csv").body
-      == first_line
+      == csv_header
     expect journal.eth.get("{first_quarter}&format=json").text_at("articles.1.title") == title
   })
 }
@@ -58,10 +56,10 @@ test "a renewal report's articles can be had as CSV" with scenarios {
 test "a CSV's last column is the DOI, which is quoted as a title is and stands still in a statement"
     with scenarios {
   with_use(journal => {
-    start_of_sheet = first_line + "k,On knots,2025,0,2,1,0,10.5555/Knots\r\np,Primes,1999,1,1,1,0,"
+    start_of_sheet = csv_header + "k,On knots,2025,0,2,1,0,10.5555/Knots\r\np,Primes,1999,1,1,1,0,"
     expect journal.eth.get("{first_quarter}&format=csv").body == start_of_sheet + "\r\n"
     expect journal.eth.get("/libraries/eth/usage?from=2026-03&through=2026-03&format=csv").body
-      == first_line
+      == csv_header
 
     _ = issue(journal.eth)
     _ = put_article(journal.website, Paper { ..primes, doi: `10.5555/a,"b"` })
@@ -78,7 +76,7 @@ test "a new statement's CSV has the column, even if none of its articles has a D
     _ = put_article(journal.website, Paper { ..knots, doi: none })
     _ = issue(journal.eth)
     expect journal.eth.get("{q1}?format=csv").body
-      == first_line + "k,On knots,2025,0,2,1,0,\r\np,Primes,1999,1,1,1,0,\r\n"
+      == csv_header + "k,On knots,2025,0,2,1,0,\r\np,Primes,1999,1,1,1,0,\r\n"
   })
 }
 

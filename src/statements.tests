@@ -142,6 +142,7 @@ test "a statement's refusal names the field or the parameter that's wrong" {
     _ = issue(journal.eth)
     for (path, field) in [
       ("/q1?format=xml", "format"),
+      ("/q1?format=csv&format=csv", "format"),
       ("/q1?from=", "from"),
       ("?cursor=", "cursor"),
     ] {

@@ -1,4 +1,5 @@
 import server/scenarios
+import ./journals { with_q1 }
 import ./names { WebsiteId }
 import ./replies { counts, expect_bad_field }
 import ./scenes {
@@ -76,5 +77,16 @@ test "a name in the totals' query is either obeyed or refused" {
     for query in ["", "&", "from&through"] {
       expect admin().get("/totals?{query}").int_at("events") == 1
     }
+  })
+}
+
+test "the totals take no format, and may cover more months than a renewal report" {
+  with_q1(journal => {
+    expect_bad_field(admin().get("/totals?format=csv"), "format")
+
+    seven_years = "from=2020-01&through=2026-12"
+    totals = admin().get("/totals?{seven_years}")
+    expect totals.status() == 200 and totals.int_at("events") == 1
+    expect_bad_field(journal.eth.get("/libraries/eth/usage?{seven_years}"), "through")
   })
 }
