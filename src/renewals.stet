@@ -18,14 +18,17 @@ pub fn add_routes(edit router: http.Router<Text>) {
   router.with(long_reads.limits, group => group.read("GET /libraries/:library/usage", show))
 }
 
+// Statements have saved these with their figures as three fields, so they can't hold a `Figures`.
 pub data MonthRow is Json { month: YearMonth, events: Size, counted: Counts, excluded: Exclusions }
+
+spec fn has_own_figures(row: MonthRow, tally: Tally) -> Bool {
+  MonthRow { month, events, counted, excluded } = row
+  are_figures_of(Figures { events, counted, excluded }, in_month(tally.added, month))
+}
 
 // Returns a row for each month in order, even one with no events.
 fn month_rows(tally: Tally, period: Period) -> List<MonthRow> {
-  claim every row in result {
-    figures = Figures { events: row.events, counted: row.counted, excluded: row.excluded }
-    are_figures_of(figures, in_month(tally.added, row.month))
-  }
+  claim every row in result { has_own_figures(row, tally) }
 
   period.from.through(period.through).map(month => {
     Figures { events, counted, excluded } = (tally.by_month.get(month) else Figures {})
@@ -48,6 +51,10 @@ pub data RenewalReport is Json {
 
 pub fn RenewalReport.period(self) -> Period { Period { from: @from, through: @through } }
 
+spec fn RenewalReport.figures(self) -> Figures {
+  Figures { events: @events, counted: @counted, excluded: @excluded }
+}
+
 pub fn report(
   state: State,
   librarian: Librarian,
@@ -57,33 +64,32 @@ pub fn report(
   // Its figures count the library's events of the period, and each month's count that month's.
   claim if succeeds {
     any usage.of_library(_, _, asked, _) returned tally {
-      whole = Figures { events: result.events, counted: result.counted, excluded: result.excluded }
-      asked == period and are_figures_of(whole, tally.added) and every row in result.months {
-        figures = Figures { events: row.events, counted: row.counted, excluded: row.excluded }
-        are_figures_of(figures, in_month(tally.added, row.month))
-      }
+      asked == period
+        and are_figures_of(result.figures(), tally.added)
+        and every row in result.months { has_own_figures(row, tally) }
     }
   }
 
   claim if succeeds {
-    add_up_to(result.articles.map(row => row.counted), result.counted)
+    add_up_to(result.articles, row => row.counted, result.counted)
   }
 
   claim if succeeds {
-    add_up_to(result.publication_years.map(row => row.counted), result.counted)
+    add_up_to(result.publication_years, row => row.counted, result.counted)
   }
 
   library = error.found(state.libraries.get(librarian.library))
   tally = usage.of_library(state, librarian, period, long_read)
+  Figures { events, counted, excluded } = tally.whole
   articles = article_rows(state, tally)
   RenewalReport {
     library: librarian.library,
     library_name: library.name,
     from: period.from,
     through: period.through,
-    events: tally.events,
-    counted: tally.counted,
-    excluded: tally.excluded,
+    events,
+    counted,
+    excluded,
     months: month_rows(tally, period),
     publication_years: year_rows(articles),
     articles,

@@ -1,6 +1,7 @@
 // The routes for reports. They show counts, and never a session or an address. Each is encoded
 // inside its read, since a large one would take more than a request's CPU time outside it.
 import error
+import format { Flat }
 import json { Json }
 import time { Year, YearMonth }
 import server/http { Request, Response }
@@ -11,7 +12,7 @@ import ./names { Doi }
 import ./periods { Period }
 import ./queries { refuse_other_parameters }
 import ./state { database, Article, State }
-import ./tally { Counts, Exclusions, Tally, add_up_to }
+import ./tally { Counts, Figures, Tally, add_up_to }
 import ./usage
 
 pub fn add_routes(edit router: http.Router<Text>) {
@@ -45,7 +46,7 @@ pub fn article_rows(state: State, tally: Tally) -> List<ArticleRow> {
       and row.doi == article.doi
   }
 
-  claim add_up_to(result.map(row => row.counted), tally.counted)
+  claim add_up_to(result, row => row.counted, tally.whole.counted)
 
   rows = tally.by_article.map((id, counted) => {
     article = state.articles.get(id) else panic("only an article in the catalog is counted")
@@ -60,9 +61,7 @@ data LibraryReport is Json {
   library: Text,
   library_name: Text,
   month: YearMonth,
-  events: Size,
-  counted: Counts,
-  excluded: Exclusions,
+  figures: Flat<Figures>,
   articles: List<ArticleRow>,
 }
 
@@ -74,9 +73,7 @@ fn show_library_report(librarian: Librarian, request: Request, month: YearMonth)
       library: librarian.library,
       library_name: library.name,
       month,
-      events: tally.events,
-      counted: tally.counted,
-      excluded: tally.excluded,
+      figures: Flat(tally.whole),
       articles: article_rows(state, tally),
     })
   })
@@ -101,7 +98,7 @@ proof fn one_more_article(
 ) {
   require at < articles.size and is_total_of(before, articles[..at], year)
   require if articles[at].publication_year == year {
-    add_up_to([before, articles[at].counted], after)
+    add_up_to([before, articles[at].counted], counts => counts, after)
   } else {
     after == before
   }
@@ -166,9 +163,7 @@ pub fn year_rows(articles: [ArticleRow]) -> List<YearRow> {
 data TotalsQuery is http.Query { from: YearMonth?, through: YearMonth? }
 
 data Totals is Json {
-  events: Size,
-  counted: Counts,
-  excluded: Exclusions,
+  figures: Flat<Figures>,
   publication_years: List<YearRow>,
   articles: List<ArticleRow>,
 }
@@ -186,9 +181,7 @@ fn show_totals(editor: Editor, request: Request, query: http.Later<TotalsQuery>)
     tally = usage.of_journal(state, editor, from, through, long_read)
     articles = article_rows(state, tally)
     http.json_of(200, Totals {
-      events: tally.events,
-      counted: tally.counted,
-      excluded: tally.excluded,
+      figures: Flat(tally.whole),
       publication_years: year_rows(articles),
       articles,
     })

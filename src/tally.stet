@@ -14,7 +14,8 @@ pub data Counts is Json {
 
 pub data Exclusions is Json { crawler: Size = 0, double_click: Size = 0, unknown_version: Size = 0 }
 
-pub data Figures {
+// What a report says of some events, whether those of its whole period or of one month.
+pub data Figures is Json {
   events: Size = 0,
   counted: Counts = Counts {},
   excluded: Exclusions = Exclusions {},
@@ -28,6 +29,24 @@ fn counts_of(action: Action, is_unique_read: Bool) -> Counts {
   }
 }
 
+fn exclusions_of(reason: Reason) -> Exclusions {
+  match reason {
+    :crawler => Exclusions { crawler: 1 }
+    :double_click => Exclusions { double_click: 1 }
+    :unknown_version => Exclusions { unknown_version: 1 }
+  }
+}
+
+// Returns the figures of one event.
+fn figures_of(event: Event, verdict: Verdict) -> Figures {
+  claim are_figures_of(result, [Judged { event, verdict }])
+
+  match verdict {
+    :counted(use) => Figures { events: 1, counted: counts_of(event.action, use.is_unique_read) }
+    :excluded(reason) => Figures { events: 1, excluded: exclusions_of(reason) }
+  }
+}
+
 pub fn Counts.add(edit self, more: Counts) {
   @abstract_views += more.abstract_views
   @downloads += more.downloads
@@ -35,12 +54,16 @@ pub fn Counts.add(edit self, more: Counts) {
   @refusals += more.refusals
 }
 
-fn Exclusions.add(edit self, reason: Reason) {
-  match reason {
-    :crawler => @crawler += 1
-    :double_click => @double_click += 1
-    :unknown_version => @unknown_version += 1
-  }
+fn Exclusions.add(edit self, more: Exclusions) {
+  @crawler += more.crawler
+  @double_click += more.double_click
+  @unknown_version += more.unknown_version
+}
+
+fn Figures.add(edit self, more: Figures) {
+  @events += more.events
+  @counted.add(more.counted)
+  @excluded.add(more.excluded)
 }
 
 spec fn is_use(judged: Judged, action: Action) -> Bool {
@@ -62,12 +85,16 @@ spec fn are_counts_of(counts: Counts, all: [Judged]) -> Bool {
     and counts.refusals == all.count(judged => is_use(judged, :refusal))
 }
 
-// Whether some rows' counts add up to `total`.
-pub spec fn add_up_to(rows: [Counts], total: Counts) -> Bool {
-  total.abstract_views == rows.sum(row => row.abstract_views)
-    and total.downloads == rows.sum(row => row.downloads)
-    and total.unique_reads == rows.sum(row => row.unique_reads)
-    and total.refusals == rows.sum(row => row.refusals)
+// Whether some rows add up to `total`, where `counts_in` finds a row's counts.
+pub spec fn add_up_to<Row: Exact>(
+  rows: [Row],
+  counts_in: fn(Row) -> Counts,
+  total: Counts,
+) -> Bool {
+  total.abstract_views == rows.sum(row => counts_in(row).abstract_views)
+    and total.downloads == rows.sum(row => counts_in(row).downloads)
+    and total.unique_reads == rows.sum(row => counts_in(row).unique_reads)
+    and total.refusals == rows.sum(row => counts_in(row).refusals)
 }
 
 pub spec fn are_figures_of(figures: Figures, all: [Judged]) -> Bool {
@@ -84,20 +111,14 @@ pub spec fn in_month(all: [Judged], month: YearMonth) -> [Judged] {
 }
 
 pub type Tally {
-  pub readonly events: Size = 0,
-  pub readonly counted: Counts = Counts {},
-  pub readonly excluded: Exclusions = Exclusions {},
+  pub readonly whole: Figures = Figures {},
   pub readonly by_article: Map<Text, Counts> = Map(),
   pub readonly by_month: Map<YearMonth, Figures> = Map(),
   pub readonly added: ProofOnly<List<Judged>> = proof_only([]),
 }
   // Each figure counts just the events that belong in it. So a claim about which events were added
   // settles the whole report.
-  claim @events == @added.size
-  claim are_counts_of(@counted, @added)
-  claim @excluded.crawler == @added.count(it => it.verdict is :excluded(:crawler))
-  claim @excluded.double_click == @added.count(it => it.verdict is :excluded(:double_click))
-  claim @excluded.unknown_version == @added.count(it => it.verdict is :excluded(:unknown_version))
+  claim are_figures_of(@whole, @added)
 
   // An article has a row if it was used, and that row counts its own use alone.
   claim every article: Text {
@@ -116,66 +137,44 @@ pub type Tally {
   }
 
   // Every event is either counted or excluded for one reason.
-  claim @events
-    == @counted.abstract_views
-      + @counted.downloads
-      + @counted.refusals
-      + @excluded.crawler
-      + @excluded.double_click
-      + @excluded.unknown_version
-  claim @counted.unique_reads <= @counted.downloads
+  claim @whole.events
+    == @whole.counted.abstract_views
+      + @whole.counted.downloads
+      + @whole.counted.refusals
+      + @whole.excluded.crawler
+      + @whole.excluded.double_click
+      + @whole.excluded.unknown_version
+  claim @whole.counted.unique_reads <= @whole.counted.downloads
 
-  // The articles add up to the whole.
-  claim @counted.abstract_views == @by_article.values().sum(counts => counts.abstract_views)
-  claim @counted.downloads == @by_article.values().sum(counts => counts.downloads)
-  claim @counted.unique_reads == @by_article.values().sum(counts => counts.unique_reads)
-  claim @counted.refusals == @by_article.values().sum(counts => counts.refusals)
-
-  // So do the months.
-  claim @counted.abstract_views == @by_month.values().sum(month => month.counted.abstract_views)
-  claim @counted.downloads == @by_month.values().sum(month => month.counted.downloads)
-  claim @counted.unique_reads == @by_month.values().sum(month => month.counted.unique_reads)
-  claim @counted.refusals == @by_month.values().sum(month => month.counted.refusals)
+  // The articles add up to the whole, and so do the months.
+  claim add_up_to(@by_article.values(), counts => counts, @whole.counted)
+  claim add_up_to(@by_month.values(), month => month.counted, @whole.counted)
 
 pub fn Tally.new() -> Tally { Tally {} }
 
 pub spec fn Tally.events_added(self) -> [Event] { @added.map(judged => judged.event) }
 
-spec fn one_if(condition: Bool) -> Int {
-  if condition { 1 } else { 0 }
-}
-
 pub fn Tally.add(edit self, event: Event, verdict: Verdict) {
   claim @added == old @added + [Judged { event, verdict }]
-  claim @events == old @events + 1
-  claim @counted.abstract_views
-    == old @counted.abstract_views
-      + one_if(verdict is :counted(_) and event.action is :abstract_view)
-  claim @counted.downloads
-    == old @counted.downloads + one_if(verdict is :counted(_) and event.action is :download)
-  claim @counted.refusals
-    == old @counted.refusals + one_if(verdict is :counted(_) and event.action is :refusal)
-  claim @counted.unique_reads
-    == old @counted.unique_reads
-      + one_if(verdict is :counted(use) and use.is_unique_read and event.action is :download)
-  claim @excluded.crawler == old @excluded.crawler + one_if(verdict is :excluded(:crawler))
-  claim @excluded.double_click
-    == old @excluded.double_click + one_if(verdict is :excluded(:double_click))
 
-  @added = proof_only(@added + [Judged { event, verdict }])
-  @events += 1
+  spec judged = Judged { event, verdict }
+  @added = proof_only(@added + [judged])
+  more = figures_of(event, verdict)
+  @whole.add(more)
+
+  spec earlier = in_month(old @added, event.month())
   edit month = @by_month.get_or_insert(event.month(), Figures {})
-  month.events += 1
-  match verdict {
-    :excluded(reason) => {
-      @excluded.add(reason)
-      month.excluded.add(reason)
-    }
-    :counted(use) => {
-      more = counts_of(event.action, use.is_unique_read)
-      @counted.add(more)
-      month.counted.add(more)
-      @by_article.get_or_insert(use.article, Counts {}).add(more)
-    }
+  prove are_figures_of(month, earlier)
+  month.add(more)
+  prove are_figures_of(month, earlier + [judged])
+  prove add_up_to(@by_month.values(), row => row.counted, @whole.counted)
+
+  if verdict is :counted(use) {
+    spec uses = (old @added).filter(it => is_use_of(it, use.article))
+    edit article = @by_article.get_or_insert(use.article, Counts {})
+    prove are_counts_of(article, uses)
+    article.add(more.counted)
+    prove are_counts_of(article, uses + [judged])
+    prove add_up_to(@by_article.values(), counts => counts, @whole.counted)
   }
 }

@@ -10,9 +10,10 @@ test "each verdict goes in one column, and under its own article" {
   for _ in 0..2 { tally.add(event_at(0s), :excluded(:crawler)) }
   tally.add(event_at(0s), :excluded(:unknown_version))
 
-  expect tally.events == 7
-  expect tally.counted == Counts { abstract_views: 1, downloads: 2, unique_reads: 1, refusals: 1 }
-  expect tally.excluded == Exclusions { crawler: 2, unknown_version: 1 }
+  expect tally.whole.events == 7
+  expect tally.whole.counted
+    == Counts { abstract_views: 1, downloads: 2, unique_reads: 1, refusals: 1 }
+  expect tally.whole.excluded == Exclusions { crawler: 2, unknown_version: 1 }
   expect tally.by_article == Map.of_pairs([
     ("knots", Counts { abstract_views: 1, downloads: 2, unique_reads: 1 }),
     ("primes", Counts { refusals: 1 }),
