@@ -12,7 +12,7 @@ import ./names { Doi }
 import ./periods { Period }
 import ./queries { refuse_other_parameters }
 import ./state { database, Article, State }
-import ./tally { Counts, Figures, Tally, add_up_to }
+import ./tally { Counts, Figures, Tally, add_under, add_up_to, sums_of }
 import ./usage
 
 pub fn add_routes(edit router: http.Router<Text>) {
@@ -83,10 +83,7 @@ pub data YearRow is Json { publication_year: Year, counted: Counts }
 
 spec fn is_total_of(total: Counts, articles: [ArticleRow], year: Year) -> Bool {
   published = articles.filter(article => article.publication_year == year)
-  total.abstract_views == published.sum(article => article.counted.abstract_views)
-    and total.downloads == published.sum(article => article.counted.downloads)
-    and total.unique_reads == published.sum(article => article.counted.unique_reads)
-    and total.refusals == published.sum(article => article.counted.refusals)
+  add_up_to(published, article => article.counted, total)
 }
 
 proof fn one_more_article(
@@ -117,12 +114,7 @@ pub fn year_rows(articles: [ArticleRow]) -> List<YearRow> {
   }
 
   claim every row in result { is_total_of(row.counted, articles, row.publication_year) }
-
-  claim result.sum(row => row.counted.abstract_views)
-    == articles.sum(row => row.counted.abstract_views)
-  claim result.sum(row => row.counted.downloads) == articles.sum(row => row.counted.downloads)
-  claim result.sum(row => row.counted.unique_reads) == articles.sum(row => row.counted.unique_reads)
-  claim result.sum(row => row.counted.refusals) == articles.sum(row => row.counted.refusals)
+  claim sums_of(result, row => row.counted) == sums_of(articles, row => row.counted)
 
   var by_year = Map<Year, Counts>()
   for at, article in articles {
@@ -131,17 +123,10 @@ pub fn year_rows(articles: [ArticleRow]) -> List<YearRow> {
       is_total_of(by_year.get(year) else Counts {}, articles[..at], year)
     }
 
-    invariant by_year.values().sum(it => it.abstract_views)
-      == articles[..at].sum(it => it.counted.abstract_views)
-    invariant by_year.values().sum(it => it.downloads)
-      == articles[..at].sum(it => it.counted.downloads)
-    invariant by_year.values().sum(it => it.unique_reads)
-      == articles[..at].sum(it => it.counted.unique_reads)
-    invariant by_year.values().sum(it => it.refusals)
-      == articles[..at].sum(it => it.counted.refusals)
+    invariant sums_of(by_year.values(), it => it) == sums_of(articles[..at], it => it.counted)
 
     spec before = by_year
-    by_year.get_or_insert(article.publication_year, Counts {}).add(article.counted)
+    add_under(edit by_year, article.publication_year, article.counted)
     prove every year: Year {
       is_total_of(by_year.get(year) else Counts {}, articles[..at + 1], year)
     } by {

@@ -47,7 +47,7 @@ fn figures_of(event: Event, verdict: Verdict) -> Figures {
   }
 }
 
-pub fn Counts.add(edit self, more: Counts) {
+fn Counts.add(edit self, more: Counts) {
   @abstract_views += more.abstract_views
   @downloads += more.downloads
   @unique_reads += more.unique_reads
@@ -85,16 +85,23 @@ spec fn are_counts_of(counts: Counts, all: [Judged]) -> Bool {
     and counts.refusals == all.count(judged => is_use(judged, :refusal))
 }
 
-// Whether some rows add up to `total`, where `counts_in` finds a row's counts.
+// The sum of each of the four counts over some rows, where `counts_in` finds a row's counts.
+pub spec fn sums_of<Row: Exact>(rows: [Row], counts_in: fn(Row) -> Counts) -> (Int, Int, Int, Int) {
+  (
+    rows.sum(row => counts_in(row).abstract_views),
+    rows.sum(row => counts_in(row).downloads),
+    rows.sum(row => counts_in(row).unique_reads),
+    rows.sum(row => counts_in(row).refusals),
+  )
+}
+
 pub spec fn add_up_to<Row: Exact>(
   rows: [Row],
   counts_in: fn(Row) -> Counts,
   total: Counts,
 ) -> Bool {
-  total.abstract_views == rows.sum(row => counts_in(row).abstract_views)
-    and total.downloads == rows.sum(row => counts_in(row).downloads)
-    and total.unique_reads == rows.sum(row => counts_in(row).unique_reads)
-    and total.refusals == rows.sum(row => counts_in(row).refusals)
+  sums_of(rows, counts_in)
+    == (total.abstract_views, total.downloads, total.unique_reads, total.refusals)
 }
 
 pub spec fn are_figures_of(figures: Figures, all: [Judged]) -> Bool {
@@ -108,6 +115,16 @@ pub spec fn are_figures_of(figures: Figures, all: [Judged]) -> Bool {
 
 pub spec fn in_month(all: [Judged], month: YearMonth) -> [Judged] {
   all.filter(judged => time.date(judged.event.at).year_month() == month)
+}
+
+// Adds to the row with this key, which starts at zero.
+pub fn add_under<K: Key + Copy + Owned>(edit rows: Map<K, Counts>, key: K, more: Counts) {
+  claim rows.get(key) is some(row)
+    and add_up_to([(old rows).get(key) else Counts {}, more], it => it, row)
+  claim every other: K { other == key or rows.get(other) == (old rows).get(other) }
+  claim sums_of(rows.values(), it => it) == sums_of((old rows).values() + [more], it => it)
+
+  rows.get_or_insert(key, Counts {}).add(more)
 }
 
 pub type Tally {
@@ -171,10 +188,8 @@ pub fn Tally.add(edit self, event: Event, verdict: Verdict) {
 
   if verdict is :counted(use) {
     spec uses = (old @added).filter(it => is_use_of(it, use.article))
-    edit article = @by_article.get_or_insert(use.article, Counts {})
-    prove are_counts_of(article, uses)
-    article.add(more.counted)
-    prove are_counts_of(article, uses + [judged])
-    prove add_up_to(@by_article.values(), counts => counts, @whole.counted)
+    prove are_counts_of(@by_article.get(use.article) else Counts {}, uses)
+    add_under(edit @by_article, use.article, more.counted)
+    prove are_counts_of(@by_article[use.article], uses + [judged])
   }
 }
