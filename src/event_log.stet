@@ -8,7 +8,7 @@ import ./addresses { Address }
 import ./event { Event }
 import ./holdings { Holding, holds }
 import ./judging { Judge, is_judged_right, judges, with_session_id }
-import ./periods { Period }
+import ./periods { Period, is_in_period }
 import ./sessions { in_log_order }
 import ./verdicts { Catalog, Judged }
 
@@ -61,7 +61,7 @@ pub spec fn EventLog.has_no_other_sessions(
 ) -> Bool {
   every event: Event {
     if @has(event)
-        and period.from <= event.month() <= period.through
+        and is_in_period(event, period)
         and any holding in held { holds(holding, event.address, event.date()) } {
       sessions.has(event.session)
     }

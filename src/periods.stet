@@ -1,10 +1,28 @@
-// The months that a library's report covers.
+// The months that a report covers.
 import error
 import json { Json }
 import time { YearMonth }
+import ./event { Event }
 
 // Both months are included.
 pub data Period is Json { from: YearMonth, through: YearMonth }
+
+// This doesn't call `Event.month`, so that a slip there fails a proof.
+pub spec fn is_in_period(event: Event, period: Period) -> Bool {
+  period.from <= time.date(event.at).year_month() <= period.through
+}
+
+pub fn Period.has(self, event: Event) -> Bool {
+  claim result == is_in_period(event, self)
+
+  @from <= event.month() <= @through
+}
+
+pub fn Period.check_order(self) {
+  if @through < @from {
+    fail error.with_field(error.bad_request("can't be earlier than from"), "through")
+  }
+}
 
 const max_months = 36
 
@@ -13,10 +31,7 @@ pub fn Period.check(self) {
   claim succeeds
     == (1 <= (@through.year - @from.year) * 12 + @through.month - @from.month + 1 <= 36)
 
-  if @through < @from {
-    fail error.with_field(error.bad_request("can't be earlier than from"), "through")
-  }
-
+  @check_order()
   if @from.months_until(@through) >= max_months {
     refusal = error.bad_request("can't make the period longer than {max_months} months")
     fail error.with_field(refusal, "through")

@@ -155,15 +155,15 @@ data Totals is Json {
 
 fn show_totals(editor: Editor, request: Request, query: http.Later<TotalsQuery>) -> Response {
   refuse_other_parameters(request, ["from", "through"], "use from or through")
-  period = query.read()
-  from = period.from else YearMonth { year: 0, month: 1 }
-  through = period.through else YearMonth { year: 9999, month: 12 }
-  if through < from {
-    fail error.with_field(error.bad_request("can't be earlier than from"), "through")
+  TotalsQuery { from, through } = query.read()
+  period = Period {
+    from: from else YearMonth { year: 0, month: 1 },
+    through: through else YearMonth { year: 9999, month: 12 },
   }
 
+  period.check_order()
   long_reads.read(request, (state, long_read) => {
-    tally = usage.of_journal(state, editor, from, through, long_read)
+    tally = usage.of_journal(state, editor, period, long_read)
     articles = article_rows(state, tally)
     http.json_of(200, Totals {
       figures: Flat(tally.whole),

@@ -10,7 +10,7 @@ import ./event_log { EventLog }
 import ./holdings { Holding, holds }
 import ./judging { is_judged_right, with_session_id }
 import ./long_reads { LongRead }
-import ./periods { Period }
+import ./periods { Period, is_in_period }
 import ./state { State }
 import ./tally { Tally }
 import ./verdicts { Catalog }
@@ -42,8 +42,8 @@ pub proof fn use_is_credited_once(
 
 // Whether an event belongs in this library's report of one of the period's months.
 spec fn is_credited_in(event: Event, state: State, library: Text, period: Period) -> Bool {
-  month = time.date(event.at).year_month()
-  period.from <= month <= period.through and is_credited(event, state, library, month)
+  is_in_period(event, period)
+    and is_credited(event, state, library, time.date(event.at).year_month())
 }
 
 // A session ID's events are read once, however many of the period's months they're in.
@@ -95,7 +95,7 @@ pub fn of_library(
 
   // A robot may have used more IDs than can be held. Reading every event needs no list of them.
   sessions = state.events.sessions_from(held, period, long_read.room)
-    else return of_whole_log(state.events, catalog, held, period)
+    else return of_whole_log(state.events, catalog, event => belongs(event, held, period))
   var tally = Tally()
   for session in sessions {
     invariant if state.events.is_valid() { has_right_verdicts(tally, state.events, catalog) }
@@ -118,40 +118,14 @@ pub fn of_library(
 }
 
 spec fn is_held(event: Event, held: [Holding], period: Period) -> Bool {
-  period.from <= event.month() <= period.through
+  is_in_period(event, period)
     and any holding in held { holds(holding, event.address, event.date()) }
 }
 
 fn belongs(event: Event, held: [Holding], period: Period) -> Bool {
   claim result == is_held(event, held, period)
 
-  period.from <= event.month() <= period.through
-    and holdings.holder(held, event.address, event.date()) is not none
-}
-
-// Tallies the events that are in this period, and that came from an address in `held`.
-fn of_whole_log(log: EventLog, catalog: Catalog, held: [Holding], period: Period) -> Tally {
-  claim if log.is_valid() {
-    every event: Event {
-      result.events_added().count_of(event)
-        == if log.has(event) and is_held(event, held, period) { 1 } else { 0 }
-    }
-  }
-
-  claim if log.is_valid() { has_right_verdicts(result, log, catalog) }
-
-  proof event_log.valid_log_is_in_order(log)
-  proof judging.no_event_is_repeated(log.all())
-  var tally = Tally()
-  for judged in log.judge_all(catalog) {
-    invariant tally.events_added()
-      == _rest.log()[.._rest.given()].filter(event => is_held(event, held, period))
-    invariant has_right_verdicts(tally, log, catalog)
-
-    if belongs(judged.event, held, period) { tally.add(judged.event, judged.verdict) }
-  }
-
-  tally
+  period.has(event) and holdings.holder(held, event.address, event.date()) is not none
 }
 
 // Adds a session ID's events that are in this period, and that came from an address in `held`.
@@ -198,17 +172,10 @@ fn add_sessions(
 }
 
 // This includes use from addresses that no library held.
-pub fn of_journal(
-  state: State,
-  _: Editor,
-  from: YearMonth,
-  through: YearMonth,
-  _: LongRead,
-) -> Tally {
+pub fn of_journal(state: State, _: Editor, period: Period, _: LongRead) -> Tally {
   // It has each of the period's events once, and no others.
   claim if state.events.is_valid() {
-    result.events_added()
-      == state.events.all().filter(event => from <= time.date(event.at).year_month() <= through)
+    result.events_added() == state.events.all().filter(event => is_in_period(event, period))
   }
 
   claim if state.events.is_valid() {
@@ -217,17 +184,29 @@ pub fn of_journal(
     }
   }
 
-  catalog = state.catalog()
-  var tally = Tally()
-  for judged in state.events.judge_all(catalog) {
-    invariant if state.events.is_valid() {
-      tally.events_added() == _rest.log()[.._rest.given()]
-        .filter(event => from <= time.date(event.at).year_month() <= through)
+  of_whole_log(state.events, state.catalog(), event => period.has(event))
+}
+
+// Judges every event in the log, and tallies those that are wanted.
+fn of_whole_log(log: EventLog, catalog: Catalog, is_wanted: pure fn(Event) -> Bool) -> Tally {
+  claim result.events_added() == log.all().filter(is_wanted)
+  claim if log.is_valid() {
+    every event: Event {
+      result.events_added().count_of(event)
+        == if log.has(event) and is_wanted(event) { 1 } else { 0 }
     }
+  }
 
-    invariant if state.events.is_valid() { has_right_verdicts(tally, state.events, catalog) }
+  claim has_right_verdicts(result, log, catalog)
 
-    if from <= judged.event.month() <= through { tally.add(judged.event, judged.verdict) }
+  proof event_log.valid_log_is_in_order(log)
+  proof judging.no_event_is_repeated(log.all())
+  var tally = Tally()
+  for judged in log.judge_all(catalog) {
+    invariant tally.events_added() == _rest.log()[.._rest.given()].filter(is_wanted)
+    invariant has_right_verdicts(tally, log, catalog)
+
+    if is_wanted(judged.event) { tally.add(judged.event, judged.verdict) }
   }
 
   tally
