@@ -5,6 +5,7 @@ import json { Json }
 import server/auth
 import server/http { Request, Response, Staff }
 import server/verbs { Verbs }
+import ./bad_fields { bad_field }
 import ./names { Label, LibraryId }
 import ./state { database, ApiKey, Role }
 
@@ -24,10 +25,7 @@ fn role_of(form: KeyForm) -> Role {
     (:librarian, some(library)) => :librarian(library)
     (:website, none) => :website
     (:editor, none) => :editor
-    else => fail error.with_field(
-      error.bad_request("is needed for a librarian, and only for one"),
-      "library",
-    )
+    else => fail bad_field("library", "is needed for a librarian, and only for one")
   }
 }
 
@@ -51,7 +49,7 @@ fn issue(admin: Staff<Text>, request: Request, form: KeyForm) -> Response {
   token = auth.new_token()
   database.write(request, admin, (state, tx) => {
     if role is :librarian(library) and not state.libraries.has(library) {
-      fail error.with_field(error.bad_request("isn't registered"), "library")
+      fail bad_field("library", "isn't registered")
     }
 
     id = tx.new_id()

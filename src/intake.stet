@@ -6,6 +6,7 @@ import server/http { Request, Response }
 import server/verbs { Verbs }
 import ./access { Website }
 import ./addresses { Address }
+import ./bad_fields { bad_field }
 import ./event { Action, Event }
 import ./names { WebsiteId }
 import ./state { database }
@@ -45,8 +46,7 @@ fn post(website: Website, request: Request, batch: Batch) -> Response {
     var receipt = Receipt { recorded: 0, already_recorded: 0 }
     for index, form in batch.events {
       if not is_plausible(form.at, tx.now) {
-        refusal = error.bad_request("can't be before 1970, or more than a day from now")
-        fail error.with_field(refusal, "events[{index}].at")
+        fail bad_field("events[{index}].at", "can't be before 1970, or more than a day from now")
       }
 
       match state.events.record(event_of(form)) {

@@ -1,7 +1,7 @@
 // The months that a report covers.
-import error
 import json { Json }
 import time { YearMonth }
+import ./bad_fields { bad_field, ends_before_it_starts }
 import ./event { Event }
 
 // Both months are included.
@@ -19,9 +19,7 @@ pub fn Period.has(self, event: Event) -> Bool {
 }
 
 pub fn Period.check_order(self) {
-  if @through < @from {
-    fail error.with_field(error.bad_request("can't be earlier than from"), "through")
-  }
+  if @through < @from { fail ends_before_it_starts() }
 }
 
 const max_months = 36
@@ -33,7 +31,6 @@ pub fn Period.check(self) {
 
   @check_order()
   if @from.months_until(@through) >= max_months {
-    refusal = error.bad_request("can't make the period longer than {max_months} months")
-    fail error.with_field(refusal, "through")
+    fail bad_field("through", "can't make the period longer than {max_months} months")
   }
 }

@@ -1,7 +1,7 @@
 // Reads a request's query, and checks its names.
-import error
 import url
 import server/http { Request }
+import ./bad_fields { bad_field }
 
 fn parameters(request: Request) -> List<url.Param> {
   (_, query) = request.target().cut('?')
@@ -12,9 +12,7 @@ fn parameters(request: Request) -> List<url.Param> {
 // time. `hint` tells the caller what they can send instead.
 pub fn refuse_other_parameters(request: Request, known: [Text], hint: Literal) {
   for sent in parameters(request) {
-    if not known.has(sent.name) {
-      fail error.with_field(error.bad_request("isn't known; {hint}"), sent.name)
-    }
+    if not known.has(sent.name) { fail bad_field(sent.name, "isn't known; {hint}") }
   }
 }
 
@@ -22,9 +20,7 @@ pub fn refuse_other_parameters(request: Request, known: [Text], hint: Literal) {
 // every combination of a scene's words in a route's typed inputs, and three is too many for it.
 pub fn parameter(request: Request, name: Str) -> Text? {
   found = parameters(request).filter(sent => sent.name == name)
-  if found.size > 1 {
-    fail error.with_field(error.bad_request("can only be given once"), name)
-  }
+  if found.size > 1 { fail bad_field(name, "can only be given once") }
 
   found.first()?.value
 }

@@ -6,6 +6,7 @@ import server/http { Request, Response, Staff }
 import server/verbs { Verbs }
 import ./access { Librarian }
 import ./addresses { Range }
+import ./bad_fields { ends_before_it_starts }
 import ./holdings { Holding }
 import ./state { database, State }
 
@@ -29,9 +30,7 @@ fn holding_of(library: Str, form: RangeForm) -> Holding {
     "must be like 192.0.2.0/24, 192.0.2.10-192.0.2.50 or 192.0.2.7",
   )
 
-  if form.through is some(last) and last < form.from {
-    fail error.with_field(error.bad_request("can't be earlier than from"), "through")
-  }
+  if form.through is some(last) and last < form.from { fail ends_before_it_starts() }
 
   Holding { library, range, from: form.from, through: form.through }
 }

@@ -8,6 +8,7 @@ import server/slots
 import server/verbs { Verbs }
 import ./access { Librarian }
 import ./archive { Statement }
+import ./bad_fields { bad_field }
 import ./changes
 import ./long_reads
 import ./names { StatementId }
@@ -90,7 +91,7 @@ fn save(
   period = form.read()
   period.check()
   if period.through >= time.date(Clock.now()).year_month() {
-    fail error.with_field(error.bad_request("must be a month that has ended"), "through")
+    fail bad_field("through", "must be a month that has ended")
   }
 
   if database.state().archive.is_new((librarian.library, id), period) {
