@@ -3,7 +3,7 @@ import error
 import server/store
 import ./periods { Period }
 import ./renewals { RenewalReport }
-import ./reports { ArticleRow }
+import ./report_rows { ArticleRow }
 
 // A library's id, and then that of one of its statements.
 pub type Key = (Text, Text)

@@ -3,8 +3,8 @@
 import json { Json }
 import time { Year, YearMonth }
 import ./names { Doi }
-import ./renewals { MonthRow, RenewalReport }
-import ./reports { ArticleRow, YearRow }
+import ./renewals { RenewalReport }
+import ./report_rows { ArticleRow, MonthRow, YearRow }
 import ./tally { Counts, Exclusions }
 
 data CountsChange is Json { abstract_views: Int, downloads: Int, unique_reads: Int, refusals: Int }

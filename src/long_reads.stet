@@ -12,6 +12,7 @@ pub const limits = http.Options { time_limit: 10m, slow: :finish, memory: 1 << 3
 // of the moment `began`.
 pub check LongRead { pub readonly began: Moment, pub readonly room: Room }
 
+// Other requests get their turns while `work` runs, so encode a large reply in there too.
 pub fn read<T: Copy + Owned>(
   request: Request,
   work: pure fn(State, LongRead) -> T fails error.Error allowing marks.Rows,

@@ -24,7 +24,7 @@
 //   `usage.of_library`. See the claims in renewals.stet and tally.stet, and the model in
 //   usage.tests.
 // - A row shows another article's DOI, or mixes two articles' titles, years and DOIs. The claims on
-//   `reports.article_rows` and `changes.article_changes` rule that out.
+//   `report_rows.article_rows` and `changes.article_changes` rule that out.
 // - A DOI changes a figure. Events are judged against `State.catalog`, which has only versions and
 //   ids, and the model in usage.tests sets, corrects and removes DOIs.
 // - A robot's session IDs fill a report's memory. The claim on `EventLog.sessions_from` limits what
@@ -47,11 +47,12 @@ import ./catalog
 import ./explanations
 import ./intake
 import ./libraries
+import ./monthly_reports
 import ./ranges
 import ./renewals
-import ./reports
 import ./state { database }
 import ./statements
+import ./totals
 
 fn add_routes(edit router: http.Router<Text>) {
   api_keys.add_routes(edit router)
@@ -59,10 +60,11 @@ fn add_routes(edit router: http.Router<Text>) {
   explanations.add_routes(edit router)
   intake.add_routes(edit router)
   libraries.add_routes(edit router)
+  monthly_reports.add_routes(edit router)
   ranges.add_routes(edit router)
   renewals.add_routes(edit router)
-  reports.add_routes(edit router)
   statements.add_routes(edit router)
+  totals.add_routes(edit router)
   router.health("/healthz", () => true)
 }
 

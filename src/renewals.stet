@@ -7,33 +7,16 @@ import server/verbs { Verbs }
 import ./access { Librarian }
 import ./long_reads { LongRead }
 import ./periods { Period }
+import ./publication_years { year_rows }
 import ./queries { refuse_other_parameters }
-import ./reports { ArticleRow, YearRow, article_rows, year_rows }
+import ./report_rows { ArticleRow, MonthRow, YearRow, article_rows, has_own_figures, month_rows }
 import ./spreadsheet
 import ./state { database, State }
-import ./tally { Counts, Exclusions, Figures, Tally, add_up_to, are_figures_of, in_month }
+import ./tally { Counts, Exclusions, Figures, add_up_to, are_figures_of }
 import ./usage
 
 pub fn add_routes(edit router: http.Router<Text>) {
   router.with(long_reads.limits, group => group.read("GET /libraries/:library/usage", show))
-}
-
-// Statements have saved these with their figures as three fields, so they can't hold a `Figures`.
-pub data MonthRow is Json { month: YearMonth, events: Size, counted: Counts, excluded: Exclusions }
-
-spec fn has_own_figures(row: MonthRow, tally: Tally) -> Bool {
-  MonthRow { month, events, counted, excluded } = row
-  are_figures_of(Figures { events, counted, excluded }, in_month(tally.added, month))
-}
-
-// Returns a row for each month in order, even one with no events.
-fn month_rows(tally: Tally, period: Period) -> List<MonthRow> {
-  claim every row in result { has_own_figures(row, tally) }
-
-  period.from.through(period.through).map(month => {
-    Figures { events, counted, excluded } = (tally.by_month.get(month) else Figures {})
-    MonthRow { month, events, counted, excluded }
-  })
 }
 
 pub data RenewalReport is Json {

@@ -1,6 +1,6 @@
 // Writes a report's articles as CSV. The csv library marks and quotes more fields than our format
 // does, so it isn't used.
-import ./reports { ArticleRow }
+import ./report_rows { ArticleRow }
 
 const header = "article,title,publication_year,abstract_views,downloads,unique_reads,refusals"
 
