@@ -61,6 +61,11 @@ pub Librarian is verbs.Caller<Text> {
   }
 }
 
+// Only an admin gets this far with a library that isn't registered.
+pub fn refuse_unknown_library(librarian: Librarian) {
+  if not database.state().libraries.has(librarian.library) { fail error.not_found() }
+}
+
 // The journal's website, which publishes the articles and reports their use.
 pub check Website { pub readonly caller: SignedIn<Text> }
 

@@ -2,7 +2,7 @@
 import error
 import server/store
 import ./periods { Period }
-import ./renewals { RenewalReport }
+import ./renewal_report { RenewalReport }
 import ./report_rows { ArticleRow }
 
 // A library's id, and then that of one of its statements.

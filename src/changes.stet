@@ -3,7 +3,7 @@
 import json { Json }
 import time { Year, YearMonth }
 import ./names { Doi }
-import ./renewals { RenewalReport }
+import ./renewal_report { RenewalReport }
 import ./report_rows { ArticleRow, MonthRow, YearRow }
 import ./tally { Counts, Exclusions }
 

@@ -21,7 +21,7 @@
 // - A statement mixes two moments, or its changes don't lead to today's figures. Each is worked out
 //   in one read of the store, changes.stet has claims, and usage.tests adds up every figure.
 // - A renewal report disagrees with the monthly ones, or doesn't add up. Both come from
-//   `usage.of_library`. See the claims in renewals.stet and tally.stet, and the model in
+//   `usage.of_library`. See the claims in renewal_report.stet and tally.stet, and the model in
 //   usage.tests.
 // - A row shows another article's DOI, or mixes two articles' titles, years and DOIs. The claims on
 //   `report_rows.article_rows` and `changes.article_changes` rule that out.

@@ -1,4 +1,5 @@
 // Reads a request's query, and checks its names.
+import error
 import url
 import server/http { Request }
 import ./bad_fields { bad_field }
@@ -23,4 +24,11 @@ pub fn parameter(request: Request, name: Str) -> Text? {
   if found.size > 1 { fail bad_field(name, "can only be given once") }
 
   found.first()?.value
+}
+
+pub type Format = json | csv
+
+pub fn format_in(request: Request) -> Format {
+  format = Format.from_name(parameter(request, "format") else return :json)
+  error.check_field("format", format, "must be json or csv")
 }

@@ -1,10 +1,15 @@
 // Writes a report's articles as CSV. The csv library marks and quotes more fields than our format
 // does, so it isn't used.
+import server/http { Response }
 import ./report_rows { ArticleRow }
 
 const header = "article,title,publication_year,abstract_views,downloads,unique_reads,refusals"
 
-pub fn of_articles(articles: [ArticleRow], has_doi_column: Bool) -> Text {
+pub fn reply(articles: [ArticleRow], has_doi_column: Bool) -> Response {
+  http.bytes(200, "text/csv; charset=utf-8", of_articles(articles, has_doi_column).into_bytes())
+}
+
+fn of_articles(articles: [ArticleRow], has_doi_column: Bool) -> Text {
   var sheet: Text = header
   sheet.add(if has_doi_column { ",doi\r\n" } else { "\r\n" })
   for row in articles {

@@ -6,15 +6,16 @@ import time { YearMonth }
 import server/http { Request, Response }
 import server/slots
 import server/verbs { Verbs }
-import ./access { Librarian }
+import ./access { Librarian, refuse_unknown_library }
 import ./archive { Statement }
 import ./bad_fields { bad_field }
 import ./changes
 import ./long_reads
 import ./names { StatementId }
 import ./periods { Period }
-import ./queries { refuse_other_parameters }
-import ./renewals { RenewalReport, refuse_unknown_library }
+import ./queries { Format, format_in, refuse_other_parameters }
+import ./renewal_report { RenewalReport }
+import ./spreadsheet
 import ./state { database }
 
 pub fn add_routes(edit router: http.Router<Text>) {
@@ -52,12 +53,12 @@ fn view(id: Str, take statement: Statement) -> StatementView {
   StatementView { id, issued_at, report: Flat(report) }
 }
 
-fn send_saved(librarian: Librarian, request: Request, id: Str, form: renewals.Format) -> Response {
+fn send_saved(librarian: Librarian, request: Request, id: Str, form: Format) -> Response {
   database.read(request, state => {
     statement = error.found(state.archive.get((librarian.library, id)))
     match form {
       :json => http.json_of(200, view(id, statement))
-      :csv => statement.report.as_csv(statement.has_doi_column)
+      :csv => spreadsheet.reply(statement.report.articles, statement.has_doi_column)
     }
   })
 }
@@ -65,7 +66,7 @@ fn send_saved(librarian: Librarian, request: Request, id: Str, form: renewals.Fo
 fn show(librarian: Librarian, request: Request, id: StatementId) -> Response {
   refuse_unknown_library(librarian)
   refuse_other_parameters(request, ["format"], "use format")
-  send_saved(librarian, request, id, renewals.format_in(request))
+  send_saved(librarian, request, id, format_in(request))
 }
 
 fn show_changes(librarian: Librarian, request: Request, id: StatementId) -> Response {
@@ -73,7 +74,7 @@ fn show_changes(librarian: Librarian, request: Request, id: StatementId) -> Resp
   refuse_any_parameter(request)
   long_reads.read(request, (state, long_read) => {
     issued = error.found(state.archive.get((librarian.library, id))).report
-    today = renewals.report(state, librarian, issued.period(), long_read)
+    today = renewal_report.of_library(state, librarian, issued.period(), long_read)
     http.json_of(200, changes.between(today, issued))
   })
 }
@@ -96,7 +97,7 @@ fn save(
 
   if database.state().archive.is_new((librarian.library, id), period) {
     (statement, created) = long_reads.read(request, (state, long_read) => {
-      report = renewals.report(state, librarian, period, long_read)
+      report = renewal_report.of_library(state, librarian, period, long_read)
       draft = Statement { issued_at: long_read.began, report, has_doi_column: true }
       (draft, http.json_of(201, view(id, draft)))
     })
