@@ -1,7 +1,6 @@
 // Every event that the website has posted. The log only grows, so it's kept on disk.
 part reading
 
-import runtime
 import time { Date }
 import server/store
 import ./addresses { Address }
@@ -9,6 +8,7 @@ import ./event { Event }
 import ./holdings { Holding, holds }
 import ./judging { Judge, is_judged_right, judges, with_session_id }
 import ./periods { Period, is_in_period }
+import ./session_ids { Room, SessionIds, memory_for }
 import ./sessions { in_log_order }
 import ./verdicts { Catalog, Judged }
 
@@ -52,10 +52,10 @@ pub fn EventLog.find(self, id: Str) -> Event? {
   event
 }
 
-// What `sessions_from` is meant to find. A proof can't see into an index on disk.
-pub spec fn EventLog.has_no_other_sessions(
+// What `session_ids_from` is meant to find. A proof can't see into an index on disk.
+pub spec fn EventLog.has_no_other_session_ids(
   self,
-  sessions: Set<Text>,
+  ids: Set<Text>,
   held: [Holding],
   period: Period,
 ) -> Bool {
@@ -63,61 +63,32 @@ pub spec fn EventLog.has_no_other_sessions(
     if @has(event)
         and is_in_period(event, period)
         and any holding in held { holds(holding, event.address, event.date()) } {
-      sessions.has(event.session)
+      ids.has(event.session)
     }
   }
 }
 
-// The memory in which a report may hold session IDs, in bytes. The most is over a million UUIDs.
-pub type Room = Int where 0 <= it <= max_room
-
-const max_room = 128 << 20
-const overhead_per_id = 80
-
-// A small server has less to spare.
-pub fn room_for_ids() -> Room {
-  limit = runtime.read(:memory_limit) else return max_room
-  min(limit / 16, max_room)
-}
-
 // Returns the session IDs that have an event in this period from an address in `held`, on a date
 // when it was held, or none if they don't fit in `room`.
-pub fn EventLog.sessions_from(self, held: [Holding], period: Period, room: Room) -> Set<Text>? {
-  // A report holds these all at once, so they have to leave most of its memory free. Each takes
-  // about 80 bytes besides its own.
-  claim if result is some(found) { found.keys().sum(id => id.size + 80) <= 128 << 20 }
+pub fn EventLog.session_ids_from(self, held: [Holding], period: Period, room: Room) -> Set<Text>? {
+  // A report holds these all at once, so they have to leave most of its memory free.
+  claim if result is some(ids) { memory_for(ids.keys()) <= 128 << 20 }
 
-  var sessions = Set<Text>(), bytes = 0
+  var found = SessionIds()
   for date in period.from.first_day().through(period.through.last_day()) {
-    invariant bytes == sessions.keys().sum(id => id.size + 80) and bytes <= room
-
     for holding in held {
       if not holding.is_in_force(date) { continue }
       for row in @rows
           .all_by(it => it.origin)
           .from((date, holding.range.first))
           .through((date, holding.range.last)) {
-        invariant bytes == sessions.keys().sum(id => id.size + 80) and bytes <= room
-
-        id = row.key().0
-        if sessions.add(id) { bytes += id.size + overhead_per_id }
-        if bytes > room { return none }
+        found.add(row.key().0)
+        if found.bytes > room { return none }
       }
     }
   }
 
-  // A long period's sessions are read sooner in the disk's order. There may be a million, so
-  // they're moved and not copied.
-  var ids = sessions.into_list(), in_order = Set<Text>()
-  ids.sort()
-  spec sorted = ids
-  for at, id in take ids {
-    invariant in_order.keys().sum(it => it.size + 80) <= sorted[..at].sum(it => it.size + 80)
-
-    in_order.put(id)
-  }
-
-  in_order
+  found.into_disk_order()
 }
 
 // Every event, in the order of their keys.
@@ -129,21 +100,21 @@ pub proof fn valid_log_is_in_order(log: EventLog) {
 }
 
 // Gives each event that has this session ID, with its verdict.
-pub fn EventLog.judge_sessions(self, session: Str, catalog: Catalog) -> Reading {
+pub fn EventLog.judge_sessions(self, session_id: Str, catalog: Catalog) -> Reading {
   claim result.given() == 0 and identical(result.catalog, catalog)
-  claim if @is_valid() { result.log() == with_session_id(@all(), session) }
+  claim if @is_valid() { result.log() == with_session_id(@all(), session_id) }
 
-  spec entries = @rows.entries().filter(entry => entry.0.0 == session)
-  rows = @rows.all().under(session)
+  spec entries = @rows.entries().filter(entry => entry.0.0 == session_id)
+  rows = @rows.all().under(session_id)
   prove every key: Key {
-    rows.rows_left().get(key) == if key.0 == session { @rows.row(key) } else { none }
+    rows.rows_left().get(key) == if key.0 == session_id { @rows.row(key) } else { none }
   }
 
   Reading(rows, proof_only(entries), catalog)
 }
 
 // The same for every event. This reads the files straight through, which is several times faster
-// than looking up each session.
+// than looking up each session ID.
 pub fn EventLog.judge_all(self, catalog: Catalog) -> Reading {
   claim result.given() == 0 and identical(result.catalog, catalog)
   claim result.log() == @all()

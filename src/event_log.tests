@@ -2,6 +2,7 @@ import time { YearMonth }
 import ./addresses { Range }
 import ./names { WebsiteId }
 import ./samples { address_of, event_at, holding, is_allowed, range_of }
+import ./session_ids { max_room }
 import ./state { State }
 
 // Only this module can reach the table, so the rule about it in `State.rules` is broken here.
@@ -20,9 +21,9 @@ test "an event can be added or sent again, but not edited or removed" {
 
 fn month(text: Str) -> YearMonth { YearMonth.parse(text) else panic("not a month") }
 
-// The proof that a library's report misses no event supposes that `sessions_from` misses no
-// session. If it found any more, the report would spend its time on other libraries' readers.
-test "the index finds just the sessions that used a range in a month, while it was held" {
+// The proof that a library's report misses no event supposes that `session_ids_from` misses no
+// session ID. If it found any more, the report would spend its time on other libraries' readers.
+test "the index finds just the session IDs that used a range in a month, while it was held" {
   dates = ["2026-12-31", "2027-01-01", "2027-01-02", "2027-01-30", "2027-01-31", "2027-02-01"]
   start = each(0..dates.size)
   (from, through) = (dates[start], dates.get(each(start..dates.size + 1)))
@@ -63,7 +64,8 @@ test "the index finds just the sessions that used a range in a month, while it w
       ] {
         expected = own.filter(((_, _, at)) => earliest <= at[..7] <= latest)
         period = Period { from: month(earliest), through: month(latest) }
-        expect log.sessions_from(held, period, max_room) == Set.of(expected.map(((id, _, _)) => id))
+        expect log.session_ids_from(held, period, max_room)
+          == Set.of(expected.map(((id, _, _)) => id))
       }
     }
   }
@@ -84,6 +86,8 @@ test "the search gives up just when a library's own session IDs don't fit" (
   period = Period { from: month("1970-01"), through: month("1970-01") }
   ids = Set.of(visits.filter(((_, is_own)) => is_own).map(((session, _)) => "{session}"))
   needed = ids.keys().sum(id => id.size + 80)
-  expect log.sessions_from(held, period, needed) == ids
-  if needed > 0 { expect log.sessions_from(held, period, needed - 1) is none }
+  expect log.session_ids_from(held, period, needed) == ids
+  if needed > 0 {
+    expect log.session_ids_from(held, period, needed - 1) is none
+  }
 }

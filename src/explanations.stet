@@ -78,13 +78,13 @@ fn explain(state: State, id: Str, _: LongRead) -> Explanation {
   }
 }
 
-fn find_judged(log: EventLog, session: Str, id: Str, catalog: Catalog) -> Judged {
+fn find_judged(log: EventLog, session_id: Str, id: Str, catalog: Catalog) -> Judged {
   claim result.event.id == id
   claim if log.is_valid() { is_judged_right(result, log.all(), catalog) }
 
   proof event_log.valid_log_is_in_order(log)
-  proof judging.an_id_is_a_log(log.all(), session, catalog)
-  for judged in log.judge_sessions(session, catalog) {
+  proof judging.an_id_is_a_log(log.all(), session_id, catalog)
+  for judged in log.judge_sessions(session_id, catalog) {
     if judged.event.id == id { return judged }
   }
 

@@ -11,8 +11,8 @@ pub proof fn no_event_is_repeated(log: [Event]) {
   }
 }
 
-pub spec fn with_session_id(log: [Event], session: Text) -> [Event] {
-  log.filter(event => event.session == session)
+pub spec fn with_session_id(log: [Event], session_id: Text) -> [Event] {
+  log.filter(event => event.session == session_id)
 }
 
 // Whether an event has its own verdict, given the whole of its session in the log.
@@ -70,11 +70,11 @@ proof fn other_sessions_are_ignored(
 }
 
 // This is why one session ID's events can be read and judged without the others.
-pub proof fn an_id_is_a_log(log: [Event], session: Text, catalog: Catalog) {
-  claim if in_log_order(log) { in_log_order(with_session_id(log, session)) }
+pub proof fn an_id_is_a_log(log: [Event], session_id: Text, catalog: Catalog) {
+  claim if in_log_order(log) { in_log_order(with_session_id(log, session_id)) }
   claim if in_log_order(log) {
     every judged: Judged {
-      if is_judged_right(judged, with_session_id(log, session), catalog) {
+      if is_judged_right(judged, with_session_id(log, session_id), catalog) {
         is_judged_right(judged, log, catalog)
       }
     }
@@ -82,11 +82,11 @@ pub proof fn an_id_is_a_log(log: [Event], session: Text, catalog: Catalog) {
 
   // In the log's order, an ID's events are all together.
   if in_log_order(log) {
-    from = log.find_where(event => event.session >= session) else log.size
-    to = log.find_where(event => event.session > session) else log.size
-    prove with_session_id(log[..from], session).size == 0
-    prove with_session_id(log[to..], session).size == 0
-    prove with_session_id(log[from..to], session) == log[from..to]
+    from = log.find_where(event => event.session >= session_id) else log.size
+    to = log.find_where(event => event.session > session_id) else log.size
+    prove with_session_id(log[..from], session_id).size == 0
+    prove with_session_id(log[to..], session_id).size == 0
+    prove with_session_id(log[from..to], session_id) == log[from..to]
     prove every judged: Judged {
       if is_judged_right(judged, log[from..to], catalog) { is_judged_right(judged, log, catalog) }
     } by {

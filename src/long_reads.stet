@@ -3,7 +3,7 @@ import error
 import tasks
 import server/http { Request }
 import server/marks
-import ./event_log { Room, room_for_ids }
+import ./session_ids { Room, room_for_ids }
 import ./state { database, State }
 
 pub const limits = http.Options { time_limit: 10m, slow: :finish, memory: 1 << 30 }

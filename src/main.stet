@@ -27,8 +27,8 @@
 //   `report_rows.article_rows` and `changes.article_changes` rule that out.
 // - A DOI changes a figure. Events are judged against `State.catalog`, which has only versions and
 //   ids, and the model in usage.tests sets, corrects and removes DOIs.
-// - A robot's session IDs fill a report's memory. The claim on `EventLog.sessions_from` limits what
-//   they take, and slow/most_sessions.py tries millions.
+// - A robot's session IDs fill a report's memory. The claim on `EventLog.session_ids_from` limits
+//   what they take, and slow/most_sessions.py tries millions.
 // - The store ends a report before its time limit. Each needs a `LongRead`, and long_reads.stet
 //   starts those again.
 // - Saving a statement makes a valid write fail. Statements are saved one at a time, `main` gives

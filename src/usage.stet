@@ -65,12 +65,11 @@ pub fn of_library(
     }
   }
 
-  // It has all of those, unless the disk's index misses a session, which only tests can rule out.
+  // It has all of those, unless the disk's index misses an ID, which only tests can rule out.
   claim if state.events.is_valid() {
-    any EventLog.sessions_from(_, searched, asked, _) returned found {
+    any EventLog.session_ids_from(_, searched, asked, _) returned found {
       if found is none
-          or (found is some(sessions)
-            and state.events.has_no_other_sessions(sessions, searched, asked)) {
+          or (found is some(ids) and state.events.has_no_other_session_ids(ids, searched, asked)) {
         every event: Event {
           if state.events.has(event) and is_credited_in(event, state, librarian.library, period) {
             result.events_added().count_of(event) == 1
@@ -94,14 +93,14 @@ pub fn of_library(
   catalog = state.catalog()
 
   // A robot may have used more IDs than can be held. Reading every event needs no list of them.
-  sessions = state.events.sessions_from(held, period, long_read.room)
+  ids = state.events.session_ids_from(held, period, long_read.room)
     else return of_whole_log(state.events, catalog, event => belongs(event, held, period))
   var tally = Tally()
-  for session in sessions {
+  for session_id in ids {
     invariant if state.events.is_valid() { has_right_verdicts(tally, state.events, catalog) }
     invariant if state.events.is_valid() {
       every event: Event {
-        is_done = sessions.has(event.session) and not _rest.has(event.session)
+        is_done = ids.has(event.session) and not _rest.has(event.session)
         tally.events_added().count_of(event)
           == if is_done and state.events.has(event) and is_held(event, held, period) {
             1
@@ -111,7 +110,7 @@ pub fn of_library(
       }
     }
 
-    add_sessions(edit tally, state.events, catalog, session, held, period)
+    add_sessions(edit tally, state.events, catalog, session_id, held, period)
   }
 
   tally
@@ -133,13 +132,13 @@ fn add_sessions(
   edit tally: Tally,
   log: EventLog,
   catalog: Catalog,
-  session: Str,
+  session_id: Str,
   held: [Holding],
   period: Period,
 ) {
   claim if log.is_valid() {
     every event: Event {
-      is_new = event.session == session and log.has(event) and is_held(event, held, period)
+      is_new = event.session == session_id and log.has(event) and is_held(event, held, period)
       tally.events_added().count_of(event)
         == (old tally).events_added().count_of(event) + if is_new { 1 } else { 0 }
     }
@@ -149,11 +148,11 @@ fn add_sessions(
     has_right_verdicts(tally, log, catalog)
   }
 
-  spec events = with_session_id(log.all(), session)
+  spec events = with_session_id(log.all(), session_id)
   proof event_log.valid_log_is_in_order(log)
   proof judging.no_event_is_repeated(log.all())
-  proof judging.an_id_is_a_log(log.all(), session, catalog)
-  for judged in log.judge_sessions(session, catalog) {
+  proof judging.an_id_is_a_log(log.all(), session_id, catalog)
+  for judged in log.judge_sessions(session_id, catalog) {
     invariant if log.is_valid() { _rest.log() == events }
     invariant if log.is_valid() {
       tally.events_added()
