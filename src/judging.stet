@@ -151,12 +151,6 @@ fn has_just_crawled(events: [Event]) -> Bool {
   behavior.is_in_time_order(latest) and behavior.is_crawler(latest)
 }
 
-// This is why the rest of a session needn't be seen once its start is a crawler's.
-pub proof fn a_crawler_stays_one(events: [Event], seen: Size) {
-  require seen <= events.size
-  claim if crawls(events[..seen]) { crawls(events) }
-}
-
 // Takes the log's next event, and returns those that can now be judged.
 pub fn Judge.add(edit self, event: Event, catalog: Catalog) -> List<Judged> {
   proved require @taken() < @log.size and event == @log[@taken()]

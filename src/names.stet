@@ -8,7 +8,8 @@ pub type LibraryId = Slug
 pub type ArticleId = Slug
 pub type StatementId = Slug
 
-// The website's own name for something, such as a DOI for a version. It's compared exactly.
+// The website's own name for an event or a version, or one of its session IDs. It's compared
+// exactly.
 pub type WebsiteId = Text where 1 <= it.size <= 256
 
 // Text for people to read, such as a library's name.
