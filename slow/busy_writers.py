@@ -12,8 +12,8 @@ import time
 from concurrent.futures import ThreadPoolExecutor
 
 from own_server import own_server
-from largest import call, download, fetch, longest_id, post
-from many_sessions import DAY, FIRST_QUARTER, STATEMENTS, open_journal
+from harness import call, fetch
+from steps import DAY, FIRST_QUARTER, STATEMENTS, download, longest_id, open_journal, post
 
 ARTICLES = 80_000
 DECEMBER_1 = 334 * DAY

@@ -6,7 +6,8 @@ It takes over a minute, so the gate leaves it out. To run it:
     stet build && slow/longest_session.py tmp/main
 """
 from own_server import own_server
-from largest import JANUARY_2026, add_library, call, download, post
+from harness import call
+from steps import JANUARY_2026, add_library, download, post
 
 JANUARY_2014 = 1_388_534_400
 EVENTS = 2_200_000

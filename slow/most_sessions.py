@@ -11,8 +11,8 @@ import uuid
 from concurrent.futures import ThreadPoolExecutor
 
 from own_server import own_server
-from largest import call, fetch, post
-from many_sessions import DAY, FIRST_QUARTER, RENEWAL_REPORT, STATEMENTS, figures, open_journal, view
+from harness import call, fetch
+from steps import DAY, FIRST_QUARTER, RENEWAL_REPORT, STATEMENTS, figures, open_journal, post, view
 
 
 def fill(views, id_size):

@@ -6,7 +6,7 @@ import sys
 import tempfile
 
 sys.path.insert(0, os.path.join(os.path.dirname(__file__), "..", "test"))
-from largest import start
+from harness import Server
 
 
 @contextlib.contextmanager
@@ -16,9 +16,5 @@ def own_server():
         with socket.create_server(("127.0.0.1", 0)) as probe:
             port = probe.getsockname()[1]
         os.environ.update(PROGRAM=sys.argv[1], DATA=data, PORT=str(port), URL=f"http://127.0.0.1:{port}")
-        server = start()
-        try:
+        with Server():
             yield
-        finally:
-            server.kill()
-            server.wait()

@@ -8,7 +8,8 @@ It takes over a minute, so the gate leaves it out. To run it:
 from concurrent.futures import ThreadPoolExecutor
 
 from own_server import own_server
-from largest import THREE_YEARS, add_library, call, download, fetch, longest_doi, post, usage_path
+from harness import call, fetch
+from steps import THREE_YEARS, add_library, download, longest_doi, post, usage_path
 
 ARTICLES = 80_000
 STATEMENT = "/libraries/wide/statements/all"

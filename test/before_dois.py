@@ -7,9 +7,9 @@ one download and the statement q1. AS_ISSUED is what that build replied.
 import pathlib
 import zipfile
 
-from largest import call, download, fetch, post, restart, start
+from harness import Server, call, fetch
+from steps import STATEMENTS, download, post
 
-STATEMENTS = "/libraries/eth/statements"
 JANUARY = {"from": "2026-01", "through": "2026-01"}
 COUNTED = '"counted":{"abstract_views":0,"downloads":1,"unique_reads":1,"refusals":0}'
 FIGURES = '"events":1,' + COUNTED + ',"excluded":{"crawler":0,"double_click":0,"unknown_version":0}'
@@ -32,8 +32,7 @@ def check_old_statement():
 with zipfile.ZipFile(pathlib.Path(__file__).with_suffix(".zip")) as saved:
     saved.extractall()
 
-server = start()
-try:
+with Server() as server:
     knots = {"title": "On knots", "publication_year": 2025, "versions": ["k.v1"]}
     assert call("GET", "/articles/k") == {"id": "k", **knots}
     check_old_statement()
@@ -42,10 +41,8 @@ try:
     assert not call("GET", f"{STATEMENTS}/q1/changes")["changed"]
     call("PUT", f"{STATEMENTS}/q2", JANUARY)
     post([download("2", "b", 0, "k.v1", "192.0.2.7")])
-    server = restart(server)
+    server.kill_and_restart()
 
     check_old_statement()
     assert [row["doi"] for row in call("GET", f"{STATEMENTS}/q1/changes")["articles"]] == ["10.5555/Knots"]
     assert fetch("GET", f"{STATEMENTS}/q2?format=csv")[1].endswith(b",doi\r\nk,On knots,2025,0,1,1,0,10.5555/Knots\r\n")
-finally:
-    server.kill()

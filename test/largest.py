@@ -1,64 +1,10 @@
 #!/usr/bin/env python3
 """Sends the largest requests and a large month to the built server, kills it, and reads reports."""
-import json
-import os
-import subprocess
-import time
-import urllib.request
+from harness import Server, call, fetch
+from steps import THREE_YEARS, add_library, download, longest_doi, longest_id, post, report_times, usage_path
 
-TOKEN = "an-admin-token-for-the-script"
-JANUARY_2026 = 1_767_225_600
 READERS = 50_000
 CRAWLER_EVENTS = 100_000
-THREE_YEARS = {"from": "2023-04", "through": "2026-03"}
-
-
-def start():
-    settings = dict(os.environ, ADMIN_TOKENS=f"root:{TOKEN}")
-    server = subprocess.Popen([os.environ["PROGRAM"]], env=settings, stdout=subprocess.PIPE)
-    assert server.stdout.readline(), "the server didn't start"
-    return server
-
-
-def fetch(method, path, body=None):
-    request = urllib.request.Request(
-        os.environ["URL"] + path,
-        data=None if body is None else json.dumps(body).encode(),
-        headers={"authorization": f"Bearer {TOKEN}", "content-type": "application/json"},
-        method=method,
-    )
-    with urllib.request.build_opener(urllib.request.ProxyHandler({})).open(request, timeout=120) as reply:
-        return reply.status, reply.read()
-
-
-def call(method, path, body=None):
-    return json.loads(fetch(method, path, body)[1])
-
-
-def longest_id(number):
-    """Returns 256 bytes that take nearly six times as many in JSON."""
-    return f"{number:04}".ljust(256, "\x01")
-
-
-def longest_doi(number):
-    return f"10.{number}/".ljust(256, "\x01")
-
-
-def download(event_id, session, second, version, address="2001:db8::1"):
-    return {
-        "id": event_id,
-        "session": session,
-        "at": time.strftime("%Y-%m-%dT%H:%M:%SZ", time.gmtime(JANUARY_2026 + second)),
-        "action": "download",
-        "version": version,
-        "address": address,
-    }
-
-
-def post(events):
-    for at in range(0, len(events), 1000):
-        batch = events[at : at + 1000]
-        assert call("POST", "/events", {"events": batch})["recorded"] == len(batch)
 
 
 def fill():
@@ -76,10 +22,6 @@ def fill():
         post([download(f"{version}-{n}", f"reader-{n}", n * 50, version) for n in range(READERS)])
 
 
-def usage_path(library):
-    return f"/libraries/{library}/usage?from={THREE_YEARS['from']}&through={THREE_YEARS['through']}"
-
-
 def check():
     assert fetch("PUT", "/libraries/eth/statements/busy", THREE_YEARS)[0] == 201
     assert not call("GET", "/libraries/eth/statements/busy/changes")["changed"]
@@ -91,24 +33,6 @@ def check():
         assert report["excluded"]["crawler"] == CRAWLER_EVENTS, path
         assert [row.get("doi") for row in report["articles"]] == [None, longest_doi(0)], path
     assert call("GET", "/events/crawl-0") == {"status": "excluded", "reason": "crawler"}
-
-
-def add_library(library, addresses, since="2020-01-01", through=None):
-    call("PUT", f"/libraries/{library}", {"name": library})
-    call("POST", f"/libraries/{library}/ranges", {"addresses": addresses, "from": since, "through": through})
-
-
-def timed(*paths):
-    began = time.monotonic()
-    for path in paths:
-        fetch("GET", path)
-    return time.monotonic() - began
-
-
-def report_times(*libraries):
-    """Returns each report's best time. They take turns, so that a busy machine slows them alike."""
-    rounds = [[timed(f"/libraries/{library}/reports/2026-01") for library in libraries] for _ in range(3)]
-    return [min(times) for times in zip(*rounds)]
 
 
 def check_other_holders():
@@ -136,21 +60,10 @@ def check_long_session():
     assert old < 4 * young, f"each event of a long session took {old / young:.1f} times as long"
 
 
-def restart(server):
-    server.kill()
-    server.wait()
-    return start()
-
-
-if __name__ == "__main__":
-    server = start()
-    try:
-        fill()
-        server = restart(server)
-        check()
-        check_other_holders()
-        check_long_session()
-        server.terminate()
-        assert server.wait(30) == 0, "the server didn't stop cleanly"
-    finally:
-        server.kill()
+with Server() as server:
+    fill()
+    server.kill_and_restart()
+    check()
+    check_other_holders()
+    check_long_session()
+    server.stop_cleanly()

@@ -3,7 +3,8 @@
 import json
 from concurrent.futures import ThreadPoolExecutor
 
-from largest import add_library, call, download, fetch, longest_doi, post, restart, start, timed, usage_path
+from harness import Server, call, fetch, timed
+from steps import DAY, FIRST_QUARTER, add_library, download, longest_doi, post, usage_path
 
 ARTICLES = 5_000
 
@@ -11,7 +12,7 @@ ARTICLES = 5_000
 def check_renewal_speed():
     """A renewal report takes no longer than its months do, with readers who come back each month."""
     add_library("regulars", "203.0.113.0/24")
-    visits = [(reader, -day * 86_400) for reader in range(300) for day in range(0, 1000, 25)]
+    visits = [(reader, -day * DAY) for reader in range(300) for day in range(0, 1000, 25)]
     post([download(f"regular-{n}{at}", f"regular-{n}", at, "k.v1", "203.0.113.7") for n, at in visits])
     months = [row["month"] for row in call("GET", usage_path("regulars"))["months"]]
     monthly = [f"/libraries/regulars/reports/{month}" for month in months]
@@ -34,11 +35,11 @@ def issue_wide_statement():
 
     with ThreadPoolExecutor(8) as pool:
         list(pool.map(publish, range(ARTICLES)))
-    march_5 = 63 * 86_400
+    march_5 = 63 * DAY
     versions = ["k.v1", "p.v1"] + [f"wide-{n}" for n in range(ARTICLES)]
     post([download(f"wide-{n}", f"wide-{n}", march_5, version, "198.51.100.7") for n, version in enumerate(versions)])
 
-    status, issued = fetch("PUT", "/libraries/wide/statements/q1", {"from": "2026-01", "through": "2026-03"})
+    status, issued = fetch("PUT", "/libraries/wide/statements/q1", FIRST_QUARTER)
     assert status == 201 and len(json.loads(issued)["articles"]) == ARTICLES + 2
     as_json, as_csv = read_wide_statement()
     assert as_json == (200, issued) and as_csv[1].count(b"\r\n") == 1 + ARTICLES + 2
@@ -56,13 +57,10 @@ def check_wide_statement(as_issued):
         assert all(row["doi"] == longest_doi(row["publication_year"]) for row in report["articles"][2:])
 
 
-server = start()
-try:
+with Server() as server:
     call("PUT", "/articles/k", {"title": "On knots", "publication_year": 2025, "versions": ["k.v1"]})
     call("PUT", "/articles/p", {"title": "Primes", "publication_year": 1999, "versions": ["p.v1"]})
     check_renewal_speed()
     as_issued = issue_wide_statement()
-    server = restart(server)
+    server.kill_and_restart()
     check_wide_statement(as_issued)
-finally:
-    server.kill()

@@ -3,34 +3,8 @@
 
 The server is given too little memory to hold all of the IDs, as any server has for some number.
 """
-import os
-
-from largest import add_library, call, download, fetch, post, start
-
-STATEMENTS = "/libraries/eth/statements"
-FIRST_QUARTER = {"from": "2026-01", "through": "2026-03"}
-RENEWAL_REPORT = "/libraries/eth/usage?from=2026-01&through=2026-03"
-DAY = 86_400
-NINE_AM = 9 * 3600
-
-
-def open_journal():
-    """One reader downloads an article on January 1, and the statement q1 is issued."""
-    add_library("eth", "192.0.2.0/24", since="2010-01-01")
-    primes = {"title": "Primes", "publication_year": 1999, "versions": ["p.v1"], "doi": "10.5555/primes"}
-    call("PUT", "/articles/p", primes)
-    post([download("first", "r", NINE_AM, "p.v1", "192.0.2.7")])
-    assert fetch("PUT", f"{STATEMENTS}/q1", FIRST_QUARTER)[0] == 201
-
-
-def view(event_id, session, second, address="192.0.2.7"):
-    return {**download(event_id, session, second, "p.v1", address), "action": "abstract_view"}
-
-
-def figures(report):
-    """Returns those that aren't 0."""
-    found = {"events": report["events"], **report["counted"], **report["excluded"]}
-    return {name: figure for name, figure in found.items() if figure}
+from harness import Server, call
+from steps import DAY, NINE_AM, RENEWAL_REPORT, STATEMENTS, add_library, download, figures, open_journal, post, view
 
 
 def check_one_a_minute():
@@ -62,12 +36,7 @@ def check_among_others():
     assert figures(call("GET", "/libraries/mit/reports/2026-01")) == dict(events=2, abstract_views=2)
 
 
-if __name__ == "__main__":
-    os.environ["STET_MEMORY"] = "256M"
-    server = start()
-    try:
-        open_journal()
-        check_one_a_minute()
-        check_among_others()
-    finally:
-        server.kill()
+with Server(STET_MEMORY="256M"):
+    open_journal()
+    check_one_a_minute()
+    check_among_others()
