@@ -58,6 +58,18 @@ def open_journal():
     assert fetch("PUT", f"{STATEMENTS}/q1", FIRST_QUARTER)[0] == 201
 
 
+READERS = 50_000
+CRAWLER_EVENTS = 100_000
+
+
+def post_busy_month():
+    """A crawler and many readers use an article in January, and each reader has both of its versions."""
+    call("PUT", "/articles/knots", {"title": "Knots", "publication_year": 2025, "versions": ["v1", "v2"]})
+    post([download(f"crawl-{n}", "crawler", n, "v1") for n in range(CRAWLER_EVENTS)])
+    for version in ["v1", "v2"]:
+        post([download(f"{version}-{n}", f"reader-{n}", n * 50, version) for n in range(READERS)])
+
+
 def usage_path(library):
     return f"/libraries/{library}/usage?from={THREE_YEARS['from']}&through={THREE_YEARS['through']}"
 
