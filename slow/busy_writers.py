@@ -13,23 +13,11 @@ from concurrent.futures import ThreadPoolExecutor
 
 from own_server import own_server
 from harness import call, fetch
-from steps import DAY, FIRST_QUARTER, STATEMENTS, download, longest_id, open_journal, post
+from steps import DAY, FIRST_QUARTER, STATEMENTS, download, fill_wide_catalog, longest_id, open_journal, post
 
 ARTICLES = 80_000
 DECEMBER_1 = 334 * DAY
 numbers = itertools.count()
-
-
-def publish(n):
-    article = {"title": "x" * 1000, "publication_year": 2000, "versions": [f"v{n}"]}
-    call("PUT", f"/articles/{n:05}", {**article, "doi": f"10.{n}/".ljust(256, "x")})
-
-
-def fill():
-    open_journal()
-    with ThreadPoolExecutor(16) as pool:
-        list(pool.map(publish, range(ARTICLES)))
-    post([download(f"wide-{n}", f"wide-{n}", 0, f"v{n}", "192.0.2.7") for n in range(ARTICLES)])
 
 
 def issue(_):
@@ -92,7 +80,9 @@ def write_during_statements(writers, statements, at_once):
 
 
 with own_server():
-    fill()
+    open_journal()
+    # With DOIs that JSON has to escape, the 36 replies at once would take twice the memory.
+    fill_wide_catalog(ARTICLES, "192.0.2.7", doi_filler="x")
     posts = write_during_statements(4 * [post_one], statements=20, at_once=1)
     assert call("GET", "/totals?from=2026-12&through=2026-12")["events"] == posts
     write_during_statements(EVERY_WRITE, statements=20, at_once=1)

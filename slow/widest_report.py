@@ -5,26 +5,17 @@ It takes over a minute, so the gate leaves it out. To run it:
 
     stet build && slow/widest_report.py tmp/main
 """
-from concurrent.futures import ThreadPoolExecutor
-
 from own_server import own_server
 from harness import call, fetch
-from steps import THREE_YEARS, add_library, download, longest_doi, post, usage_path
+from steps import THREE_YEARS, add_library, fill_wide_catalog, longest_doi, usage_path
 
 ARTICLES = 80_000
 STATEMENT = "/libraries/wide/statements/all"
 
 
-def publish(n):
-    article = {"title": "x" * 1000, "publication_year": 2000, "versions": [f"v{n}"], "doi": longest_doi(n)}
-    call("PUT", f"/articles/{n:05}", article)
-
-
 def fill():
     add_library("wide", "192.0.2.0/24")
-    with ThreadPoolExecutor(16) as pool:
-        list(pool.map(publish, range(ARTICLES)))
-    post([download(f"{n}", f"{n}", 0, f"v{n}", "192.0.2.7") for n in range(ARTICLES)])
+    fill_wide_catalog(ARTICLES, "192.0.2.7")
     assert fetch("PUT", STATEMENT, THREE_YEARS)[0] == 201
 
 

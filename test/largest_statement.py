@@ -1,10 +1,9 @@
 #!/usr/bin/env python3
 """Times a renewal report on the built server, and reads a large statement before and after a kill."""
 import json
-from concurrent.futures import ThreadPoolExecutor
 
 from harness import Server, call, fetch, timed
-from steps import DAY, FIRST_QUARTER, add_library, download, longest_doi, post, usage_path
+from steps import DAY, FIRST_QUARTER, add_library, download, fill_wide_catalog, longest_doi, post, usage_path
 
 ARTICLES = 5_000
 
@@ -28,16 +27,9 @@ def read_wide_statement():
 def issue_wide_statement():
     """Issues a statement of thousands of articles with the longest titles and DOIs, and returns how it reads."""
     add_library("wide", "198.51.100.0/24")
-
-    def publish(n):
-        article = {"title": f"{n}".ljust(1000, "x"), "publication_year": n, "versions": [f"wide-{n}"]}
-        call("PUT", f"/articles/wide-{n}", {**article, "doi": longest_doi(n)})
-
-    with ThreadPoolExecutor(8) as pool:
-        list(pool.map(publish, range(ARTICLES)))
     march_5 = 63 * DAY
-    versions = ["k.v1", "p.v1"] + [f"wide-{n}" for n in range(ARTICLES)]
-    post([download(f"wide-{n}", f"wide-{n}", march_5, version, "198.51.100.7") for n, version in enumerate(versions)])
+    fill_wide_catalog(ARTICLES, "198.51.100.7", march_5)
+    post([download(version, version, march_5, version, "198.51.100.7") for version in ["k.v1", "p.v1"]])
 
     status, issued = fetch("PUT", "/libraries/wide/statements/q1", FIRST_QUARTER)
     assert status == 201 and len(json.loads(issued)["articles"]) == ARTICLES + 2

@@ -1,5 +1,6 @@
 """The steps from which the scripts in test/ and slow/ build their journals and read their reports."""
 import time
+from concurrent.futures import ThreadPoolExecutor
 
 from harness import call, fetch, timed
 
@@ -19,8 +20,8 @@ def longest_id(number):
     return f"{number:04}".ljust(256, "\x01")
 
 
-def longest_doi(number):
-    return f"10.{number}/".ljust(256, "\x01")
+def longest_doi(number, filler="\x01"):
+    return f"10.{number}/".ljust(256, filler)
 
 
 def download(event_id, session, second, version, address="2001:db8::1"):
@@ -68,6 +69,18 @@ def post_busy_month():
     post([download(f"crawl-{n}", "crawler", n, "v1") for n in range(CRAWLER_EVENTS)])
     for version in ["v1", "v2"]:
         post([download(f"{version}-{n}", f"reader-{n}", n * 50, version) for n in range(READERS)])
+
+
+def fill_wide_catalog(size, address, second=0, doi_filler="\x01"):
+    """Puts articles with the longest titles and DOIs, in up to 5,000 years, and downloads each once."""
+
+    def put(n):
+        article = {"title": f"{n}".ljust(1000, "x"), "publication_year": n % 5_000, "versions": [f"wide-{n}"]}
+        call("PUT", f"/articles/wide-{n:05}", {**article, "doi": longest_doi(n, doi_filler)})
+
+    with ThreadPoolExecutor(16) as pool:
+        list(pool.map(put, range(size)))
+    post([download(f"wide-{n}", f"wide-{n}", second, f"wide-{n}", address) for n in range(size)])
 
 
 def usage_path(library):
