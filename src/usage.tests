@@ -163,7 +163,7 @@ fn check_statement(model: Model, statement: Issued, judged: [(Posted, Fate)]) {
   }
 }
 
-fn explanation(model: Model, event: Posted, fate: Fate) -> Text {
+fn expected_explanation(model: Model, event: Posted, fate: Fate) -> Text {
   if fate is not :unique_read | :other_use {
     return json.object().put("status", "excluded").put("reason", fate.name).finish()
   }
@@ -196,7 +196,7 @@ fn check_every_reply(model: Model) {
   // Of a burst or a trawl, the first two events stand for the rest.
   for (event, fate) in judged {
     if event.id.ends_with("-000") or event.id.ends_with("-001") {
-      expect admin().get("/events/{event.id}").body == explanation(model, event, fate)
+      expect admin().get("/events/{event.id}").body == expected_explanation(model, event, fate)
     }
   }
 }
